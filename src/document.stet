@@ -1,0 +1,36 @@
+// The notes, and the variant of them that each audience receives.
+//
+// There's no tree of passages. Each character carries the conditions that enclose it, and a passage
+// is a run of characters whose conditions begin the same way. So removing or adding characters
+// can't change who receives any of the others.
+import ./audience { Audience }
+import ./nesting { Nesting }
+
+pub data Cell { char: Char, nesting: Nesting }
+
+pub fn cells_of(text: Str, nesting: Nesting) -> List<Cell> {
+  text.char_list().map(char => Cell { char, nesting })
+}
+
+// The spec's rule: text appears where its own condition and all the enclosing ones hold.
+pub spec fn appears(cell: Cell, audience: Audience) -> Bool {
+  every condition in cell.nesting.conditions { condition.has(audience) }
+}
+
+pub spec fn variant(cells: [Cell], audience: Audience) -> [Char] {
+  cells.filter(cell => appears(cell, audience)).map(cell => cell.char)
+}
+
+// Returns the text that this audience receives.
+pub fn export(cells: [Cell], audience: Audience) -> Text {
+  claim result.char_list() == variant(cells, audience)
+
+  var text = ""
+  for at, cell in cells {
+    invariant text.char_list() == variant(cells[..at], audience)
+
+    if cell.nesting.reaches(audience) { text.push_char(cell.char) }
+  }
+
+  text
+}

@@ -1,0 +1,52 @@
+// The conditions around one place in the notes.
+import ./audience { Audience, Audiences }
+
+// The conditions of the passages that enclose a place, outermost first. Many characters have the
+// same nesting, so they share the list.
+pub type Nesting { pub readonly conditions: Frozen<List<Audiences>> }
+
+pub fn Nesting.of(take conditions: List<Audiences>) -> Nesting {
+  Nesting { conditions: Frozen.of(conditions) }
+}
+
+// The nesting of text that's in no passage, which goes to everyone.
+pub fn Nesting.outermost() -> Nesting { Nesting.of([]) }
+
+pub fn Nesting.depth(self) -> Size { @conditions.size }
+
+pub fn Nesting.reaches(self, audience: Audience) -> Bool {
+  claim result == every condition in @conditions { condition.has(audience) }
+
+  @conditions.all(condition => condition.has(audience))
+}
+
+// Returns everyone who receives text that has this nesting.
+pub fn Nesting.reach(self) -> Audiences {
+  claim every audience: Audience { result.has(audience) == @reaches(audience) }
+
+  Audiences.matching(audience => @reaches(audience))
+}
+
+// Returns the nesting of a passage with this condition, directly inside this one.
+pub fn Nesting.narrowed(self, condition: Audiences) -> Nesting {
+  claim every audience: Audience {
+    result.reaches(audience) == (@reaches(audience) and condition.has(audience))
+  }
+
+  var conditions = copy @conditions.value
+  conditions.push(condition)
+  Nesting.of(conditions)
+}
+
+// Returns the nesting of the enclosing passage at this depth.
+pub fn Nesting.outer(self, depth: Size) -> Nesting { Nesting.of(copy @conditions[..depth]) }
+
+// Returns how many passages enclose both places, if they're next to each other.
+pub fn Nesting.shared_depth(self, other: Nesting) -> Size {
+  var depth = 0
+  while depth < min(@depth(), other.depth()) and @conditions[depth] == other.conditions[depth] {
+    depth += 1
+  }
+
+  depth
+}
