@@ -8,6 +8,9 @@ import ./nesting { Nesting }
 
 pub data Cell { char: Char, nesting: Nesting }
 
+// The cells from `start` up to, but not including, `end`.
+pub data Span { start: Size, end: Size } where start <= end
+
 pub fn cells_of(text: Str, nesting: Nesting) -> List<Cell> {
   text.char_list().map(char => Cell { char, nesting })
 }

@@ -20,6 +20,12 @@ pub fn Nesting.reaches(self, audience: Audience) -> Bool {
   @conditions.all(condition => condition.has(audience))
 }
 
+pub fn Nesting.reaches_other_than(self, audience: Audience) -> Bool {
+  claim result == any other: Audience { other != audience and @reaches(other) }
+
+  Audience.all.any(other => other != audience and @reaches(other))
+}
+
 // Returns everyone who receives text that has this nesting.
 pub fn Nesting.reach(self) -> Audiences {
   claim every audience: Audience { result.has(audience) == @reaches(audience) }
