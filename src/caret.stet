@@ -1,0 +1,34 @@
+// Where the next words go.
+import ./document { Cell }
+import ./lens { Lens }
+import ./nesting { Nesting }
+
+// At the edge of a passage, one position is both inside it and outside it, so a caret also says
+// which passages it's in.
+pub data Caret { at: Size, nesting: Nesting }
+
+// Returns the cell at this position, unless it's hidden or there's none.
+fn shown_cell(cells: [Cell], at: Int, lens: Lens) -> Cell? {
+  cell = try cells.get(at)
+  if lens.shows(cell.nesting) { cell } else { none }
+}
+
+// Returns a caret that continues the text before it, or at the start of a line, the text after it.
+pub fn usual_caret(cells: [Cell], at: Size, lens: Lens) -> Caret {
+  if shown_cell(cells, at - 1, lens) is some(before) and before.char != '\n' {
+    return Caret { at, nesting: before.nesting }
+  }
+
+  if shown_cell(cells, at, lens) is some(after) { return Caret { at, nesting: after.nesting } }
+  if at == 0 or at == cells.size { return Caret { at, nesting: Nesting.outermost() } }
+
+  // It stays in the passages that enclose both sides, as far as they're shown.
+  var nesting = cells[at].nesting.outer(cells[at].nesting.shared_depth(cells[at - 1].nesting))
+  while not lens.shows(nesting) { nesting = nesting.outer(nesting.depth() - 1) }
+  Caret { at, nesting }
+}
+
+// Returns the end of the hidden text that starts here, which is `start` if there's none.
+pub fn hidden_end(cells: [Cell], start: Size, lens: Lens) -> Size {
+  start + (cells[start..].find_where(cell => lens.shows(cell.nesting)) else cells.size - start)
+}

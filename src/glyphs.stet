@@ -1,0 +1,119 @@
+// Turns one line of the notes into the things that are drawn for it.
+import unicode
+import extra/tui
+import ./caret { Caret, hidden_end, usual_caret }
+import ./document { Cell, Span }
+import ./lens { Lens }
+import ./markup
+import ./nesting { Nesting }
+
+pub const tick = "¦"
+
+pub type Kind =
+  // One character, as a reader would count them.
+  | letter
+  | space
+  | line_break
+  // Stands for a run of hidden text.
+  | tick
+  // The edge of a passage, when everything is shown.
+  | marker
+  // The place after the last character of the notes.
+  | end
+
+// `caret` is the place just before the glyph, and its cells run from there to `end`. `nesting` is
+// that of its text, or of the passage that it marks.
+pub data Glyph { kind: Kind, text: Text, caret: Caret, end: Size, nesting: Nesting }
+
+pub fn Glyph.width(self) -> Size { tui.display_width(@text) }
+
+pub fn Glyph.span(self) -> Span { Span { start: @caret.at, end: @end } }
+
+fn ends_line(cell: Cell, lens: Lens) -> Bool { cell.char == '\n' and lens.shows(cell.nesting) }
+
+// Returns the glyphs of the line that has this position. The last is a line break, or the end.
+pub fn line_at(cells: [Cell], position: Size, lens: Lens) -> List<Glyph> {
+  var at = cells[..position].find_last_where(cell => ends_line(cell, lens)).map(i => i + 1) else 0
+  var glyphs = List<Glyph>()
+  loop {
+    if lens is :everything { add_markers(edit glyphs, cells, at) }
+    if at == cells.size {
+      glyphs.push(glyph(:end, " ", cells, Span { start: at, end: at }, lens))
+    } else if lens.shows(cells[at].nesting) {
+      add_text(edit glyphs, cells, at, lens)
+    } else {
+      hidden = Span { start: at, end: hidden_end(cells, at, lens) }
+      glyphs.push(glyph(:tick, tick, cells, hidden, lens))
+    }
+
+    last = glyphs[glyphs.size - 1]
+    if last.kind is :line_break | :end { return glyphs }
+    at = last.end
+  }
+}
+
+// Outside the notes, there are no conditions.
+fn nesting_at(cells: [Cell], at: Int) -> Nesting { cells.get(at)?.nesting else Nesting.outermost() }
+
+fn glyph(kind: Kind, text: Str, cells: [Cell], span: Span, lens: Lens) -> Glyph {
+  nesting = nesting_at(cells, span.start)
+  caret = match lens {
+    :everything => Caret { at: span.start, nesting }
+    else => usual_caret(cells, span.start, lens)
+  }
+
+  Glyph { kind, text, caret, end: span.end, nesting }
+}
+
+// Adds the edges of the passages that end and start at this position.
+fn add_markers(edit glyphs: List<Glyph>, cells: [Cell], at: Size) {
+  (before, after) = (nesting_at(cells, at - 1), nesting_at(cells, at))
+  shared = before.shared_depth(after)
+
+  // At the start of a line, the line break above has already closed its passages.
+  if not glyphs.is_empty() {
+    for depth in reverse shared..before.depth() {
+      nesting = before.outer(depth + 1)
+      caret = Caret { at, nesting }
+      glyphs.push(Glyph { kind: :marker, text: markup.closing, caret, end: at, nesting })
+    }
+  }
+
+  for depth in shared..after.depth() {
+    text = markup.opening(after.conditions[depth])
+    caret = Caret { at, nesting: after.outer(depth) }
+    glyphs.push(Glyph { kind: :marker, text, caret, end: at, nesting: after.outer(depth + 1) })
+  }
+}
+
+// Adds the text from `start` until its conditions change or its line ends.
+fn add_text(edit glyphs: List<Glyph>, cells: [Cell], start: Size, lens: Lens) {
+  var text = ""
+  for cell in cells[start..] {
+    if cell.nesting != cells[start].nesting { break }
+    text.push_char(cell.char)
+    if cell.char == '\n' { break }
+  }
+
+  var at = start
+  for cluster in unicode.graphemes(text) {
+    span = Span { start: at, end: at + cluster.char_count() }
+    glyphs.push(match cluster {
+      "\n" | "\r\n" => glyph(:line_break, line_break_text(cells, span.end, lens), cells, span, lens)
+      " " => glyph(:space, " ", cells, span, lens)
+      "\t" => glyph(:space, "    ", cells, span, lens)
+      // Even a character with no width needs a column for the cursor.
+      _ if tui.display_width(cluster) == 0 => glyph(:letter, "◌", cells, span, lens)
+      else => glyph(:letter, cluster, cells, span, lens)
+    })
+
+    at = span.end
+  }
+}
+
+// A passage that ends with a line break is closed on that line, and not at the start of the next.
+fn line_break_text(cells: [Cell], end: Size, lens: Lens) -> Text {
+  nesting = cells[end - 1].nesting
+  closed = nesting.depth() - nesting.shared_depth(nesting_at(cells, end))
+  if lens is :everything and closed > 0 { "↵" + markup.closing.repeat(closed) } else { " " }
+}
