@@ -2,7 +2,7 @@
 // about keys or the screen.
 import ./audience { Audience }
 import ./caret { Caret, hidden_end, usual_caret }
-import ./document { Cell }
+import ./document { Cell, Span }
 import ./lens { Lens }
 
 // The cells are shared, because the whole state is copied at each key.
@@ -11,6 +11,8 @@ pub type Editor {
   // The audience whose variant is shown, or none if everything is.
   pub readonly viewer: Audience? = none,
   pub readonly caret: Caret,
+  // The other end of the selection.
+  anchor: Size? = none,
 }
 
 pub fn Editor.new(take cells: List<Cell>) -> Editor {
@@ -23,10 +25,29 @@ pub fn Editor.lens(self) -> Lens {
   :shared(viewer)
 }
 
+pub fn Editor.selection(self) -> Span? {
+  anchor = try @anchor
+  if anchor == @caret.at { return none }
+  Span { start: min(anchor, @caret.at), end: max(anchor, @caret.at) }
+}
+
+pub fn Editor.move_to(edit self, take caret: Caret, selects: Bool = false) {
+  require caret.at <= @cells.size
+
+  @anchor = if selects { @anchor else @caret.at } else { none }
+  @caret = caret
+}
+
+pub fn Editor.select_all(edit self) {
+  @anchor = 0
+  @caret = usual_caret(@cells, @cells.size, @lens())
+}
+
 // If the caret's place becomes hidden, it moves past the tick, so that typing can't land in the
 // middle of another audience's words.
 pub fn Editor.view_as(edit self, viewer: Audience?) {
   @viewer = viewer
+  @anchor = none
   lens = @lens()
   follows_hidden = @caret.at > 0 and not lens.shows(@cells[@caret.at - 1].nesting)
   if follows_hidden or not lens.shows(@caret.nesting) {

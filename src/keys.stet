@@ -1,11 +1,31 @@
 // What each key does in the text.
 import extra/term_ui as ui
-import extra/tui { Event }
+import extra/tui { Event, Key }
 import ./app { App, Area }
+import ./motion { Motion }
+
+fn motion_of(key: Key, has_ctrl: Bool, page_rows: Size, column: Int) -> Motion? {
+  match key {
+    :left => if has_ctrl { :word_left } else { :left }
+    :right => if has_ctrl { :word_right } else { :right }
+    :home => if has_ctrl { :first } else { :row_start }
+    :end => if has_ctrl { :last } else { :row_end }
+    :up => :rows(-1, column)
+    :down => :rows(1, column)
+    :page_up => :rows(-page_rows, column)
+    :page_down => :rows(page_rows, column)
+    else => none
+  }
+}
 
 // Returns false if the event means nothing here.
 pub fn handle(edit app: App, event: Event, area: Area) -> Bool {
+  goal_column = app.goal_column.take() else app.window(area).column()
   match event {
+    :key(key, mods) if motion_of(key, mods.has_ctrl, area.rows, goal_column) is some(motion) =>
+      app.move(motion, area, selects: mods.has_shift)
+    :key(:char('a'), :ctrl) => app.editor.select_all()
+    :key(:escape, _) => app.editor.move_to(app.editor.caret)
     :key(:tab, :plain) => app.editor.cycle_view(1)
     :key(:tab, :shift) => app.editor.cycle_view(-1)
     :key(:char('q'), :ctrl) => ui.quit()

@@ -45,6 +45,13 @@ fn Page.rows_of_line(self, position: Size) -> List<Row> {
   wrap(glyphs.line_at(@cells, position, @lens), @columns)
 }
 
+pub fn Page.first_caret(self) -> Caret { @rows_of_line(0)[0].glyphs[0].caret }
+
+pub fn Page.last_caret(self) -> Caret {
+  rows = @rows_of_line(@cells.size)
+  rows[rows.size - 1].last().caret
+}
+
 fn find_glyph(rows: [Row], matches: fn(Glyph) -> Bool) -> (Size, Size)? {
   for index, row in rows {
     if row.glyphs.find_where(matches) is some(glyph) { return (index, glyph) }

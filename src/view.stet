@@ -3,6 +3,7 @@ import extra/term_ui as ui
 import extra/tui { Frame, Style }
 import ./app { App, Area }
 import ./audience { everyone }
+import ./document { Span }
 import ./glyphs { Glyph }
 import ./keys
 
@@ -34,12 +35,21 @@ fn draw_text(edit frame: Frame, app: App, area: Area) {
   for index, row in window.rows {
     var column = 0
     for glyph in row.glyphs {
-      frame.put(column, index, glyph.text, style_of(glyph))
+      style = Style { ..style_of(glyph), reverse: is_selected(glyph, app.editor.selection()) }
+      frame.put(column, index, glyph.text, style)
       column += glyph.width()
     }
   }
 
   frame.cursor = (window.column(), window.row)
+}
+
+// A tick is never shown as selected, because nothing that's done to a selection touches its text.
+fn is_selected(glyph: Glyph, selection: Span?) -> Bool {
+  span = selection else return false
+  glyph.kind is :letter | :space | :line_break
+    and span.start < glyph.end
+    and glyph.caret.at < span.end
 }
 
 // The color of text says how many audiences receive it.

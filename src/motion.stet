@@ -1,0 +1,61 @@
+// Where the caret goes when it's moved.
+import ./caret { Caret }
+import ./glyphs { Glyph }
+import ./layout { Page, Row }
+
+pub type Motion =
+  | left
+  | right
+  | word_left
+  | word_right
+  | row_start
+  | row_end
+  | first
+  | last
+  // Down by this many rows, or up if it's negative, to the glyph at a column.
+  | rows(count: Int, column: Int)
+
+// At the start of a row, the caret goes after a tick. That tick usually stands for whole lines, and
+// words that were typed before it would be joined to the first of them.
+pub fn caret_in_row(row: Row, column: Int) -> Caret {
+  var right_edge = 0
+  for index, glyph in row.glyphs {
+    right_edge += glyph.width()
+    if column < right_edge and not (index == 0 and glyph.kind is :tick) { return glyph.caret }
+  }
+
+  row.last().caret
+}
+
+pub fn moved(page: Page, caret: Caret, motion: Motion) -> Caret {
+  near = page.around(caret, if motion is :rows(count, _) { count.abs() } else { 1 })
+  glyphs = near.rows.flat_map(row => row.glyphs)
+  current = near.rows[..near.row].sum(row => row.glyphs.size) + near.glyph
+  match motion {
+    :left => glyphs[max(current - 1, 0)].caret
+    :right => glyphs[min(current + 1, glyphs.size - 1)].caret
+    :word_left => glyphs[word_start(glyphs[..current])].caret
+    :word_right => glyphs[min(current + word_end(glyphs[current..]), glyphs.size - 1)].caret
+    :row_start => caret_in_row(near.rows[near.row], 0)
+    :row_end => near.rows[near.row].last().caret
+    :first => page.first_caret()
+    :last => page.last_caret()
+    :rows(count, column) => {
+      if near.rows.get(near.row + count) is some(row) { return caret_in_row(row, column) }
+      if count < 0 { page.first_caret() } else { page.last_caret() }
+    }
+  }
+}
+
+// Returns where the last word of these glyphs starts.
+fn word_start(glyphs: [Glyph]) -> Size {
+  letter = glyphs.find_last_where(glyph => glyph.kind is :letter) else return 0
+  glyphs[..letter].find_last_where(glyph => glyph.kind is not :letter).map(at => at + 1) else 0
+}
+
+// Returns where the first word of these glyphs ends.
+fn word_end(glyphs: [Glyph]) -> Size {
+  letter = glyphs.find_where(glyph => glyph.kind is :letter) else return glyphs.size
+  letter
+    + (glyphs[letter..].find_where(glyph => glyph.kind is not :letter) else glyphs.size - letter)
+}
