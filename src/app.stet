@@ -1,6 +1,6 @@
 // The state of the interface around the editor.
 import ./document { Cell }
-import ./editor { Editor }
+import ./editor { Direction, Editor }
 import ./layout { Excerpt, Page }
 import ./motion { Motion, moved }
 
@@ -14,10 +14,16 @@ pub data App {
   top: Size = 0,
   // The column that Up and Down aim for, which lasts while they pass through shorter rows.
   goal_column: Int? = none,
+  // What Enter types, which is CR LF if the file came with those.
+  line_break: Text,
+  // Shown until the next key.
+  notice: Text = "",
 }
 
 pub fn App.new(file_name: Str, take cells: List<Cell>) -> App {
-  App { file_name, editor: Editor.new(cells) }
+  first_break = cells.find_where(cell => cell.char == '\n')
+  has_returns = first_break is some(at) and cells.get(at - 1)?.char == '\r'
+  App { file_name, editor: Editor.new(cells), line_break: if has_returns { "\r\n" } else { "\n" } }
 }
 
 pub fn App.page(self, area: Area) -> Page {
@@ -34,4 +40,18 @@ pub fn App.move(edit self, motion: Motion, area: Area, selects: Bool) {
   caret = moved(@page(area), @editor.caret, motion)
   @editor.move_to(caret, selects)
   if motion is :rows(_, column) { @goal_column = column }
+}
+
+// Terminals send the line breaks of a paste in any of three ways.
+pub fn App.type_text(edit self, text: Str) {
+  @editor.type_text(text.replace("\r\n", "\n").replace("\r", "\n").replace("\n", @line_break))
+}
+
+pub fn App.delete(edit self, direction: Direction) {
+  span = @editor.deletion_span(direction) else return
+  if @editor.cells[span.start..span.end].any(cell => not @editor.lens().shows(cell.nesting)) {
+    @notice = "The text that's hidden at the tick was kept."
+  }
+
+  @editor.delete(direction)
 }

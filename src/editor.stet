@@ -1,9 +1,12 @@
 // The notes that are being edited, and what the writer can do to them. This module knows nothing
 // about keys or the screen.
-import ./audience { Audience }
+import ./audience { Audience, Audiences }
 import ./caret { Caret, hidden_end, usual_caret }
-import ./document { Cell, Span }
+import ./document { Cell, Span, cells_of }
+import ./edits
+import ./glyphs
 import ./lens { Lens }
+import ./nesting { Nesting }
 
 // The cells are shared, because the whole state is copied at each key.
 pub type Editor {
@@ -60,4 +63,53 @@ pub fn Editor.cycle_view(edit self, step: Int) {
   current = @viewer.map(viewer => Int(viewer) + 1) else 0
   next = (current + step).floor_mod(Audience.all.size + 1)
   @view_as(Audience.all.get(next - 1))
+}
+
+// The text that typing replaces, which is empty if nothing is selected.
+fn Editor.typing_span(self) -> Span { @selection() else Span { start: @caret.at, end: @caret.at } }
+
+// The passages that typing goes in.
+pub fn Editor.typing_nesting(self) -> Nesting {
+  span = @typing_span()
+  edits.enclosing(@cells[span.start..span.end], @lens()) else @caret.nesting
+}
+
+// Returns who will receive the next words that are typed.
+pub fn Editor.recipients(self) -> Audiences { @lens().confine(@typing_nesting()).reach() }
+
+pub fn Editor.type_text(edit self, text: Str) {
+  nesting = @typing_nesting()
+  @replace(@typing_span(), cells_of(text, nesting), nesting)
+}
+
+// Every change to the text comes through here. It leaves the caret after what was added.
+fn Editor.replace(edit self, span: Span, added: [Cell], take nesting: Nesting) {
+  lens = @lens()
+  @cells = Frozen.of(edits.inserted(edits.deleted(@cells, span, lens), span.start, added, lens))
+  @move_to(Caret { at: span.start + added.size, nesting })
+}
+
+pub type Direction = backward | forward
+
+// Returns what Backspace or Delete applies to: the selection, or else the nearest character that's
+// shown, with any hidden text on the way to it.
+pub fn Editor.deletion_span(self, direction: Direction) -> Span? {
+  if @selection() is some(span) { return span }
+
+  at = @caret.at
+  match direction {
+    :backward => Span { start: (try glyphs.character_before(@cells, at, @lens())).start, end: at }
+    :forward => Span { start: at, end: (try glyphs.character_after(@cells, at, @lens())).end }
+  }
+}
+
+pub fn Editor.delete(edit self, direction: Direction) {
+  span = @deletion_span(direction) else return
+  had_selection = @selection() is not none
+
+  // After Backspace, a correction goes to those who had the mistake, even if it was a whole
+  // passage.
+  nesting = if direction is :backward { @cells[span.start].nesting } else { @caret.nesting }
+  @replace(span, [], nesting)
+  if had_selection { @caret = usual_caret(@cells, span.start, @lens()) }
 }

@@ -2,6 +2,7 @@
 import ./audience { Audience, Audiences }
 import ./document { Cell, Span, appears, variant }
 import ./lens { Lens }
+import ./nesting { Nesting }
 
 // Returns the notes with `added` inserted at `at`.
 pub fn inserted(cells: [Cell], at: Size, added: [Cell], lens: Lens) -> List<Cell> {
@@ -92,4 +93,15 @@ pub fn deleted(cells: [Cell], span: Span, lens: Lens) -> List<Cell> {
   edited.extend(kept)
   edited.extend(cells[span.end..])
   edited
+}
+
+// Returns the passages that enclose all of these cells that are shown, or none if none is shown.
+pub fn enclosing(cells: [Cell], lens: Lens) -> Nesting? {
+  first = try cells.first_where(cell => lens.shows(cell.nesting))
+  var depth = first.nesting.depth()
+  for cell in cells {
+    if lens.shows(cell.nesting) { depth = min(depth, first.nesting.shared_depth(cell.nesting)) }
+  }
+
+  first.nesting.outer(depth)
 }

@@ -117,3 +117,17 @@ fn line_break_text(cells: [Cell], end: Size, lens: Lens) -> Text {
   closed = nesting.depth() - nesting.shared_depth(nesting_at(cells, end))
   if lens is :everything and closed > 0 { "↵" + markup.closing.repeat(closed) } else { " " }
 }
+
+// Returns the cells of the last character that's shown before this position.
+pub fn character_before(cells: [Cell], at: Size, lens: Lens) -> Span? {
+  character_at(cells, try cells[..at].find_last_where(cell => lens.shows(cell.nesting)), lens)
+}
+
+// Returns the cells of the first character that's shown from this position on.
+pub fn character_after(cells: [Cell], at: Size, lens: Lens) -> Span? {
+  character_at(cells, hidden_end(cells, at, lens), lens)
+}
+
+fn character_at(cells: [Cell], at: Size, lens: Lens) -> Span? {
+  line_at(cells, at, lens).first_where(glyph => at < glyph.end)?.span()
+}

@@ -21,7 +21,13 @@ fn motion_of(key: Key, has_ctrl: Bool, page_rows: Size, column: Int) -> Motion? 
 // Returns false if the event means nothing here.
 pub fn handle(edit app: App, event: Event, area: Area) -> Bool {
   goal_column = app.goal_column.take() else app.window(area).column()
+  app.notice.clear()
   match event {
+    :key(:char(char), :plain) => app.type_text("{char}")
+    :key(:enter, _) => app.type_text("\n")
+    :paste(text) => app.type_text(text)
+    :key(:backspace, _) | :key(:char('h'), :ctrl) => app.delete(:backward)
+    :key(:delete, _) => app.delete(:forward)
     :key(key, mods) if motion_of(key, mods.has_ctrl, area.rows, goal_column) is some(motion) =>
       app.move(motion, area, selects: mods.has_shift)
     :key(:char('a'), :ctrl) => app.editor.select_all()

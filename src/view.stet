@@ -10,6 +10,7 @@ import ./keys
 pub fn show(edit app: App) {
   title_bar(app)
   ui.column(height: :fill, padding: (1, 0), () => text_area(edit app))
+  ui.label(" {app.notice}")
   ui.label(" Tab view  ^Q quit", style: Style { dim: true })
 }
 

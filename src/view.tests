@@ -4,6 +4,9 @@ import ./markup
 const back_tab = "\x1b[Z"
 const down = "\x1b[B"
 const right = "\x1b[C"
+const backspace = "\x7f"
+const delete = "\x1b[3~"
+const select_all = "\x01"
 const end_key = "\x1b[F"
 const shift_right = "\x1b[1;2C"
 const page_down = "\x1b[6~"
@@ -29,6 +32,15 @@ fn Writer.frame(edit self) -> Frame {
 fn Writer.press(edit self, typed: Str) -> Text {
   @session.send_keys(typed)
   @frame().text()
+}
+
+fn Writer.notes(self) -> Text { markup.format(@app.editor.cells) }
+
+// Returns the notes as they'd be saved after these keys.
+fn edited(notes: Str, typed: Str) -> Text {
+  var writer = Writer.new(notes)
+  _ = writer.press(typed)
+  writer.notes()
 }
 
 test "Tab goes through the views, with ticks where text is hidden" {
@@ -57,4 +69,41 @@ test "the text scrolls to follow the caret" {
   var writer = Writer.new(List.filled_by(50, line => "line {line};").join("\n"))
   screen = writer.press(page_down + down.repeat(30))
   expect screen.contains("line 35;") and not screen.contains("line 20;")
+}
+
+test "typing continues the passage before it, or at the start of a line, the one after" {
+  expect edited(`a{windows|b}c`, "\t" + right + "1" + right + "2") == `a1{windows|b2}c`
+  expect edited("\{windows|a\n}b", "\t1" + down + "\x1b[H2") == "\{windows|1a\n}2b"
+}
+
+test "Backspace and Delete step over a tick, and say so" {
+  var writer = Writer.new(`ab{mac|hidden}cd`)
+  expect writer.press("\t" + end_key + backspace.repeat(3)).contains("was kept")
+  expect writer.notes() == `a{mac|hidden}`
+  expect edited(`{mac|hidden}ab`, "\t" + delete) == `{mac|hidden}b`
+  expect edited(`{mac|hidden}`, "\t" + delete + right + backspace) == `{mac|hidden}`
+}
+
+test "typing over a selection keeps what's hidden in it" {
+  expect edited(`a{mac|hidden}{windows|b}`, "\t" + select_all + "new") == `new{mac|hidden}`
+  expect edited(`{windows|a{beta|hidden}b}`, "\t" + select_all + "new")
+    == `{windows|new{beta|hidden}}`
+}
+
+test "a correction stays in a passage that Backspace emptied" {
+  expect edited(`a{windows|b}`, "\t" + end_key + backspace + "c") == `a{windows|c}`
+}
+
+test "a caret in text that becomes hidden doesn't split it" {
+  expect edited(`{mac|abc}d`, right.repeat(2) + "\tx") == `{mac|abc}xd`
+}
+
+test "Backspace deletes a whole character" {
+  expect edited("ae\u{301}👩\u{200d}💻", end_key + backspace.repeat(2)) == "a"
+}
+
+test "new lines end as the file's do" {
+  expect edited("", "a\r\x1b[200~b\r\nc\rd\x1b[201~") == "a\nb\nc\nd"
+  expect edited("a\r\nb", "x\r") == "x\r\na\r\nb"
+  expect edited("a\r\nb", down + backspace) == "ab"
 }
