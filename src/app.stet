@@ -55,3 +55,11 @@ pub fn App.delete(edit self, direction: Direction) {
 
   @editor.delete(direction)
 }
+
+pub fn App.toggle_restriction(edit self) {
+  if @editor.viewer is none {
+    @notice = "To edit for one audience only, first press Tab to view it."
+  } else {
+    @editor.toggle_restriction()
+  }
+}

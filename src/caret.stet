@@ -32,3 +32,19 @@ pub fn usual_caret(cells: [Cell], at: Size, lens: Lens) -> Caret {
 pub fn hidden_end(cells: [Cell], start: Size, lens: Lens) -> Size {
   start + (cells[start..].find_where(cell => lens.shows(cell.nesting)) else cells.size - start)
 }
+
+// Returns every nesting that words at this position can have, going out through the passages before
+// it and then into those after it.
+pub fn nestings_at(cells: [Cell], at: Size, lens: Lens) -> List<Nesting> {
+  var found = List<Nesting>()
+  if cells.get(at - 1) is some(before) {
+    for depth in reverse 1..=before.nesting.depth() { found.push(before.nesting.outer(depth)) }
+  }
+
+  found.push(Nesting.outermost())
+  if cells.get(at) is some(after) {
+    for depth in 1..=after.nesting.depth() { found.push_unique(after.nesting.outer(depth)) }
+  }
+
+  found.filter(nesting => lens.shows(nesting))
+}

@@ -1,7 +1,7 @@
 // The notes that are being edited, and what the writer can do to them. This module knows nothing
 // about keys or the screen.
 import ./audience { Audience, Audiences }
-import ./caret { Caret, hidden_end, usual_caret }
+import ./caret { Caret, hidden_end, nestings_at, usual_caret }
 import ./document { Cell, Span, cells_of }
 import ./edits
 import ./glyphs
@@ -13,6 +13,8 @@ pub type Editor {
   pub readonly cells: Frozen<List<Cell>>,
   // The audience whose variant is shown, or none if everything is.
   pub readonly viewer: Audience? = none,
+  // This lasts while she looks at other views, so that it's still on when she comes back.
+  pub readonly is_restricted: Bool = false,
   pub readonly caret: Caret,
   // The other end of the selection.
   anchor: Size? = none,
@@ -25,8 +27,10 @@ pub fn Editor.new(take cells: List<Cell>) -> Editor {
 
 pub fn Editor.lens(self) -> Lens {
   viewer = @viewer else return :everything
-  :shared(viewer)
+  if @is_restricted { :restricted(viewer) } else { :shared(viewer) }
 }
+
+pub fn Editor.toggle_restriction(edit self) { @is_restricted = not @is_restricted }
 
 pub fn Editor.selection(self) -> Span? {
   anchor = try @anchor
@@ -44,6 +48,13 @@ pub fn Editor.move_to(edit self, take caret: Caret, selects: Bool = false) {
 pub fn Editor.select_all(edit self) {
   @anchor = 0
   @caret = usual_caret(@cells, @cells.size, @lens())
+}
+
+// Moves the caret out of its passage, or into the next one that it touches.
+pub fn Editor.cycle_nesting(edit self) {
+  choices = nestings_at(@cells, @caret.at, @lens())
+  next = choices.find(@caret.nesting).map(current => (current + 1) % choices.size) else 0
+  @move_to(Caret { at: @caret.at, nesting: choices[next] })
 }
 
 // If the caret's place becomes hidden, it moves past the tick, so that typing can't land in the

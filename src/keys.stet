@@ -34,6 +34,8 @@ pub fn handle(edit app: App, event: Event, area: Area) -> Bool {
     :key(:escape, _) => app.editor.move_to(app.editor.caret)
     :key(:tab, :plain) => app.editor.cycle_view(1)
     :key(:tab, :shift) => app.editor.cycle_view(-1)
+    :key(:char('o'), :ctrl) => app.toggle_restriction()
+    :key(:char('r'), :ctrl) => app.editor.cycle_nesting()
     :key(:char('q'), :ctrl) => ui.quit()
     else => return false
   }

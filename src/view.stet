@@ -6,19 +6,35 @@ import ./audience { everyone }
 import ./document { Span }
 import ./glyphs { Glyph }
 import ./keys
+import ./strip
 
 pub fn show(edit app: App) {
   title_bar(app)
   ui.column(height: :fill, padding: (1, 0), () => text_area(edit app))
-  ui.label(" {app.notice}")
-  ui.label(" Tab view  ^Q quit", style: Style { dim: true })
+  ui.separator()
+  strip.show(app.editor.recipients())
+  status_line(app)
+  ui.label(" Tab view  ^O only this view  ^R in/out  ^Q quit", style: Style { dim: true })
 }
 
 fn title_bar(app: App) {
   viewer = app.editor.viewer?.title() else "All text"
-  ui.row(gap: 2, padding: (1, 0), style: Style { color: :white, background: :blue }, () => {
+  is_restricted = app.editor.lens() is :restricted(_)
+  style = Style { color: :white, background: if is_restricted { :magenta } else { :blue } }
+  ui.row(gap: 2, padding: (1, 0), style: style, () => {
     ui.label("‹ {viewer} ›", style: Style { bold: true }, width: :fixed(18))
+    ui.label(if is_restricted { "ONLY THIS VIEW" } else { "shared edits" }, width: :fixed(14))
     ui.label(app.file_name, width: :fill)
+  })
+}
+
+fn status_line(app: App) {
+  if not app.notice.is_empty() {
+    return ui.text(" {app.notice}", style: Style { color: :yellow })
+  }
+
+  ui.with_size(height: :fixed(1), (columns, _) => {
+    ui.label(" {strip.describe_place(app.editor, columns)}")
   })
 }
 

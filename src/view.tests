@@ -7,6 +7,8 @@ const right = "\x1b[C"
 const backspace = "\x7f"
 const delete = "\x1b[3~"
 const select_all = "\x01"
+const restrict = "\x0f"
+const in_or_out = "\x12"
 const end_key = "\x1b[F"
 const shift_right = "\x1b[1;2C"
 const page_down = "\x1b[6~"
@@ -106,4 +108,44 @@ test "new lines end as the file's do" {
   expect edited("", "a\r\x1b[200~b\r\nc\rd\x1b[201~") == "a\nb\nc\nd"
   expect edited("a\r\nb", "x\r") == "x\r\na\r\nb"
   expect edited("a\r\nb", down + backspace) == "ab"
+}
+
+test "the strip shows who will receive the next words" {
+  var writer = Writer.new(`a{not mac|b{stable|c}}`)
+  expect writer.press("\t")
+    .contains("Windows ●stable ●beta  Mac ●stable ●beta  Linux ●stable ●beta")
+  inside = writer.press(end_key)
+  expect inside.contains("Windows ●stable ○beta  Mac ○stable ○beta  Linux ●stable ○beta")
+  expect inside.contains("In not mac › stable")
+  expect writer.press(restrict)
+    .contains("Windows ●stable ○beta  Mac ○stable ○beta  Linux ○stable ○beta")
+}
+
+test "a narrow strip still has all six lamps" {
+  var writer = Writer.new(`{beta|a}`, size: (32, 8))
+  expect writer.press("").contains("Win ○s ●b Mac ○s ●b Lin ○s ●b")
+}
+
+test "Ctrl-R goes out of a passage and into its neighbor, but never into a hidden one" {
+  notes = `{windows|a}{stable|b}{mac|c}`
+  expect edited(notes, "\t" + right + in_or_out + "x") == `{windows|a}x{stable|b}{mac|c}`
+  expect edited(notes, "\t" + right + in_or_out.repeat(2) + "x") == `{windows|a}{stable|xb}{mac|c}`
+  expect edited(notes, "\t" + right.repeat(2) + in_or_out.repeat(2) + "x")
+    == `{windows|a}{stable|bx}{mac|c}`
+}
+
+test "the text behind a tick is previewed" {
+  var writer = Writer.new("a\{mac|one\ntwo}")
+  expect writer.press("\t" + right).contains("Hidden here: one↵two")
+}
+
+test "a restricted edit forks shared text, and typing is shared again afterward" {
+  expect edited("ab", "\t" + restrict + end_key + backspace + "x" + restrict + "y")
+    == `a{windows stable|x}y{not windows stable|b}`
+}
+
+test "the restriction needs an audience, and lasts through a tour of the views" {
+  var writer = Writer.new("")
+  expect writer.press(restrict).contains("first press Tab")
+  expect writer.press("\t" + restrict + "\t".repeat(7)).contains("ONLY THIS VIEW")
 }
