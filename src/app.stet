@@ -1,6 +1,7 @@
 // The state of the interface around the editor.
 import ./document { Cell }
 import ./editor { Direction, Editor }
+import ./history { Travel }
 import ./layout { Excerpt, Page }
 import ./motion { Motion, moved }
 
@@ -62,4 +63,8 @@ pub fn App.toggle_restriction(edit self) {
   } else {
     @editor.toggle_restriction()
   }
+}
+
+pub fn App.travel(edit self, travel: Travel) {
+  @editor.travel(travel) catch refusal { @notice = refusal.message }
 }

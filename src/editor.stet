@@ -5,6 +5,7 @@ import ./caret { Caret, hidden_end, nestings_at, usual_caret }
 import ./document { Cell, Span, cells_of }
 import ./edits
 import ./glyphs
+import ./history { Change, History, Travel }
 import ./lens { Lens }
 import ./nesting { Nesting }
 
@@ -18,11 +19,18 @@ pub type Editor {
   pub readonly caret: Caret,
   // The other end of the selection.
   anchor: Size? = none,
+  history: History,
+}
+
+pub table Refusal | message: Str {
+  nothing_to_undo | "There's nothing to undo."
+  nothing_to_redo | "There's nothing to redo."
+  affects_others  | "That could change what other audiences receive. Ctrl-O lifts the restriction."
 }
 
 pub fn Editor.new(take cells: List<Cell>) -> Editor {
   caret = usual_caret(cells, 0, :everything)
-  Editor { cells: Frozen.of(cells), caret }
+  Editor { cells: Frozen.of(cells), caret, history: History.new() }
 }
 
 pub fn Editor.lens(self) -> Lens {
@@ -93,11 +101,41 @@ pub fn Editor.type_text(edit self, text: Str) {
   @replace(@typing_span(), cells_of(text, nesting), nesting)
 }
 
-// Every change to the text comes through here. It leaves the caret after what was added.
+// Leaves the caret after what was added.
 fn Editor.replace(edit self, span: Span, added: [Cell], take nesting: Nesting) {
   lens = @lens()
-  @cells = Frozen.of(edits.inserted(edits.deleted(@cells, span, lens), span.start, added, lens))
-  @move_to(Caret { at: span.start + added.size, nesting })
+  edited = edits.inserted(edits.deleted(@cells, span, lens), span.start, added, lens)
+  @commit(edited, span, Caret { at: span.start + added.size, nesting })
+}
+
+// Every edit comes through here. `edited` is the new notes, which differ only within `span`.
+fn Editor.commit(edit self, take edited: List<Cell>, span: Span, take caret: Caret) {
+  change = Change {
+    at: span.start,
+    removed: copy @cells[span.start..span.end],
+    added: copy edited[span.start..edited.size - (@cells.size - span.end)],
+    lens: @lens(),
+    caret_before: @caret,
+    caret_after: caret,
+  }
+
+  if change.added != change.removed { @history.record(change) }
+
+  @cells = Frozen.of(edited)
+  @move_to(caret)
+}
+
+// Undoes or redoes an edit, and goes to the view in which it was made, so that the writer sees what
+// has changed.
+pub fn Editor.travel(edit self, travel: Travel) {
+  change = @history.next(travel)
+    else fail if travel is :undo { Refusal.nothing_to_undo } else { Refusal.nothing_to_redo }
+  if @lens() is :restricted(_) and change.lens != @lens() { fail Refusal.affects_others }
+
+  @history.advance(travel)
+  @cells = Frozen.of(change.applied_to(@cells))
+  @viewer = change.lens.viewer()
+  @move_to(change.caret_after)
 }
 
 pub type Direction = backward | forward

@@ -14,7 +14,7 @@ pub fn show(edit app: App) {
   ui.separator()
   strip.show(app.editor.recipients())
   status_line(app)
-  ui.label(" Tab view  ^O only this view  ^R in/out  ^Q quit", style: Style { dim: true })
+  ui.label(" Tab view  ^O only this view  ^R in/out  ^Z undo  ^Q quit", style: Style { dim: true })
 }
 
 fn title_bar(app: App) {

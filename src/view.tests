@@ -9,6 +9,8 @@ const delete = "\x1b[3~"
 const select_all = "\x01"
 const restrict = "\x0f"
 const in_or_out = "\x12"
+const undo = "\x1a"
+const redo = "\x19"
 const end_key = "\x1b[F"
 const shift_right = "\x1b[1;2C"
 const page_down = "\x1b[6~"
@@ -148,4 +150,25 @@ test "the restriction needs an audience, and lasts through a tour of the views" 
   var writer = Writer.new("")
   expect writer.press(restrict).contains("first press Tab")
   expect writer.press("\t" + restrict + "\t".repeat(7)).contains("ONLY THIS VIEW")
+}
+
+test "typing is undone a word at a time, and can be redone" {
+  expect edited("", "one two" + undo) == "one"
+  expect edited("", "one two" + undo.repeat(3) + redo) == "one"
+  expect edited("", "one two" + undo + "!" + redo) == "one!"
+}
+
+test "undo goes back to the view in which the edit was made" {
+  var writer = Writer.new(`{windows|a}`)
+  screen = writer.press("\t" + delete + "\t\t" + undo)
+  expect screen.contains("‹ Windows stable ›") and writer.notes() == `{windows|a}`
+}
+
+test "while edits are restricted, only that audience's can be undone" {
+  var writer = Writer.new("")
+  expect writer.press("\tshared" + restrict + "mine" + undo + undo)
+    .contains("lifts the restriction")
+  expect writer.notes() == "shared"
+  _ = writer.press(restrict + undo)
+  expect writer.notes() == ""
 }
