@@ -1,15 +1,22 @@
 // The state of the interface around the editor.
-import ./document { Cell }
 import ./editor { Direction, Editor }
 import ./history { Travel }
 import ./layout { Excerpt, Page }
+import ./markup
 import ./motion { Motion, moved }
 
 // The room that the text has on the screen.
 pub data Area { columns: Size, rows: Size } where rows > 0
 
+pub type Dialog = confirm_quit | confirm_overwrite(then_quit: Bool)
+
+// Work that needs files. It's done as soon as the key has been handled.
+pub type Request = save(then_quit: Bool) | overwrite(then_quit: Bool)
+
 pub data App {
   file_name: Text,
+  // What the file held when it was last read or saved.
+  saved_text: Frozen<Text>,
   editor: Editor,
   // A position in the first row on the screen.
   top: Size = 0,
@@ -19,12 +26,19 @@ pub data App {
   line_break: Text,
   // Shown until the next key.
   notice: Text = "",
+  dialog: Dialog? = none,
+  request: Request? = none,
+  has_quit: Bool = false,
 }
 
-pub fn App.new(file_name: Str, take cells: List<Cell>) -> App {
-  first_break = cells.find_where(cell => cell.char == '\n')
-  has_returns = first_break is some(at) and cells.get(at - 1)?.char == '\r'
-  App { file_name, editor: Editor.new(cells), line_break: if has_returns { "\r\n" } else { "\n" } }
+pub fn App.new(file_name: Str, text: Str) -> App {
+  (first_line, _) = text.cut('\n')
+  App {
+    file_name,
+    saved_text: Frozen.of(Text(text)),
+    editor: Editor.new(markup.parse(text)),
+    line_break: if first_line.ends_with("\r") { "\r\n" } else { "\n" },
+  }
 }
 
 pub fn App.page(self, area: Area) -> Page {
@@ -67,4 +81,8 @@ pub fn App.toggle_restriction(edit self) {
 
 pub fn App.travel(edit self, travel: Travel) {
   @editor.travel(travel) catch refusal { @notice = refusal.message }
+}
+
+pub fn App.ask_to_quit(edit self) {
+  if @editor.is_modified { @dialog = :confirm_quit } else { @has_quit = true }
 }

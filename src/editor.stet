@@ -20,6 +20,8 @@ pub type Editor {
   // The other end of the selection.
   anchor: Size? = none,
   history: History,
+  saved_cells: Frozen<List<Cell>>,
+  pub readonly is_modified: Bool = false,
 }
 
 pub table Refusal | message: Str {
@@ -30,8 +32,17 @@ pub table Refusal | message: Str {
 
 pub fn Editor.new(take cells: List<Cell>) -> Editor {
   caret = usual_caret(cells, 0, :everything)
-  Editor { cells: Frozen.of(cells), caret, history: History.new() }
+  shared = Frozen.of(cells)
+  Editor { cells: shared, caret, history: History.new(), saved_cells: shared }
 }
+
+// What follows from the cells is worked out here, since the screen is drawn far more often.
+fn Editor.set_cells(edit self, take cells: List<Cell>) {
+  @cells = Frozen.of(cells)
+  @is_modified = @cells != @saved_cells
+}
+
+pub fn Editor.mark_saved(edit self) { (@saved_cells, @is_modified) = (@cells, false) }
 
 pub fn Editor.lens(self) -> Lens {
   viewer = @viewer else return :everything
@@ -121,7 +132,7 @@ fn Editor.commit(edit self, take edited: List<Cell>, span: Span, take caret: Car
 
   if change.added != change.removed { @history.record(change) }
 
-  @cells = Frozen.of(edited)
+  @set_cells(edited)
   @move_to(caret)
 }
 
@@ -133,7 +144,7 @@ pub fn Editor.travel(edit self, travel: Travel) {
   if @lens() is :restricted(_) and change.lens != @lens() { fail Refusal.affects_others }
 
   @history.advance(travel)
-  @cells = Frozen.of(change.applied_to(@cells))
+  @set_cells(change.applied_to(@cells))
   @viewer = change.lens.viewer()
   @move_to(change.caret_after)
 }

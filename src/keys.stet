@@ -1,5 +1,4 @@
 // What each key does in the text.
-import extra/term_ui as ui
 import extra/tui { Event, Key }
 import ./app { App, Area }
 import ./motion { Motion }
@@ -38,7 +37,8 @@ pub fn handle(edit app: App, event: Event, area: Area) -> Bool {
     :key(:char('r'), :ctrl) => app.editor.cycle_nesting()
     :key(:char('z'), :ctrl) => app.travel(:undo)
     :key(:char('y'), :ctrl) => app.travel(:redo)
-    :key(:char('q'), :ctrl) => ui.quit()
+    :key(:char('s'), :ctrl) => app.request = :save(then_quit: false)
+    :key(:char('q' | 'c'), :ctrl) => app.ask_to_quit()
     else => return false
   }
 

@@ -9,7 +9,8 @@ import system { unquoted_line }
 import terminal
 import extra/term_ui as ui
 import ./app { App }
-import ./markup
+import ./requests { Places }
+import ./storage
 import ./view
 
 // Edits release notes whose passages depend on the platform and the channel.
@@ -20,24 +21,34 @@ Options is cli.Cli { file as "FILE" }
 // How long the program has to finish after a signal such as SIGTERM.
 const time_to_stop = 5s
 
-// A file that doesn't exist yet is empty.
 fn open(file: cli.File) -> App {
-  text = io.read_text(file.path()) catch io.Error { reason: :missing, .. } { "" }
   (before_slash, after_slash) = file.text().cut_last('/')
-  App.new(after_slash else before_slash, markup.parse(text))
+  App.new(after_slash else before_slash, storage.read(file.path()))
 }
 
 // Takes over the terminal, runs the view until it ends, and then puts the terminal back.
-fn run_on_screen(edit app: App) -> ui.Ending {
+fn run_on_screen(edit app: App, places: Places) -> ui.Ending {
   (ending, received) = terminal.full_screen(time_to_stop, screen => with ScreenIo = screen.io() {
     ui.run(edit app, (edit draft, edit provider) => with ui.View = edit provider {
       view.show(edit draft)
+      requests.serve(edit draft, places)
+      if draft.has_quit { ui.quit() }
     })
   })
 
   // If a signal stopped the program, it exits by that signal once main has returned.
   if received is some(signal) { Signals.exit_with_signal(signal) }
   ending
+}
+
+fn rescue_unsaved(app: App) {
+  if not app.editor.is_modified { return }
+
+  name = storage.rescue(app.file_name, app.editor.cells) catch e {
+    return Log.line("variants: your unsaved changes couldn't be rescued: {e}")
+  }
+
+  Log.line("variants: your unsaved changes are in {name}")
 }
 
 fn main() -> u8 {
@@ -52,12 +63,13 @@ fn main() -> u8 {
     }
   }
 
-  ending = run_on_screen(edit app) catch e {
+  ending = run_on_screen(edit app, Places { notes: options.file.path() }) catch e {
+    rescue_unsaved(app)
     return io.report(1, "variants: can't use the terminal: {e}")
   }
 
-  match ending {
-    :quit => 0
-    :interrupted => 130  // as a shell reports Ctrl-C
-  }
+  if ending is :quit { return 0 }
+
+  rescue_unsaved(app)
+  130  // as a shell reports an interruption
 }

@@ -28,11 +28,41 @@ test "a mistake in the file is reported with its place" {
   expect Log.lines.any(line => line.contains("notes.md:2:2: expected a condition"))
 }
 
-test "the terminal is put back after SIGTERM" {
+test "Ctrl-S saves, and makes the file if it's new" {
   run_as_written()
-  Signals.after(1s, :term)
+  Stdin.after(1s, "\t\x0fa\{\x13\x11")
+  expect main() == 0 and Fs.files["notes.md"] == `{windows stable|a\{}`
+}
+
+test "quitting asks about unsaved changes" {
+  run_as_written()
+  write_notes("old")
+  (answer, saved) = each(("s", "new old"), ("d", "old"), ("\x03!\x03s", "new !old"))
+  Stdin.after(1s, "new \x11{answer}")
+  expect main() == 0 and Fs.files["notes.md"] == saved and Fs.files.size == 1
+}
+
+test "a save that fails says so, and doesn't quit" {
+  run_as_written()
+  write_notes("old")
+  Fs.free_bytes = 0
+  started = Clock.monotonic()
+  Stdin.after(1s, "new\x11s")
+  Stdin.after(2s, "\x11d")
+  expect main() == 0 and Fs.files["notes.md"] == "old"
+  expect Stdout.out.contains("saved:") and Clock.monotonic() - started >= 2s
+}
+
+test "after SIGTERM, the terminal is put back and unsaved changes are rescued" {
+  run_as_written()
+  write_notes("old")
+  Fs.files["notes.md.rescued-1"] = copy "earlier".bytes
+  Stdin.after(1s, "new ")
+  Signals.after(2s, :term)
   _ = main()
   expect Terminal.mode is :normal and Signals.exit_signal == :term
+  expect Fs.files["notes.md"] == "old" and Fs.files["notes.md.rescued-1"] == "earlier"
+  expect Fs.files["notes.md.rescued-2"] == "new old"
 }
 
 test "it says so if there's no terminal" {

@@ -3,6 +3,7 @@ import extra/term_ui as ui
 import extra/tui { Frame, Style }
 import ./app { App, Area }
 import ./audience { everyone }
+import ./dialogs
 import ./document { Span }
 import ./glyphs { Glyph }
 import ./keys
@@ -14,7 +15,11 @@ pub fn show(edit app: App) {
   ui.separator()
   strip.show(app.editor.recipients())
   status_line(app)
-  ui.label(" Tab view  ^O only this view  ^R in/out  ^Z undo  ^Q quit", style: Style { dim: true })
+  ui.label(" Tab view  ^O only this view  ^R in/out  ^Z undo  ^S save  ^Q quit", style: Style {
+    dim: true,
+  })
+
+  if copy app.dialog is some(dialog) { dialogs.show(edit app, dialog) }
 }
 
 fn title_bar(app: App) {
@@ -24,7 +29,7 @@ fn title_bar(app: App) {
   ui.row(gap: 2, padding: (1, 0), style: style, () => {
     ui.label("‹ {viewer} ›", style: Style { bold: true }, width: :fixed(18))
     ui.label(if is_restricted { "ONLY THIS VIEW" } else { "shared edits" }, width: :fixed(14))
-    ui.label(app.file_name, width: :fill)
+    ui.label("{app.file_name}{if app.editor.is_modified { "*" } else { "" }}", width: :fill)
   })
 }
 

@@ -18,10 +18,7 @@ const page_down = "\x1b[6~"
 type Writer { app: App, session: ui.Session }
 
 fn Writer.new(notes: Str, size: (Int, Int) = (80, 12)) -> Writer {
-  var writer = Writer {
-    app: App.new("notes.md", markup.parse(notes)),
-    session: ui.Session.new(size),
-  }
+  var writer = Writer { app: App.new("notes.md", notes), session: ui.Session.new(size) }
 
   _ = writer.frame()
   writer

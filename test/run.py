@@ -8,5 +8,13 @@ Path("notes.md").write_text("New {mac|Dock}{not mac|taskbar} icon\n")
 program = Program("notes.md")
 program.press("", until="All text")
 program.press("\t", until="Windows stable")
-program.press("\x11")
+program.press("\x0fHello! \x13", until="Saved.")
+assert Path("notes.md").read_text().startswith("{windows stable|Hello! }New {mac|Dock}")
+
+# A change that another program made is only replaced if the writer says so.
+Path("notes.md").write_text("someone else's")
+program.press("\x13", until="elsewhere")
+assert Path("notes.md").read_text() == "someone else's"
+program.press("o\x11")
 assert program.wait() == 0
+assert Path("notes.md").read_text().startswith("{windows stable|Hello! }")

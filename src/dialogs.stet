@@ -1,0 +1,38 @@
+// The boxes that ask the writer something. While one is open, it gets all the keys.
+import extra/term_ui as ui
+import ./app { App, Dialog }
+
+pub fn show(edit app: App, dialog: Dialog) {
+  match dialog {
+    :confirm_quit => confirm_quit(edit app)
+    :confirm_overwrite(then_quit) => confirm_overwrite(edit app, then_quit)
+  }
+}
+
+// Draws a dialog, which closes when `content` returns true or the writer cancels.
+fn box(edit app: App, title: Str, content: fn(edit App) -> Bool) {
+  ui.dialog(title, title, width: :fixed(66), () => {
+    is_done = content(edit app)
+    is_canceled = ui.is_pressed(:escape, help: "back") or ui.is_pressed(:char('c'), mods: :ctrl)
+    if is_done or is_canceled { app.dialog = none }
+    ui.label("")
+    ui.key_help()
+  })
+}
+
+fn confirm_quit(edit app: App) {
+  box(edit app, "Unsaved changes", (edit current) => {
+    ui.text("{current.file_name} has changes that aren't saved.")
+    if ui.is_pressed(:char('s'), help: "save and quit") { current.request = :save(then_quit: true) }
+    if ui.is_pressed(:char('d'), help: "discard them") { current.has_quit = true }
+    current.request is not none
+  })
+}
+
+fn confirm_overwrite(edit app: App, then_quit: Bool) {
+  box(edit app, "Changed elsewhere", (edit current) => {
+    ui.text("Another program has changed {current.file_name}. Saving would replace its changes.")
+    if ui.is_pressed(:char('o'), help: "overwrite it") { current.request = :overwrite(then_quit) }
+    current.request is not none
+  })
+}

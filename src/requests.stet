@@ -1,0 +1,32 @@
+// Does the work with files that the writer has asked for.
+import io
+import ./app { App }
+import ./markup
+import ./storage
+
+pub data Places { notes: Path }
+
+pub fn serve(edit app: App, places: Places) {
+  match app.request.take() else return {
+    :save(then_quit) => save(edit app, places, then_quit, overwrites: false)
+    :overwrite(then_quit) => save(edit app, places, then_quit, overwrites: true)
+  }
+}
+
+fn save(edit app: App, places: Places, then_quit: Bool, overwrites: Bool) {
+  text = markup.format(app.editor.cells)
+  expected: Str? = if overwrites { none } else { app.saved_text.value }
+  storage.save(places.notes, text, expected) catch e {
+    match e {
+      storage.ChangedElsewhere(_) => app.dialog = :confirm_overwrite(then_quit)
+      io.Error(problem) => app.notice = "Not saved: {problem}"
+    }
+
+    return
+  }
+
+  app.saved_text = Frozen.of(text)
+  app.editor.mark_saved()
+  app.notice = "Saved."
+  app.has_quit = then_quit
+}
