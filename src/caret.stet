@@ -28,6 +28,14 @@ pub fn usual_caret(cells: [Cell], at: Size, lens: Lens) -> Caret {
   Caret { at, nesting }
 }
 
+// Returns a caret that suits the lens. If this one's place is hidden, that's past the tick, so that
+// typing can't land in the middle of another audience's words.
+pub fn shown_caret(cells: [Cell], caret: Caret, lens: Lens) -> Caret {
+  follows_hidden = caret.at > 0 and not lens.shows(cells[caret.at - 1].nesting)
+  if lens.shows(caret.nesting) and not follows_hidden { return caret }
+  usual_caret(cells, hidden_end(cells, caret.at, lens), lens)
+}
+
 // Returns the end of the hidden text that starts here, which is `start` if there's none.
 pub fn hidden_end(cells: [Cell], start: Size, lens: Lens) -> Size {
   start + (cells[start..].find_where(cell => lens.shows(cell.nesting)) else cells.size - start)

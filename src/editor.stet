@@ -1,13 +1,14 @@
 // The notes that are being edited, and what the writer can do to them. This module knows nothing
 // about keys or the screen.
 import ./audience { Audience, Audiences }
-import ./caret { Caret, hidden_end, nestings_at, usual_caret }
+import ./caret { Caret, hidden_end, nestings_at, shown_caret, usual_caret }
 import ./document { Cell, Span, cells_of }
 import ./edits
 import ./glyphs
 import ./history { Change, History, Travel }
 import ./lens { Lens }
 import ./nesting { Nesting }
+import ./passages
 
 // The cells are shared, because the whole state is copied at each key.
 pub type Editor {
@@ -27,6 +28,7 @@ pub type Editor {
 pub table Refusal | message: Str {
   nothing_to_undo | "There's nothing to undo."
   nothing_to_redo | "There's nothing to redo."
+  no_passage      | "The cursor isn't in a passage. Ctrl-T makes one."
   affects_others  | "That could change what other audiences receive. Ctrl-O lifts the restriction."
 }
 
@@ -76,16 +78,9 @@ pub fn Editor.cycle_nesting(edit self) {
   @move_to(Caret { at: @caret.at, nesting: choices[next] })
 }
 
-// If the caret's place becomes hidden, it moves past the tick, so that typing can't land in the
-// middle of another audience's words.
 pub fn Editor.view_as(edit self, viewer: Audience?) {
   @viewer = viewer
-  @anchor = none
-  lens = @lens()
-  follows_hidden = @caret.at > 0 and not lens.shows(@cells[@caret.at - 1].nesting)
-  if follows_hidden or not lens.shows(@caret.nesting) {
-    @caret = usual_caret(@cells, hidden_end(@cells, @caret.at, lens), lens)
-  }
+  @move_to(shown_caret(@cells, @caret, @lens()))
 }
 
 // Steps through the views, which are everything and then each audience.
@@ -172,4 +167,44 @@ pub fn Editor.delete(edit self, direction: Direction) {
   nesting = if direction is :backward { @cells[span.start].nesting } else { @caret.nesting }
   @replace(span, [], nesting)
   if had_selection { @caret = usual_caret(@cells, span.start, @lens()) }
+}
+
+// Says why the writer can't tag a new passage now, if she can't. A tag is there to change what
+// several audiences receive, so it has no place in a restricted edit.
+pub fn Editor.tag_refusal(self) -> Refusal? {
+  if @lens() is :restricted(_) { :affects_others } else { none }
+}
+
+pub fn Editor.retag_refusal(self) -> Refusal? {
+  if @typing_nesting().depth() == 0 { :no_passage } else { @tag_refusal() }
+}
+
+// Makes the selection a passage. With no selection, it starts one for the next words.
+pub fn Editor.tag(edit self, condition: Audiences) {
+  if @tag_refusal() is some(refusal) { fail refusal }
+
+  outer = @typing_nesting()
+  caret = Caret { at: @typing_span().end, nesting: outer.with_inserted(outer.depth(), condition) }
+  if @selection() is some(span) {
+    edited = passages.tagged(@cells, span, outer.depth(), condition, @lens())
+    @commit(edited, span, shown_caret(edited, caret, @lens()))
+  } else {
+    // She has to see what she's about to type.
+    if not @lens().shows(caret.nesting) { @viewer = none }
+    @move_to(caret)
+  }
+}
+
+// Changes the condition of the innermost passage that the caret or the selection is in.
+pub fn Editor.retag(edit self, condition: Audiences) {
+  if @retag_refusal() is some(refusal) { fail refusal }
+
+  nesting = @typing_nesting()
+  depth = nesting.depth() - 1
+  selected = @typing_span()
+  at = hidden_end(@cells[..selected.end], selected.start, @lens())
+  span = passages.passage_at(@cells, at, nesting)
+  edited = passages.retagged(@cells, span, depth, condition)
+  caret = Caret { at, nesting: nesting.with_replaced(depth, condition) }
+  @commit(edited, span, shown_caret(edited, caret, @lens()))
 }

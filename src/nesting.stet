@@ -1,5 +1,5 @@
 // The conditions around one place in the notes.
-import ./audience { Audience, Audiences }
+import ./audience { Audience, Audiences, everyone }
 
 // The conditions of the passages that enclose a place, outermost first. Many characters have the
 // same nesting, so they share the list.
@@ -43,6 +43,25 @@ pub fn Nesting.narrowed(self, condition: Audiences) -> Nesting {
   conditions.push(condition)
   Nesting.of(conditions)
 }
+
+pub fn Nesting.with_inserted(self, depth: Size, condition: Audiences) -> Nesting {
+  claim every audience: Audience {
+    result.reaches(audience) == (@reaches(audience) and condition.has(audience))
+  }
+
+  var conditions = copy @conditions.value
+  if condition != everyone { conditions.insert(depth, condition) }
+  Nesting.of(conditions)
+}
+
+// A condition that holds for everyone isn't kept, so that's how a passage's tag is removed.
+pub fn Nesting.with_replaced(self, depth: Size, condition: Audiences) -> Nesting {
+  var conditions = copy @conditions.value
+  if condition == everyone { conditions.remove(depth) } else { conditions[depth] = condition }
+  Nesting.of(conditions)
+}
+
+pub fn Nesting.is_within(self, outer: Nesting) -> Bool { @shared_depth(outer) == outer.depth() }
 
 // Returns the nesting of the enclosing passage at this depth.
 pub fn Nesting.outer(self, depth: Size) -> Nesting { Nesting.of(copy @conditions[..depth]) }
