@@ -1,14 +1,16 @@
 // The state of the interface around the editor.
+import ./audience { nobody }
 import ./editor { Direction, Editor }
 import ./history { Travel }
 import ./layout { Excerpt, Page }
 import ./markup
 import ./motion { Motion, moved }
+import ./picker { Picker }
 
 // The room that the text has on the screen.
 pub data Area { columns: Size, rows: Size } where rows > 0
 
-pub type Dialog = confirm_quit | confirm_overwrite(then_quit: Bool)
+pub type Dialog = confirm_quit | confirm_overwrite(then_quit: Bool) | pick(Picker)
 
 // Work that needs files. It's done as soon as the key has been handled.
 pub type Request = save(then_quit: Bool) | overwrite(then_quit: Bool)
@@ -85,4 +87,26 @@ pub fn App.travel(edit self, travel: Travel) {
 
 pub fn App.ask_to_quit(edit self) {
   if @editor.is_modified { @dialog = :confirm_quit } else { @has_quit = true }
+}
+
+pub fn App.start_tag(edit self) {
+  if @editor.tag_refusal() is some(refusal) { return @notice.add(refusal.message) }
+  @dialog = :pick(Picker { is_new: true, outer: @editor.typing_nesting(), chosen: nobody })
+}
+
+pub fn App.start_retag(edit self) {
+  if @editor.retag_refusal() is some(refusal) { return @notice.add(refusal.message) }
+
+  nesting = @editor.typing_nesting()
+  depth = nesting.depth() - 1
+  @dialog =
+    :pick(Picker { is_new: false, outer: nesting.outer(depth), chosen: nesting.conditions[depth] })
+}
+
+pub fn App.finish_tag(edit self, picked: Picker) {
+  {
+    if picked.is_new { @editor.tag(picked.chosen) } else { @editor.retag(picked.chosen) }
+  } catch refusal {
+    @notice = refusal.message
+  }
 }

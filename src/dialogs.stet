@@ -1,11 +1,13 @@
 // The boxes that ask the writer something. While one is open, it gets all the keys.
 import extra/term_ui as ui
 import ./app { App, Dialog }
+import ./picker { Picker }
 
 pub fn show(edit app: App, dialog: Dialog) {
   match dialog {
     :confirm_quit => confirm_quit(edit app)
     :confirm_overwrite(then_quit) => confirm_overwrite(edit app, then_quit)
+    :pick(choice) => pick_condition(edit app, choice)
   }
 }
 
@@ -34,5 +36,15 @@ fn confirm_overwrite(edit app: App, then_quit: Bool) {
     ui.text("Another program has changed {current.file_name}. Saving would replace its changes.")
     if ui.is_pressed(:char('o'), help: "overwrite it") { current.request = :overwrite(then_quit) }
     current.request is not none
+  })
+}
+
+fn pick_condition(edit app: App, take choice: Picker) {
+  title = if choice.is_new { "Who is this passage for?" } else { "Change who this passage is for" }
+  box(edit app, title, (edit current) => {
+    is_accepted = picker.show(edit choice)
+    current.dialog = :pick(choice)
+    if is_accepted { current.finish_tag(choice) }
+    is_accepted
   })
 }

@@ -35,6 +35,8 @@ pub fn handle(edit app: App, event: Event, area: Area) -> Bool {
     :key(:tab, :shift) => app.editor.cycle_view(-1)
     :key(:char('o'), :ctrl) => app.toggle_restriction()
     :key(:char('r'), :ctrl) => app.editor.cycle_nesting()
+    :key(:char('t'), :ctrl) => app.start_tag()
+    :key(:char('p'), :ctrl) => app.start_retag()
     :key(:char('z'), :ctrl) => app.travel(:undo)
     :key(:char('y'), :ctrl) => app.travel(:redo)
     :key(:char('s'), :ctrl) => app.request = :save(then_quit: false)

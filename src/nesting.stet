@@ -75,3 +75,8 @@ pub fn Nesting.shared_depth(self, other: Nesting) -> Size {
 
   depth
 }
+
+// Spells the conditions, as in "mac › beta".
+pub fn Nesting.spelling(self) -> Text {
+  @conditions.map(condition => condition.spelling()).join(" › ")
+}

@@ -42,7 +42,7 @@ pub fn show(recipients: Audiences) {
 
 // Says which passages the caret is in, and what's hidden if it's on a tick.
 pub fn describe_place(editor: Editor, max_chars: Size) -> Text {
-  path = editor.typing_nesting().conditions.map(condition => condition.spelling()).join(" › ")
+  path = editor.typing_nesting().spelling()
   place = if path.is_empty() { "In no passage" } else { "In {path}" }
   end = hidden_end(editor.cells, editor.caret.at, editor.lens())
   if end == editor.caret.at { return place }

@@ -15,7 +15,7 @@ pub fn show(edit app: App) {
   ui.separator()
   strip.show(app.editor.recipients())
   status_line(app)
-  ui.label(" Tab view  ^O only this view  ^R in/out  ^Z undo  ^S save  ^Q quit", style: Style {
+  ui.label(" Tab view  ^O only this view  ^T tag  ^P retag  ^S save  ^Q quit", style: Style {
     dim: true,
   })
 

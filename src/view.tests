@@ -11,6 +11,8 @@ const restrict = "\x0f"
 const in_or_out = "\x12"
 const undo = "\x1a"
 const redo = "\x19"
+const tag = "\x14"
+const retag = "\x10"
 const end_key = "\x1b[F"
 const shift_right = "\x1b[1;2C"
 const page_down = "\x1b[6~"
@@ -168,4 +170,30 @@ test "while edits are restricted, only that audience's can be undone" {
   expect writer.notes() == "shared"
   _ = writer.press(restrict + undo)
   expect writer.notes() == ""
+}
+
+test "a condition is picked by platform, by channel or one audience at a time" {
+  (picks, spelling) = each(
+    ("m", "mac"),
+    ("b", "beta"),
+    ("4", "mac beta"),
+    ("wi", "not windows"),
+    ("a6x7", "not linux beta"),
+    ("mlm", "linux"),
+    ("", "nobody"),
+  )
+  expect edited("a", select_all + tag + picks + "\r") == "\{{spelling}|a}"
+}
+
+test "the picker says who the passage would reach inside the others" {
+  var writer = Writer.new(`{mac|ab}`, size: (80, 24))
+  expect writer.press(select_all + tag + "b").contains("Reaches:   mac beta (it's inside mac)")
+  expect writer.press("bl").contains("Reaches:   nobody")
+  expect not writer.press("\x1b").contains("Reaches") and writer.notes() == `{mac|ab}`
+}
+
+test "Ctrl-P starts from the passage's condition" {
+  expect edited(`{mac|a}`, retag + "6\r") == `{mac, linux beta|a}`
+  expect edited(`{mac|a}`, retag + "a\r") == "a"
+  expect edited(`{mac|a}`, retag + "a\r" + undo) == `{mac|a}`
 }

@@ -1,0 +1,75 @@
+// The grid in which the writer chooses a passage's condition, with a key for each choice.
+import extra/term_ui as ui
+import extra/tui { Run, Style }
+import ./audience { Audience, Audiences, Channel, Platform, everyone, nobody }
+import ./nesting { Nesting }
+
+// `outer` is the passages around the one whose condition is being chosen.
+pub data Picker { is_new: Bool, outer: Nesting, chosen: Audiences }
+
+// A digit stands for one audience, and an initial for a whole platform or channel.
+fn group_for_key(key: Char) -> Audiences? {
+  if key.to_digit(10) is some(digit) { return Audiences.only(try Audience.all.get(Int(digit) - 1)) }
+  if key == 'a' { return everyone }
+
+  Platform.all.first_where(each => each.name.starts_with("{key}")).map(each => Audiences.on(each))
+    else Channel.all
+      .first_where(each => each.name.starts_with("{key}"))
+      .map(each => Audiences.of(each))
+}
+
+// Adds the key's group, or removes it if all of it is there. Returns false for any other key.
+fn Picker.press(edit self, key: Char) -> Bool {
+  if key == 'i' {
+    @chosen = @chosen.opposite()
+  } else {
+    group = group_for_key(key) else return false
+    @chosen = if @chosen.has_all(group) { @chosen.without(group) } else { @chosen.union(group) }
+  }
+
+  true
+}
+
+fn key_run(key: Str) -> Run {
+  Run { text: key, style: Style { color: :yellow, bold: true } }
+}
+
+// Shows the name with its initial picked out.
+fn named_key(name: Str, width: Size) -> List<Run> {
+  [key_run(name[..1]), Run { text: name[1..].pad_end(width - 1) }]
+}
+
+fn grid(chosen: Audiences) {
+  ui.styled_text(
+    [Run { text: " ".repeat(10) }] + Channel.all.flat_map(channel => named_key(channel.name, 10))
+  )
+  for platform in Platform.all {
+    boxes = Audience.all.filter(audience => audience.platform == platform).flat_map(audience => [
+      key_run("{Int(audience) + 1}"),
+      Run { text: (if chosen.has(audience) { " [x]" } else { " [ ]" }).pad_end(9) },
+    ])
+    ui.styled_text(named_key(platform.name, 10) + boxes)
+  }
+
+  ui.styled_text(named_key("all", 10) + named_key("invert", 10))
+}
+
+fn outcome(picker: Picker) {
+  ui.text(
+    "Condition: {if picker.chosen == everyone { "none, so there's no tag" } else { picker.chosen.spelling() }}"
+  )
+  reach = picker.outer.narrowed(picker.chosen).reach()
+  within = if picker.outer.depth() == 0 { "" } else { " (it's inside {picker.outer.spelling()})" }
+  ui.text("Reaches:   {reach.spelling()}{within}", style: Style {
+    color: if reach == nobody { :red } else { :green },
+  })
+}
+
+// Returns true when the writer accepts her choice.
+pub fn show(edit picker: Picker) -> Bool {
+  ui.on_event(event => event is :key(:char(key), :plain) and picker.press(key.lower_ascii()))
+  grid(picker.chosen)
+  ui.label("")
+  outcome(picker)
+  ui.is_pressed(:enter, help: "apply")
+}
