@@ -110,3 +110,10 @@ pub fn App.finish_tag(edit self, picked: Picker) {
     @notice = refusal.message
   }
 }
+
+pub fn App.go_to_unseen(edit self) {
+  index = @editor.go_to_unseen() else return @notice.add("Every passage reaches someone.")
+  conditions = @editor.unseen[index].nesting.spelling()
+  @notice =
+    "{index + 1} of {@editor.unseen.size}: unseen text, tagged {conditions}. Ctrl-P changes it."
+}

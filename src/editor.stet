@@ -9,6 +9,7 @@ import ./history { Change, History, Travel }
 import ./lens { Lens }
 import ./nesting { Nesting }
 import ./passages
+import ./unseen { Unseen }
 
 // The cells are shared, because the whole state is copied at each key.
 pub type Editor {
@@ -23,6 +24,7 @@ pub type Editor {
   history: History,
   saved_cells: Frozen<List<Cell>>,
   pub readonly is_modified: Bool = false,
+  pub readonly unseen: Frozen<List<Unseen>>,
 }
 
 pub table Refusal | message: Str {
@@ -35,13 +37,20 @@ pub table Refusal | message: Str {
 pub fn Editor.new(take cells: List<Cell>) -> Editor {
   caret = usual_caret(cells, 0, :everything)
   shared = Frozen.of(cells)
-  Editor { cells: shared, caret, history: History.new(), saved_cells: shared }
+  Editor {
+    cells: shared,
+    caret,
+    history: History.new(),
+    saved_cells: shared,
+    unseen: Frozen.of(unseen.find(shared)),
+  }
 }
 
 // What follows from the cells is worked out here, since the screen is drawn far more often.
 fn Editor.set_cells(edit self, take cells: List<Cell>) {
   @cells = Frozen.of(cells)
   @is_modified = @cells != @saved_cells
+  @unseen = Frozen.of(unseen.find(@cells))
 }
 
 pub fn Editor.mark_saved(edit self) { (@saved_cells, @is_modified) = (@cells, false) }
@@ -207,4 +216,16 @@ pub fn Editor.retag(edit self, condition: Audiences) {
   edited = passages.retagged(@cells, span, depth, condition)
   caret = Caret { at, nesting: nesting.with_replaced(depth, condition) }
   @commit(edited, span, shown_caret(edited, caret, @lens()))
+}
+
+// Goes into the next passage that nobody would see, and returns its index, or none if there are
+// none.
+pub fn Editor.go_to_unseen(edit self) -> Size? {
+  if @unseen.is_empty() { return none }
+
+  carets = @unseen.map(passage => Caret { at: passage.span.start, nesting: passage.nesting })
+  next = carets.find_where(caret => caret.at >= @caret.at and caret != @caret) else 0
+  @viewer = none
+  @move_to(carets[next])
+  next
 }

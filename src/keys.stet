@@ -37,6 +37,7 @@ pub fn handle(edit app: App, event: Event, area: Area) -> Bool {
     :key(:char('r'), :ctrl) => app.editor.cycle_nesting()
     :key(:char('t'), :ctrl) => app.start_tag()
     :key(:char('p'), :ctrl) => app.start_retag()
+    :key(:char('n'), :ctrl) => app.go_to_unseen()
     :key(:char('z'), :ctrl) => app.travel(:undo)
     :key(:char('y'), :ctrl) => app.travel(:redo)
     :key(:char('s'), :ctrl) => app.request = :save(then_quit: false)

@@ -2,7 +2,7 @@
 import extra/term_ui as ui
 import extra/tui { Frame, Style }
 import ./app { App, Area }
-import ./audience { everyone }
+import ./audience { everyone, nobody }
 import ./dialogs
 import ./document { Span }
 import ./glyphs { Glyph }
@@ -30,6 +30,10 @@ fn title_bar(app: App) {
     ui.label("‹ {viewer} ›", style: Style { bold: true }, width: :fixed(18))
     ui.label(if is_restricted { "ONLY THIS VIEW" } else { "shared edits" }, width: :fixed(14))
     ui.label("{app.file_name}{if app.editor.is_modified { "*" } else { "" }}", width: :fill)
+    if not app.editor.unseen.is_empty() {
+      warning = " {app.editor.unseen.size.with_noun("passage", "passages")} for nobody (^N) "
+      ui.label(warning, style: Style { background: :red, bold: true })
+    }
   })
 }
 
@@ -79,6 +83,10 @@ fn style_of(glyph: Glyph) -> Style {
   if glyph.kind is :tick { return Style { color: :yellow, bold: true } }
 
   reach = glyph.nesting.reach()
+  if reach == nobody {
+    return Style { color: :red, strike: glyph.kind is :letter | :space }
+  }
+
   Style {
     color: if reach == everyone { :usual } else if reach.count() == 1 { :magenta } else { :cyan },
     dim: glyph.kind is :marker | :line_break,

@@ -13,6 +13,7 @@ const undo = "\x1a"
 const redo = "\x19"
 const tag = "\x14"
 const retag = "\x10"
+const next_unseen = "\x0e"
 const end_key = "\x1b[F"
 const shift_right = "\x1b[1;2C"
 const page_down = "\x1b[6~"
@@ -196,4 +197,19 @@ test "Ctrl-P starts from the passage's condition" {
   expect edited(`{mac|a}`, retag + "6\r") == `{mac, linux beta|a}`
   expect edited(`{mac|a}`, retag + "a\r") == "a"
   expect edited(`{mac|a}`, retag + "a\r" + undo) == `{mac|a}`
+}
+
+test "passages for nobody are counted in every view, and Ctrl-N visits each" {
+  var writer = Writer.new(`{nobody|a} {mac|b{linux|c}}`)
+  expect writer.press("\t").contains("2 passages for nobody")
+
+  // The caret is now past the first one's tick, so it comes to that by wrapping around.
+  expect writer.press(next_unseen.repeat(2)).contains("1 of 2: unseen text, tagged nobody")
+  second = writer.press(next_unseen)
+  expect second.contains("‹ All text ›")
+    and second.contains("2 of 2: unseen text, tagged mac › linux")
+  expect writer.press(retag + "lb\r").contains("1 passage for nobody")
+  expect writer.notes() == `{nobody|a} {mac|b{beta|c}}`
+  expect not writer.press(next_unseen + delete).contains("for nobody")
+  expect writer.press(next_unseen).contains("Every passage reaches someone.")
 }
