@@ -13,7 +13,7 @@ pub data Area { columns: Size, rows: Size } where rows > 0
 pub type Dialog = confirm_quit | confirm_overwrite(then_quit: Bool) | pick(Picker)
 
 // Work that needs files. It's done as soon as the key has been handled.
-pub type Request = save(then_quit: Bool) | overwrite(then_quit: Bool)
+pub type Request = save(then_quit: Bool) | overwrite(then_quit: Bool) | export
 
 pub data App {
   file_name: Text,

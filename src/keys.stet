@@ -40,6 +40,7 @@ pub fn handle(edit app: App, event: Event, area: Area) -> Bool {
     :key(:char('n'), :ctrl) => app.go_to_unseen()
     :key(:char('z'), :ctrl) => app.travel(:undo)
     :key(:char('y'), :ctrl) => app.travel(:redo)
+    :key(:char('e'), :ctrl) => app.request = :export
     :key(:char('s'), :ctrl) => app.request = :save(then_quit: false)
     :key(:char('q' | 'c'), :ctrl) => app.ask_to_quit()
     else => return false

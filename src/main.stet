@@ -1,4 +1,4 @@
-// variants FILE
+// variants FILE [--out FOLDER]
 //
 // Edits one set of release notes for several platforms and channels.
 import cli
@@ -14,9 +14,12 @@ import ./storage
 import ./view
 
 // Edits release notes whose passages depend on the platform and the channel.
-data Options { file: cli.File }
+data Options {
+  file: cli.File,
+  out: cli.File?,  // the folder to export to (default: exports)
+}
 
-Options is cli.Cli { file as "FILE" }
+Options is cli.Cli { file as "FILE", out as "--out FOLDER" }
 
 // How long the program has to finish after a signal such as SIGTERM.
 const time_to_stop = 5s
@@ -63,7 +66,8 @@ fn main() -> u8 {
     }
   }
 
-  ending = run_on_screen(edit app, Places { notes: options.file.path() }) catch e {
+  exports: Path = if options.out is some(folder) { folder.path() } else { "exports" }
+  ending = run_on_screen(edit app, Places { notes: options.file.path(), exports }) catch e {
     rescue_unsaved(app)
     return io.report(1, "variants: can't use the terminal: {e}")
   }

@@ -70,3 +70,31 @@ test "it says so if there's no terminal" {
   Terminal.attached = false
   expect main() == 1 and Log.lines.any(line => line.contains("can't use the terminal"))
 }
+
+test "Ctrl-E exports every variant, with the edits that aren't saved" {
+  run_as_written()
+  write_notes(`{mac|M{beta|B}{linux|?}}{not mac|N}{stable|S}`)
+  Stdin.after(1s, "\x1b[H!\x05")
+  Stdin.after(2s, "\x11d")
+  expect main() == 0
+  for (label, text) in [
+    ("windows-stable", "!NS"),
+    ("windows-beta", "!N"),
+    ("mac-stable", "!MS"),
+    ("mac-beta", "!MB"),
+    ("linux-stable", "!NS"),
+    ("linux-beta", "!N"),
+  ] {
+    expect Fs.files["exports/notes-{label}.md"] == text.bytes
+  }
+
+  expect Stdout.out.contains("Nobody")
+}
+
+test "an export that fails says so" {
+  run_as_written()
+  Fs.files["exports"] = []
+  Stdin.after(1s, "\x05")
+  Stdin.after(2s, "\x11")
+  expect main() == 0 and Stdout.out.contains("incomplete:")
+}

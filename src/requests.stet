@@ -4,12 +4,13 @@ import ./app { App }
 import ./markup
 import ./storage
 
-pub data Places { notes: Path }
+pub data Places { notes: Path, exports: Path }
 
 pub fn serve(edit app: App, places: Places) {
   match app.request.take() else return {
     :save(then_quit) => save(edit app, places, then_quit, overwrites: false)
     :overwrite(then_quit) => save(edit app, places, then_quit, overwrites: true)
+    :export => export(edit app, places)
   }
 }
 
@@ -29,4 +30,16 @@ fn save(edit app: App, places: Places, then_quit: Bool, overwrites: Bool) {
   app.editor.mark_saved()
   app.notice = "Saved."
   app.has_quit = then_quit
+}
+
+fn export(edit app: App, places: Places) {
+  storage.export_all(places.exports, app.file_name, app.editor.cells) catch e {
+    return app.notice.add("The export is incomplete: {e}")
+  }
+
+  app.notice = "Exported all six variants to {places.exports.display()}."
+  unseen = app.editor.unseen.size
+  if unseen > 0 {
+    app.notice.add(" Nobody gets {unseen.with_noun("passage", "passages")} (^N).")
+  }
 }

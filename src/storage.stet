@@ -1,5 +1,6 @@
-// The file that holds the notes.
+// The file that holds the notes, and the files that they're exported to.
 import io
+import ./audience { Audience }
 import ./document { Cell }
 import ./markup
 
@@ -36,3 +37,22 @@ pub fn rescue(file_name: Str, cells: [Cell]) -> Text {
     return name
   }
 }
+
+// The variant of notes.md for Mac beta is called notes-mac-beta.md.
+fn export_name(file_name: Str, audience: Audience) -> Text {
+  label = "{audience.platform.name}-{audience.channel.name}"
+  match file_name.cut_last('.') {
+    (stem, some(extension)) => "{stem}-{label}.{extension}"
+    (whole, none) => "{whole}-{label}"
+  }
+}
+
+pub fn export_all(folder: Path, file_name: Str, cells: [Cell]) {
+  io.make_folders(folder)
+  for audience in Audience.all {
+    io.save("{folder}/{export_name(file_name, audience)}", document.export(cells, audience))
+  }
+}
+
+expect export_name("notes.1.2.md", :mac_beta) == "notes.1.2-mac-beta.md"
+expect export_name("NEWS", :linux_stable) == "NEWS-linux-stable"

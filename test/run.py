@@ -5,11 +5,15 @@ from pathlib import Path
 from terminal import Program
 
 Path("notes.md").write_text("New {mac|Dock}{not mac|taskbar} icon\n")
-program = Program("notes.md")
+program = Program("notes.md", "--out", "public")
 program.press("", until="All text")
 program.press("\t", until="Windows stable")
 program.press("\x0fHello! \x13", until="Saved.")
 assert Path("notes.md").read_text().startswith("{windows stable|Hello! }New {mac|Dock}")
+
+program.press("\x05", until="Exported")
+assert Path("public/notes-windows-stable.md").read_text() == "Hello! New taskbar icon\n"
+assert Path("public/notes-mac-beta.md").read_text() == "New Dock icon\n"
 
 # A change that another program made is only replaced if the writer says so.
 Path("notes.md").write_text("someone else's")
