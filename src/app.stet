@@ -1,5 +1,6 @@
 // The state of the interface around the editor.
 import ./audience { nobody }
+import ./document { Cell }
 import ./editor { Direction, Editor }
 import ./history { Travel }
 import ./layout { Excerpt, Page }
@@ -26,6 +27,7 @@ pub data App {
   goal_column: Int? = none,
   // What Enter types, which is CR LF if the file came with those.
   line_break: Text,
+  clipboard: Frozen<List<Cell>> = Frozen.of([]),
   // Shown until the next key.
   notice: Text = "",
   dialog: Dialog? = none,
@@ -71,6 +73,29 @@ pub fn App.delete(edit self, direction: Direction) {
   }
 
   @editor.delete(direction)
+}
+
+// Returns false if no text is selected.
+pub fn App.copy_selection(edit self) -> Bool {
+  selected = @editor.selected_cells()
+  if selected.is_empty() {
+    @notice = "No text is selected. Shift and an arrow selects, and Ctrl-Q quits."
+    return false
+  }
+
+  @clipboard = Frozen.of(selected)
+  true
+}
+
+pub fn App.paste(edit self) {
+  if @clipboard.is_empty() { return @notice.add("Nothing has been cut or copied yet.") }
+
+  recipients = @editor.recipients()
+  if @clipboard.any(cell => not cell.nesting.reach().has_all(recipients)) {
+    @notice = "The pasted text kept its conditions, so fewer audiences get some of it."
+  }
+
+  @editor.paste(@clipboard)
 }
 
 pub fn App.toggle_restriction(edit self) {

@@ -116,6 +116,19 @@ pub fn Editor.type_text(edit self, text: Str) {
   @replace(@typing_span(), cells_of(text, nesting), nesting)
 }
 
+// Returns the selected text that's shown, with its conditions.
+pub fn Editor.selected_cells(self) -> List<Cell> {
+  span = @typing_span()
+  @cells[span.start..span.end].filter(cell => @lens().shows(cell.nesting))
+}
+
+// Pasted text keeps its conditions, so that moving a passage never shows it to more audiences.
+pub fn Editor.paste(edit self, copied: [Cell]) {
+  nesting = @typing_nesting()
+  added = copied.map(cell => Cell { ..cell, nesting: nesting.around(cell.nesting) })
+  @replace(@typing_span(), added, nesting)
+}
+
 // Leaves the caret after what was added.
 fn Editor.replace(edit self, span: Span, added: [Cell], take nesting: Nesting) {
   lens = @lens()

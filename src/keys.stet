@@ -35,6 +35,9 @@ pub fn handle(edit app: App, event: Event, area: Area) -> Bool {
     :key(:tab, :shift) => app.editor.cycle_view(-1)
     :key(:char('o'), :ctrl) => app.toggle_restriction()
     :key(:char('r'), :ctrl) => app.editor.cycle_nesting()
+    :key(:char('c'), :ctrl) => if app.copy_selection() { app.notice = "Copied." }
+    :key(:char('x'), :ctrl) => if app.copy_selection() { app.delete(:forward) }
+    :key(:char('v'), :ctrl) => app.paste()
     :key(:char('t'), :ctrl) => app.start_tag()
     :key(:char('p'), :ctrl) => app.start_retag()
     :key(:char('n'), :ctrl) => app.go_to_unseen()
@@ -42,7 +45,7 @@ pub fn handle(edit app: App, event: Event, area: Area) -> Bool {
     :key(:char('y'), :ctrl) => app.travel(:redo)
     :key(:char('e'), :ctrl) => app.request = :export
     :key(:char('s'), :ctrl) => app.request = :save(then_quit: false)
-    :key(:char('q' | 'c'), :ctrl) => app.ask_to_quit()
+    :key(:char('q'), :ctrl) => app.ask_to_quit()
     else => return false
   }
 

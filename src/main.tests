@@ -37,7 +37,7 @@ test "Ctrl-S saves, and makes the file if it's new" {
 test "quitting asks about unsaved changes" {
   run_as_written()
   write_notes("old")
-  (answer, saved) = each(("s", "new old"), ("d", "old"), ("\x03!\x03s", "new !old"))
+  (answer, saved) = each(("s", "new old"), ("d", "old"), ("\x03!\x11s", "new !old"))
   Stdin.after(1s, "new \x11{answer}")
   expect main() == 0 and Fs.files["notes.md"] == saved and Fs.files.size == 1
 }

@@ -61,6 +61,14 @@ pub fn Nesting.with_replaced(self, depth: Size, condition: Audiences) -> Nesting
   Nesting.of(conditions)
 }
 
+// Returns the nesting that text gets when it's moved here. It keeps its own conditions, apart from
+// those of the passages that it's still in.
+pub fn Nesting.around(self, moved: Nesting) -> Nesting {
+  var conditions = copy @conditions.value
+  conditions.extend(moved.conditions[@shared_depth(moved)..])
+  Nesting.of(conditions)
+}
+
 pub fn Nesting.is_within(self, outer: Nesting) -> Bool { @shared_depth(outer) == outer.depth() }
 
 // Returns the nesting of the enclosing passage at this depth.

@@ -14,6 +14,9 @@ const redo = "\x19"
 const tag = "\x14"
 const retag = "\x10"
 const next_unseen = "\x0e"
+const copy_key = "\x03"
+const cut = "\x18"
+const paste = "\x16"
 const end_key = "\x1b[F"
 const shift_right = "\x1b[1;2C"
 const page_down = "\x1b[6~"
@@ -212,4 +215,21 @@ test "passages for nobody are counted in every view, and Ctrl-N visits each" {
   expect writer.notes() == `{nobody|a} {mac|b{beta|c}}`
   expect not writer.press(next_unseen + delete).contains("for nobody")
   expect writer.press(next_unseen).contains("Every passage reaches someone.")
+}
+
+test "a cut takes only what's shown, and a paste keeps its conditions" {
+  expect edited(`{windows|a}{mac|b}c`, "\t" + select_all + cut + end_key + paste)
+    == `{mac|b}{windows|a}c`
+  expect edited(`{mac|ab}`, select_all + copy_key + "\t\t\t" + end_key + paste) == `{mac|abab}`
+}
+
+test "a restricted paste goes to one audience" {
+  expect edited("a", select_all + copy_key + "\t" + restrict + paste) == `a{windows stable|a}`
+}
+
+test "Ctrl-C with no selection neither quits nor empties the clipboard" {
+  var writer = Writer.new("a")
+  expect writer.press(select_all + copy_key + end_key + copy_key).contains("Ctrl-Q quits")
+  _ = writer.press(paste)
+  expect writer.notes() == "aa" and not writer.session.has_quit()
 }
