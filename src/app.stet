@@ -5,13 +5,13 @@ import ./editor { Direction, Editor }
 import ./history { Travel }
 import ./layout { Excerpt, Page }
 import ./markup
-import ./motion { Motion, moved }
+import ./motion { Motion, caret_in_row, moved }
 import ./picker { Picker }
 
 // The room that the text has on the screen.
 pub data Area { columns: Size, rows: Size } where rows > 0
 
-pub type Dialog = confirm_quit | confirm_overwrite(then_quit: Bool) | pick(Picker)
+pub type Dialog = confirm_quit | confirm_overwrite(then_quit: Bool) | pick(Picker) | help
 
 // Work that needs files. It's done as soon as the key has been handled.
 pub type Request = save(then_quit: Bool) | overwrite(then_quit: Bool) | export
@@ -59,6 +59,17 @@ pub fn App.move(edit self, motion: Motion, area: Area, selects: Bool) {
   caret = moved(@page(area), @editor.caret, motion)
   @editor.move_to(caret, selects)
   if motion is :rows(_, column) { @goal_column = column }
+}
+
+// Moves the caret to a place on the screen. A drag can go above or below the text, which scrolls
+// it.
+pub fn App.point_at(edit self, column: Int, row: Int, area: Area, selects: Bool) {
+  window = @window(area)
+  if window.rows.get(row) is some(pointed) {
+    @editor.move_to(caret_in_row(pointed, column), selects)
+  } else {
+    @move(:rows(row - window.row, column), area, selects)
+  }
 }
 
 // Terminals send the line breaks of a paste in any of three ways.

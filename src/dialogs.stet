@@ -1,12 +1,16 @@
 // The boxes that ask the writer something. While one is open, it gets all the keys.
 import extra/term_ui as ui
+import extra/tui { Style }
 import ./app { App, Dialog }
+import ./glyphs
+import ./keys
 import ./picker { Picker }
 
 pub fn show(edit app: App, dialog: Dialog) {
   match dialog {
     :confirm_quit => confirm_quit(edit app)
     :confirm_overwrite(then_quit) => confirm_overwrite(edit app, then_quit)
+    :help => help(edit app)
     :pick(choice) => pick_condition(edit app, choice)
   }
 }
@@ -46,5 +50,22 @@ fn pick_condition(edit app: App, take choice: Picker) {
     current.dialog = :pick(choice)
     if is_accepted { current.finish_tag(choice) }
     is_accepted
+  })
+}
+
+fn help(edit app: App) {
+  box(edit app, "Keys (^ means Ctrl)", (edit _) => {
+    for (key, meaning) in keys.help {
+      ui.row(() => {
+        ui.label(key, style: Style { bold: true }, width: :fixed(16))
+        ui.label(meaning)
+      })
+    }
+
+    ui.label("")
+    ui.text(
+      "{glyphs.tick} marks hidden text. Cyan text goes to some audiences, magenta to one, and red to nobody."
+    )
+    ui.is_pressed(:function(1)) or ui.is_pressed(:enter)
   })
 }

@@ -1,5 +1,5 @@
-// What each key does in the text.
-import extra/tui { Event, Key }
+// What each key and the mouse do in the text.
+import extra/tui { Event, Key, MouseEvent }
 import ./app { App, Area }
 import ./motion { Motion }
 
@@ -46,9 +46,40 @@ pub fn handle(edit app: App, event: Event, area: Area) -> Bool {
     :key(:char('e'), :ctrl) => app.request = :export
     :key(:char('s'), :ctrl) => app.request = :save(then_quit: false)
     :key(:char('q'), :ctrl) => app.ask_to_quit()
+    :key(:function(1), _) | :key(:char('g'), :ctrl) => app.dialog = :help
+    :mouse(mouse) => handle_mouse(edit app, mouse, area, goal_column)
     else => return false
   }
 
   app.scroll_to_caret(area)
   true
 }
+
+const wheel_rows = 3
+
+fn handle_mouse(edit app: App, mouse: MouseEvent, area: Area, goal_column: Int) {
+  match mouse.act {
+    :press(:left) => app.point_at(mouse.column, mouse.row, area, selects: mouse.mods.has_shift)
+    :drag(:left) => app.point_at(mouse.column, mouse.row, area, selects: true)
+    :scroll_up => app.move(:rows(-wheel_rows, goal_column), area, selects: false)
+    :scroll_down => app.move(:rows(wheel_rows, goal_column), area, selects: false)
+    else => {}
+  }
+}
+
+pub const reminder = "Tab view  ^O only this view  ^T tag  ^E export  ^S save  ^Q quit  F1 help"
+
+pub const help: List<(Text, Text)> = [
+  ("Tab Shift-Tab", "View the next or the previous audience"),
+  ("^O", "Edit for only this audience, or share again"),
+  ("^T", "Tag the selection, or the next words"),
+  ("^P", "Change or remove this passage's condition"),
+  ("^R", "Step out of this passage, or into its neighbor"),
+  ("^N", "Go to the next passage that nobody would see"),
+  ("^E", "Export all six variants"),
+  ("Shift-arrows ^A", "Select, or select all"),
+  ("^X ^C ^V", "Cut, copy and paste"),
+  ("^Z ^Y", "Undo and redo"),
+  ("^S ^Q", "Save, and quit"),
+  ("F1 ^G", "Show this help"),
+]

@@ -15,10 +15,7 @@ pub fn show(edit app: App) {
   ui.separator()
   strip.show(app.editor.recipients())
   status_line(app)
-  ui.label(" Tab view  ^O only this view  ^T tag  ^P retag  ^S save  ^Q quit", style: Style {
-    dim: true,
-  })
-
+  ui.label(" {keys.reminder}", style: Style { dim: true })
   if copy app.dialog is some(dialog) { dialogs.show(edit app, dialog) }
 }
 

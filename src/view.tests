@@ -233,3 +233,17 @@ test "Ctrl-C with no selection neither quits nor empties the clipboard" {
   _ = writer.press(paste)
   expect writer.notes() == "aa" and not writer.session.has_quit()
 }
+
+test "a click places the caret, and a drag selects" {
+  var writer = Writer.new("one\ntwo three")
+  _ = writer.press("\x1b[<0;3;2M\x1b[<32;5;3M\x1b[<0;5;3m" + "X")
+  expect writer.notes() == "oX three"
+  _ = writer.press("\x1b[<0;3;7M\x1b[<0;3;7m" + "!")
+  expect writer.notes() == "oX three!"
+}
+
+test "the help lists the keys, and typing doesn't reach the text behind it" {
+  var writer = Writer.new("", size: (80, 24))
+  expect writer.press("\x07abc").contains("Step out of this passage") and writer.notes() == ""
+  expect not writer.press("\r").contains("Step out")
+}
