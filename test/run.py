@@ -11,7 +11,7 @@ program.press("\t", until="Windows stable")
 program.press("\x0fHello! \x13", until="Saved.")
 assert Path("notes.md").read_text().startswith("{windows stable|Hello! }New {mac|Dock}")
 
-program.press("\x05", until="Exported")
+program.press("\x05", until="variants")
 assert Path("public/notes-windows-stable.md").read_text() == "Hello! New taskbar icon\n"
 assert Path("public/notes-mac-beta.md").read_text() == "New Dock icon\n"
 

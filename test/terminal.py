@@ -26,7 +26,7 @@ class Program:
             return b""  # On Linux, this is how a read says that the program has closed the terminal.
 
     def press(self, keys, until=""):
-        """Types the keys, and waits for some text to be drawn."""
+        """Types the keys, and waits for a word to be drawn. Only what changes is drawn again."""
         os.write(self.keyboard, keys.encode())
         drawn = b""
         while until.encode() not in drawn:
