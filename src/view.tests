@@ -1,5 +1,8 @@
 // These tests type at the whole interface, with no terminal.
+import ./audience { Audience }
+import ./document { Cell, export }
 import ./markup
+import ./samples { Part, written }
 
 const back_tab = "\x1b[Z"
 const down = "\x1b[B"
@@ -246,4 +249,122 @@ test "the help lists the keys, and typing doesn't reach the text behind it" {
   var writer = Writer.new("", size: (80, 24))
   expect writer.press("\x07abc").contains("Step out of this passage") and writer.notes() == ""
   expect not writer.press("\r").contains("Step out")
+}
+
+// Any session
+
+table Press        | typed: Str {
+  letter           | "x"
+  space            | " "
+  accent           | "\u{301}"
+  enter            | "\r"
+  backspace        | "\x7f"
+  delete           | "\x1b[3~"
+  left             | "\x1b[D"
+  right            | "\x1b[C"
+  up               | "\x1b[A"
+  down             | "\x1b[B"
+  end              | "\x1b[F"
+  select_right     | "\x1b[1;2C\x1b[1;2C"
+  select_word_left | "\x1b[1;6D"
+  select_down      | "\x1b[1;2B"
+  select_all       | "\x01"
+  drag             | "\x1b[<0;3;2M\x1b[<32;6;3M\x1b[<0;6;3m"
+  next_view        | "\t"
+  previous_view    | "\x1b[Z"
+  restrict         | "\x0f"
+  in_or_out        | "\x12"
+  tag_mac          | "\x14m\r"
+  tag_beta         | "\x14b\r"
+  retag_inverted   | "\x10i\r"
+  retag_everyone   | "\x10a\r"
+  next_unseen      | "\x0e"
+  copy_text        | "\x03"
+  cut              | "\x18"
+  paste            | "\x16"
+  undo             | "\x1a"
+  redo             | "\x19"
+}
+
+// These are the only keys that may change text while it's hidden.
+fn Press.may_change_hidden(self) -> Bool {
+  self is :retag_inverted | :retag_everyone | :undo | :redo
+}
+
+type Start = Int where 0 <= it <= 6
+
+// Starts in one of the seven views, on notes that have some nesting even if `parts` has none.
+fn writer_for(parts: [Part], view: Start, is_restricted: Bool) -> Writer {
+  var writer = Writer.new(`a{mac|b{beta|c}}{stable|d}` + written(parts.first_items(6)))
+  _ = writer.press("\t".repeat(view) + if is_restricted { restrict } else { "" })
+  writer
+}
+
+fn is_subsequence(wanted: [Cell], cells: [Cell]) -> Bool {
+  var found = 0
+  for cell in cells {
+    if found < wanted.size and wanted[found] == cell { found += 1 }
+  }
+
+  found == wanted.size
+}
+
+test "no key harms hidden text, or escapes a restriction" (
+  parts: List<Part>,
+  view: Start,
+  is_restricted: Bool,
+  presses: List<Press>,
+) {
+  var writer = writer_for(parts, view, is_restricted)
+  for press in presses.first_items(40) {
+    before = copy writer.app.editor
+    was_restricted = writer.press("").contains("ONLY THIS VIEW")
+    _ = writer.press(press.typed)
+    after = writer.app.editor.cells
+    expect markup.parse(writer.notes()) == after.value
+
+    viewer = before.viewer else continue
+    hidden = before.cells.filter(cell => not cell.nesting.reaches(viewer))
+    expect press.may_change_hidden() or is_subsequence(hidden, after)
+    for other in Audience.all {
+      if was_restricted and other != viewer {
+        expect export(after, other) == export(before.cells, other)
+      }
+    }
+  }
+}
+
+test "after any keys, a typed word goes to the lit audiences, and undo restores the notes" (
+  parts: List<Part>,
+  view: Start,
+  is_restricted: Bool,
+  presses: List<Press>,
+) {
+  var writer = writer_for(parts, view, is_restricted)
+  original = writer.notes()
+  screen = writer.press(presses.first_items(40).map(press => press.typed).join(""))
+  strip_row = screen.lines().first_where(line => line.contains("Typing for")) else panic("no strip")
+  lit = strip_row.char_list().filter(char => char is '●' | '○').map(lamp => lamp == '●')
+  _ = writer.press("Zebra")
+  expect Audience.all.map(audience => export(writer.app.editor.cells, audience).contains("Zebra"))
+    == lit
+
+  final = writer.notes()
+  for (key, last_word, expected) in [
+    (undo, "nothing to undo", original),
+    (redo, "nothing to redo", final),
+  ] {
+    loop {
+      answer = writer.press(key)
+      if answer.contains(last_word) { break }
+      if answer.contains("lifts the restriction") { _ = writer.press(restrict) }
+    }
+
+    expect writer.notes() == expected and writer.app.editor.is_modified == (expected != original)
+  }
+}
+
+test "any size of screen works" (presses: List<Press>) {
+  var writer = Writer.new(`語{mac|b}`, size: each((0, 0), (1, 1), (3, 6), (12, 7)))
+  _ = writer.press(presses.first_items(20).map(press => press.typed).join(""))
 }
