@@ -12,7 +12,21 @@ pub data Cell { char: Char, nesting: Nesting }
 pub data Span { start: Size, end: Size } where start <= end
 
 pub fn cells_of(text: Str, nesting: Nesting) -> List<Cell> {
-  text.char_list().map(char => Cell { char, nesting })
+  claim every audience: Audience {
+    variant(result, audience) == if nesting.reaches(audience) { text.char_list() } else { [] }
+  }
+
+  var cells = List<Cell>()
+  chars = text.char_list()
+  for at, char in chars {
+    invariant every audience: Audience {
+      variant(cells, audience) == if nesting.reaches(audience) { chars[..at] } else { [] }
+    }
+
+    cells.push(Cell { char, nesting })
+  }
+
+  cells
 }
 
 // The spec's rule: text appears where its own condition and all the enclosing ones hold.

@@ -2,8 +2,8 @@
 // about keys or the screen.
 import ./audience { Audience, Audiences }
 import ./caret { Caret, hidden_end, nestings_at, shown_caret, usual_caret }
-import ./document { Cell, Span, cells_of }
-import ./edits
+import ./document { Cell, Span, cells_of, variant }
+import ./edits { keeps_hidden, spares_others }
 import ./glyphs
 import ./history { Change, History, Travel }
 import ./lens { Lens }
@@ -112,6 +112,19 @@ pub fn Editor.typing_nesting(self) -> Nesting {
 pub fn Editor.recipients(self) -> Audiences { @lens().confine(@typing_nesting()).reach() }
 
 pub fn Editor.type_text(edit self, text: Str) {
+  claim keeps_hidden(old @cells, @cells, old @lens())
+  claim spares_others(old @cells, @cells, old @lens())
+
+  // The words go to exactly the audiences that were promised them.
+  claim if (old self).selection() is none and (old self).recipients() returns promised {
+    every audience: Audience {
+      variant(@cells, audience)
+        == variant((old @cells)[..old @caret.at], audience)
+          + (if promised.has(audience) { text.char_list() } else { [] })
+          + variant((old @cells)[old @caret.at..], audience)
+    }
+  }
+
   nesting = @typing_nesting()
   @replace(@typing_span(), cells_of(text, nesting), nesting)
 }
@@ -124,6 +137,9 @@ pub fn Editor.selected_cells(self) -> List<Cell> {
 
 // Pasted text keeps its conditions, so that moving a passage never shows it to more audiences.
 pub fn Editor.paste(edit self, copied: [Cell]) {
+  claim keeps_hidden(old @cells, @cells, old @lens())
+  claim spares_others(old @cells, @cells, old @lens())
+
   nesting = @typing_nesting()
   added = copied.map(cell => Cell { ..cell, nesting: nesting.around(cell.nesting) })
   @replace(@typing_span(), added, nesting)
@@ -131,6 +147,17 @@ pub fn Editor.paste(edit self, copied: [Cell]) {
 
 // Leaves the caret after what was added.
 fn Editor.replace(edit self, span: Span, added: [Cell], take nesting: Nesting) {
+  claim keeps_hidden(old @cells, @cells, old @lens())
+  claim spares_others(old @cells, @cells, old @lens())
+  claim if span.start == span.end {
+    every audience: Audience {
+      variant(@cells, audience)
+        == variant((old @cells)[..span.start], audience)
+          + (if (old @lens()).may_affect(audience) { variant(added, audience) } else { [] })
+          + variant((old @cells)[span.start..], audience)
+    }
+  }
+
   lens = @lens()
   edited = edits.inserted(edits.deleted(@cells, span, lens), span.start, added, lens)
   @commit(edited, span, Caret { at: span.start + added.size, nesting })
@@ -181,6 +208,9 @@ pub fn Editor.deletion_span(self, direction: Direction) -> Span? {
 }
 
 pub fn Editor.delete(edit self, direction: Direction) {
+  claim keeps_hidden(old @cells, @cells, old @lens())
+  claim spares_others(old @cells, @cells, old @lens())
+
   span = @deletion_span(direction) else return
   had_selection = @selection() is not none
 
@@ -203,6 +233,8 @@ pub fn Editor.retag_refusal(self) -> Refusal? {
 
 // Makes the selection a passage. With no selection, it starts one for the next words.
 pub fn Editor.tag(edit self, condition: Audiences) {
+  claim spares_others(old @cells, @cells, old @lens())
+
   if @tag_refusal() is some(refusal) { fail refusal }
 
   outer = @typing_nesting()
@@ -219,6 +251,8 @@ pub fn Editor.tag(edit self, condition: Audiences) {
 
 // Changes the condition of the innermost passage that the caret or the selection is in.
 pub fn Editor.retag(edit self, condition: Audiences) {
+  claim spares_others(old @cells, @cells, old @lens())
+
   if @retag_refusal() is some(refusal) { fail refusal }
 
   nesting = @typing_nesting()

@@ -4,9 +4,26 @@ import ./document { Cell, Span, appears, variant }
 import ./lens { Lens }
 import ./nesting { Nesting }
 
+// No hidden character is removed, or given other conditions.
+pub spec fn keeps_hidden(before: [Cell], after: [Cell], lens: Lens) -> Bool {
+  every hidden: Cell {
+    if lens.viewer() is some(viewer) and not appears(hidden, viewer) {
+      after.count(cell => cell == hidden) >= before.count(cell => cell == hidden)
+    }
+  }
+}
+
+// If the lens is restricted to one audience, each of the others receives the same text as before.
+pub spec fn spares_others(before: [Cell], after: [Cell], lens: Lens) -> Bool {
+  every audience: Audience {
+    if not lens.may_affect(audience) { variant(after, audience) == variant(before, audience) }
+  }
+}
+
 // Returns the notes with `added` inserted at `at`.
 pub fn inserted(cells: [Cell], at: Size, added: [Cell], lens: Lens) -> List<Cell> {
   require at <= cells.size
+  claim keeps_hidden(cells, result, lens)
   claim every audience: Audience {
     variant(result, audience)
       == if lens.may_affect(audience) {
@@ -37,18 +54,9 @@ fn remains(cell: Cell, lens: Lens) -> Cell? {
 }
 
 fn remains_of_all(cells: [Cell], lens: Lens) -> List<Cell> {
-  claim every hidden: Cell {
-    if not lens.shows(hidden.nesting) {
-      result.count(cell => cell == hidden) >= cells.count(cell => cell == hidden)
-    }
-  }
-
+  claim keeps_hidden(cells, result, lens), spares_others(cells, result, lens)
   claim if lens is :shared(viewer) { result == cells.filter(cell => not appears(cell, viewer)) }
-  claim if lens is :everything { result.size == 0 }
-  claim every audience: Audience {
-    if not lens.may_affect(audience) { variant(result, audience) == variant(cells, audience) }
-  }
-
+  claim if lens is :everything or cells.is_empty() { result.size == 0 }
   claim if lens.viewer() is some(viewer) { variant(result, viewer).size == 0 }
 
   var kept = List<Cell>()
@@ -63,12 +71,7 @@ fn remains_of_all(cells: [Cell], lens: Lens) -> List<Cell> {
 pub fn deleted(cells: [Cell], span: Span, lens: Lens) -> List<Cell> {
   require span.end <= cells.size
 
-  // No hidden character is removed, or given other conditions.
-  claim every hidden: Cell {
-    if not lens.shows(hidden.nesting) {
-      result.count(cell => cell == hidden) >= cells.count(cell => cell == hidden)
-    }
-  }
+  claim keeps_hidden(cells, result, lens), spares_others(cells, result, lens)
 
   // A shared deletion leaves the hidden text exactly as it was. A restricted one adds to it.
   claim if lens is :shared(viewer) {
@@ -76,11 +79,8 @@ pub fn deleted(cells: [Cell], span: Span, lens: Lens) -> List<Cell> {
       == cells.filter(cell => not appears(cell, viewer))
   }
 
-  claim every audience: Audience {
-    if not lens.may_affect(audience) { variant(result, audience) == variant(cells, audience) }
-  }
-
   // The viewer loses the text in the span, and no other.
+  claim if span.start == span.end { result == cells }
   claim if lens is :everything { result == cells[..span.start] + cells[span.end..] }
   claim if lens.viewer() is some(viewer) {
     variant(result, viewer)
