@@ -102,6 +102,8 @@ fn add_text(edit glyphs: List<Glyph>, cells: [Cell], start: Size, lens: Lens) {
       "\n" | "\r\n" => glyph(:line_break, line_break_text(cells, span.end, lens), cells, span, lens)
       " " => glyph(:space, " ", cells, span, lens)
       "\t" => glyph(:space, "    ", cells, span, lens)
+      // A plain brace mustn't pass for the edge of a passage.
+      "\{" | "}" if lens is :everything => glyph(:letter, "\\{cluster}", cells, span, lens)
       // Even a character with no width needs a column for the cursor.
       _ if tui.display_width(cluster) == 0 => glyph(:letter, "◌", cells, span, lens)
       else => glyph(:letter, cluster, cells, span, lens)

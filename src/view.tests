@@ -251,6 +251,14 @@ test "the help lists the keys, and typing doesn't reach the text behind it" {
   expect not writer.press("\r").contains("Step out")
 }
 
+test "typed braces are plain text, and don't look like a passage" {
+  var writer = Writer.new("")
+  expect writer.press(`{mac|a}`).contains(`\{mac|a\}`)
+  expect writer.press("\t").contains(` {mac|a}`)
+}
+
+test "a byte order mark isn't part of the text" { expect edited("\u{feff}b", "a") == "ab" }
+
 // Any session
 
 table Press        | typed: Str {
