@@ -5,6 +5,8 @@
   beta. "Edition" is taken to mean the release channel.
 - Should tagging a selection also tag the text that's hidden inside it? It doesn't, since that would
   change who receives words that the writer can't see.
+- Is an edit in one audience's view restricted to that audience? Only after Ctrl-O. Otherwise it
+  affects everyone who receives the text at that place, so a typo is fixed once.
 
 ## Rules that must always hold
 1. Deleting across a tick never removes the text hidden there, or changes who receives it.
@@ -14,3 +16,29 @@
 5. What I see in an audience's view, apart from the ticks, is what that audience's export says.
 6. Every passage that nobody would see is pointed out, and no other is.
 7. I don't lose work: what I save opens as it was, and any edit can be undone.
+
+## Other rules
+- Typing continues the passage before the cursor, or at the start of a line, the one after it. After
+  Backspace it goes where the deleted character was. Over a selection, it goes in the passages that
+  enclose all of the selected text.
+- Backspace and Delete step over a tick, and delete the nearest character that's shown.
+- Home, Up, Down and a click put the cursor after a tick that begins a row. Left goes before it.
+- A restricted deletion of shared text tags it "not" that audience. Text that only that audience
+  received is removed.
+- While edits are restricted, tagging is refused, and so is undoing or redoing an edit that wasn't
+  restricted to the same audience.
+- The restriction stays on from one audience's view to the next. In "All text", edits are shared.
+- Undo and redo go to the view in which the edit was made.
+- Changing a passage's condition also affects the passages inside it, even those that are hidden.
+- A cut or a copy takes only the text that's shown. When pasted, it keeps its conditions and gains
+  those at the cursor. Text that's pasted from the terminal is like typing, and isn't read as markup.
+- Passages that touch and have the same conditions are one passage, and an empty one is dropped.
+- Of nested passages that nobody would see, only the outermost is pointed out. They don't stop an
+  export.
+- An export includes unsaved edits, and replaces the files of the last one.
+- Saving respells each condition in one standard way, doubles a lone backslash and drops a byte order
+  mark. Enter types CR LF if the file's first line ended with that.
+- A file with a mistake in its markup isn't opened. The message gives the line and the column.
+- If another program has changed the file, saving asks before it replaces those changes.
+- After a signal or a closed terminal, unsaved notes are written to NAME.rescued-N in the working
+  folder, and their own file is left alone.
