@@ -12,10 +12,11 @@ fn group_for_key(key: Char) -> Audiences? {
   if key.to_digit(10) is some(digit) { return Audiences.only(try Audience.all.get(Int(digit) - 1)) }
   if key == 'a' { return everyone }
 
-  Platform.all.first_where(each => each.name.starts_with("{key}")).map(each => Audiences.on(each))
-    else Channel.all
-      .first_where(each => each.name.starts_with("{key}"))
-      .map(each => Audiences.of(each))
+  for platform in Platform.all {
+    if platform.name.starts_with("{key}") { return Audiences.on(platform) }
+  }
+
+  Audiences.of(try Channel.all.first_where(channel => channel.name.starts_with("{key}")))
 }
 
 // Adds the key's group, or removes it if all of it is there. Returns false for any other key.
@@ -55,14 +56,14 @@ fn grid(chosen: Audiences) {
 }
 
 fn outcome(picker: Picker) {
-  ui.text(
-    "Condition: {if picker.chosen == everyone { "none, so there's no tag" } else { picker.chosen.spelling() }}"
-  )
+  is_untagged = picker.chosen == everyone
+  condition = if is_untagged { "none, so there's no tag" } else { picker.chosen.spelling() }
+  ui.text("Condition: {condition}")
+
   reach = picker.outer.narrowed(picker.chosen).reach()
   within = if picker.outer.depth() == 0 { "" } else { " (it's inside {picker.outer.spelling()})" }
-  ui.text("Reaches:   {reach.spelling()}{within}", style: Style {
-    color: if reach == nobody { :red } else { :green },
-  })
+  style = Style { color: if reach == nobody { :red } else { :green } }
+  ui.text("Reaches:   {reach.spelling()}{within}", style: style)
 }
 
 // Returns true when the writer accepts her choice.
