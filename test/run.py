@@ -1,5 +1,7 @@
 #!/usr/bin/env python3
 """Types into the built program."""
+import signal
+import tempfile
 from pathlib import Path
 
 from terminal import Program
@@ -22,3 +24,15 @@ assert Path("notes.md").read_text() == "someone else's"
 program.press("o\x11")
 assert program.wait() == 0
 assert Path("notes.md").read_text().startswith("{windows stable|Hello! }")
+
+# The notes can be outside the working folder, and closing the terminal doesn't lose changes.
+with tempfile.TemporaryDirectory() as folder:
+    notes = Path(folder, "far.md")
+    program = Program(str(notes))
+    program.press("", until="All text")
+    program.press("kept\x13", until="Saved.")
+    program.press(" unsaved\x0e", until="reaches")
+    program.process.send_signal(signal.SIGHUP)
+    assert program.wait() == -signal.SIGHUP
+    assert notes.read_text() == "kept"
+    assert Path("far.md.rescued-1").read_text() == "kept unsaved"
