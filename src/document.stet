@@ -38,6 +38,14 @@ pub spec fn variant(cells: [Cell], audience: Audience) -> [Char] {
   cells.filter(cell => appears(cell, audience)).map(cell => cell.char)
 }
 
+// The span is the whole of a passage: its text is inside it, and the text on each side isn't.
+pub spec fn is_passage(cells: [Cell], span: Span, nesting: Nesting) -> Bool {
+  span.end <= cells.size
+    and (every at in span.start..span.end { cells[at].nesting.is_inside(nesting) })
+    and (span.start == 0 or not cells[span.start - 1].nesting.is_inside(nesting))
+    and (span.end == cells.size or not cells[span.end].nesting.is_inside(nesting))
+}
+
 // Returns the text that this audience receives.
 pub fn export(cells: [Cell], audience: Audience) -> Text {
   claim result.char_list() == variant(cells, audience)

@@ -26,6 +26,9 @@ pub type Editor {
   pub readonly is_modified: Bool = false,
   pub readonly unseen: Frozen<List<Unseen>>,
 }
+  // Neither of the answers that are kept is ever out of date.
+  claim @unseen.value == unseen.find(@cells)
+  claim @is_modified == (@cells != @saved_cells)
 
 pub table Refusal | message: Str {
   nothing_to_undo | "There's nothing to undo."
@@ -268,6 +271,12 @@ pub fn Editor.retag(edit self, condition: Audiences) {
 // Goes into the next passage that nobody would see, and returns its index, or none if there are
 // none.
 pub fn Editor.go_to_unseen(edit self) -> Size? {
+  claim (result is none) == @unseen.is_empty()
+  claim if result is some(index) {
+    @caret == Caret { at: @unseen[index].span.start, nesting: @unseen[index].nesting }
+      and @viewer is none
+  }
+
   if @unseen.is_empty() { return none }
 
   carets = @unseen.map(passage => Caret { at: passage.span.start, nesting: passage.nesting })

@@ -69,13 +69,26 @@ pub fn Nesting.around(self, moved: Nesting) -> Nesting {
   Nesting.of(conditions)
 }
 
-pub fn Nesting.is_within(self, outer: Nesting) -> Bool { @shared_depth(outer) == outer.depth() }
+pub fn Nesting.is_within(self, outer: Nesting) -> Bool {
+  claim result == @is_inside(outer)
+
+  @shared_depth(outer) == outer.depth()
+}
+
+// Its conditions begin with all of the outer passage's.
+pub spec fn Nesting.is_inside(self, outer: Nesting) -> Bool {
+  outer.depth() <= @depth() and @conditions[..outer.depth()] == outer.conditions.value
+}
 
 // Returns the nesting of the enclosing passage at this depth.
 pub fn Nesting.outer(self, depth: Size) -> Nesting { Nesting.of(copy @conditions[..depth]) }
 
 // Returns how many passages enclose both places, if they're next to each other.
 pub fn Nesting.shared_depth(self, other: Nesting) -> Size {
+  claim result <= min(@depth(), other.depth())
+  claim @conditions[..result] == other.conditions[..result]
+  claim result == min(@depth(), other.depth()) or @conditions[result] != other.conditions[result]
+
   var depth = 0
   while depth < min(@depth(), other.depth()) and @conditions[depth] == other.conditions[depth] {
     depth += 1
