@@ -3,7 +3,7 @@
 import ./audience { Audience, Audiences }
 import ./caret { Caret, hidden_end, nestings_at, shown_caret, usual_caret }
 import ./document { Cell, Span, cells_of, variant }
-import ./edits { keeps_hidden, spares_others }
+import ./edits { keeps_hidden, replaces, spares_others }
 import ./glyphs
 import ./history { Change, History, Travel }
 import ./lens { Lens }
@@ -115,6 +115,7 @@ pub fn Editor.typing_nesting(self) -> Nesting {
 pub fn Editor.recipients(self) -> Audiences { @lens().confine(@typing_nesting()).reach() }
 
 pub fn Editor.type_text(edit self, text: Str) {
+  claim replaces(old @cells, @cells, old @typing_span(), text.char_list().size, old @lens())
   claim keeps_hidden(old @cells, @cells, old @lens())
   claim spares_others(old @cells, @cells, old @lens())
 
@@ -140,6 +141,7 @@ pub fn Editor.selected_cells(self) -> List<Cell> {
 
 // Pasted text keeps its conditions, so that moving a passage never shows it to more audiences.
 pub fn Editor.paste(edit self, copied: [Cell]) {
+  claim replaces(old @cells, @cells, old @typing_span(), copied.size, old @lens())
   claim keeps_hidden(old @cells, @cells, old @lens())
   claim spares_others(old @cells, @cells, old @lens())
 
@@ -150,6 +152,7 @@ pub fn Editor.paste(edit self, copied: [Cell]) {
 
 // Leaves the caret after what was added.
 fn Editor.replace(edit self, span: Span, added: [Cell], take nesting: Nesting) {
+  claim replaces(old @cells, @cells, span, added.size, old @lens())
   claim keeps_hidden(old @cells, @cells, old @lens())
   claim spares_others(old @cells, @cells, old @lens())
   claim if span.start == span.end {
@@ -163,11 +166,14 @@ fn Editor.replace(edit self, span: Span, added: [Cell], take nesting: Nesting) {
 
   lens = @lens()
   edited = edits.inserted(edits.deleted(@cells, span, lens), span.start, added, lens)
+  proof edits.replacing_keeps_hidden(@cells, edited, span, added.size, lens)
   @commit(edited, span, Caret { at: span.start + added.size, nesting })
 }
 
 // Every edit comes through here. `edited` is the new notes, which differ only within `span`.
 fn Editor.commit(edit self, take edited: List<Cell>, span: Span, take caret: Caret) {
+  claim @cells.value == old edited
+
   change = Change {
     at: span.start,
     removed: copy @cells[span.start..span.end],
@@ -211,6 +217,11 @@ pub fn Editor.deletion_span(self, direction: Direction) -> Span? {
 }
 
 pub fn Editor.delete(edit self, direction: Direction) {
+  claim match (old self).deletion_span(direction) {
+    some(span) => replaces(old @cells, @cells, span, 0, old @lens())
+    none => @cells == old @cells
+  }
+
   claim keeps_hidden(old @cells, @cells, old @lens())
   claim spares_others(old @cells, @cells, old @lens())
 

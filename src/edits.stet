@@ -1,16 +1,21 @@
 // Adding and deleting text through a lens.
+part proofs/edits
+
 import ./audience { Audience, Audiences }
 import ./document { Cell, Span, appears, variant }
 import ./lens { Lens }
 import ./nesting { Nesting }
+import ./subsequence { is_subsequence, subsequence_filter, subsequence_join }
 
-// No hidden character is removed, or given other conditions.
+pub spec fn is_hidden(cell: Cell, lens: Lens) -> Bool {
+  lens.viewer() is some(viewer) and not appears(cell, viewer)
+}
+
+// Every hidden character is still there, in the same order and with the same conditions.
 pub spec fn keeps_hidden(before: [Cell], after: [Cell], lens: Lens) -> Bool {
-  every hidden: Cell {
-    if lens.viewer() is some(viewer) and not appears(hidden, viewer) {
-      after.count(cell => cell == hidden) >= before.count(cell => cell == hidden)
-    }
-  }
+  opaque
+
+  is_subsequence(before.filter(cell => is_hidden(cell, lens)), after)
 }
 
 // If the lens is restricted to one audience, each of the others receives the same text as before.
@@ -20,9 +25,51 @@ pub spec fn spares_others(before: [Cell], after: [Cell], lens: Lens) -> Bool {
   }
 }
 
+// Whether anything is left of this cell when a deletion covers it.
+spec fn survives(cell: Cell, lens: Lens) -> Bool {
+  is_hidden(cell, lens)
+    or any other: Audience { appears(cell, other) and not lens.may_affect(other) }
+}
+
+// A hidden cell is left as it was. Any other is left for just those whom the edit may not affect.
+spec fn is_left_of(cell: Cell, left: Cell, lens: Lens) -> Bool {
+  if is_hidden(cell, lens) { return left == cell }
+  left.char == cell.char and every audience: Audience {
+    appears(left, audience) == (appears(cell, audience) and not lens.may_affect(audience))
+  }
+}
+
+// `left` has what survives a deletion of `cells`, in order, and nothing else.
+pub spec fn is_remainder(cells: [Cell], left: [Cell], lens: Lens) -> Bool {
+  opaque
+
+  survivors = cells.filter(cell => survives(cell, lens))
+  left.size == survivors.size
+    and every at in 0..left.size { is_left_of(survivors[at], left[at], lens) }
+}
+
+// The text that's shown in `span` has made way for `added_count` characters. What's hidden in the
+// span comes right after those, and everything on either side is as it was.
+pub spec fn replaces(
+  before: [Cell],
+  after: [Cell],
+  span: Span,
+  added_count: Int,
+  lens: Lens,
+) -> Bool {
+  (left_start, left_end) = (span.start + added_count, after.size - (before.size - span.end))
+  span.end <= before.size
+    and span.start <= left_start <= left_end
+    and after[..span.start] == before[..span.start]
+    and is_remainder(before[span.start..span.end], after[left_start..left_end], lens)
+    and after[left_end..] == before[span.end..]
+}
+
 // Returns the notes with `added` inserted at `at`.
 pub fn inserted(cells: [Cell], at: Size, added: [Cell], lens: Lens) -> List<Cell> {
   require at <= cells.size
+  claim result.size == cells.size + added.size
+  claim result[..at] == cells[..at], result[at + added.size..] == cells[at..]
   claim keeps_hidden(cells, result, lens)
   claim every audience: Audience {
     variant(result, audience)
@@ -38,6 +85,7 @@ pub fn inserted(cells: [Cell], at: Size, added: [Cell], lens: Lens) -> List<Cell
     edited.push(Cell { ..cell, nesting: lens.confine(cell.nesting) })
   }
 
+  proof keeps_hidden_within(cells, Span { start: at, end: at }, edited[at..], lens)
   edited.extend(cells[at..])
   edited
 }
@@ -45,6 +93,9 @@ pub fn inserted(cells: [Cell], at: Size, added: [Cell], lens: Lens) -> List<Cell
 // Returns what's left of a cell once it has been deleted. A restricted deletion keeps the cell for
 // the other audiences that receive it.
 fn remains(cell: Cell, lens: Lens) -> Cell? {
+  claim (result is not none) == survives(cell, lens)
+  claim if result is some(left) { is_left_of(cell, left, lens) }
+
   if not lens.shows(cell.nesting) { return cell }
   if lens is :restricted(viewer) and cell.nesting.reaches_other_than(viewer) {
     return Cell { ..cell, nesting: cell.nesting.narrowed(Audiences.only(viewer).opposite()) }
@@ -54,16 +105,20 @@ fn remains(cell: Cell, lens: Lens) -> Cell? {
 }
 
 fn remains_of_all(cells: [Cell], lens: Lens) -> List<Cell> {
+  claim is_remainder(cells, result, lens)
   claim keeps_hidden(cells, result, lens), spares_others(cells, result, lens)
   claim if lens is :shared(viewer) { result == cells.filter(cell => not appears(cell, viewer)) }
   claim if lens is :everything or cells.is_empty() { result.size == 0 }
   claim if lens.viewer() is some(viewer) { variant(result, viewer).size == 0 }
 
   var kept = List<Cell>()
-  for cell in cells {
+  for at, cell in cells {
+    invariant is_remainder(cells[..at], kept, lens)
+
     if remains(cell, lens) is some(left) { kept.push(left) }
   }
 
+  proof remainder_keeps_hidden(cells, kept, lens)
   kept
 }
 
@@ -71,6 +126,7 @@ fn remains_of_all(cells: [Cell], lens: Lens) -> List<Cell> {
 pub fn deleted(cells: [Cell], span: Span, lens: Lens) -> List<Cell> {
   require span.end <= cells.size
 
+  claim replaces(cells, result, span, 0, lens)
   claim keeps_hidden(cells, result, lens), spares_others(cells, result, lens)
 
   // A shared deletion leaves the hidden text exactly as it was. A restricted one adds to it.
@@ -92,6 +148,10 @@ pub fn deleted(cells: [Cell], span: Span, lens: Lens) -> List<Cell> {
   var edited = copy cells[..span.start]
   edited.extend(kept)
   edited.extend(cells[span.end..])
+  prove edited == cells[..span.start] + kept + cells[span.end..]
+  prove edited[span.start..edited.size - (cells.size - span.end)] == kept
+  proof spares_others_within(cells, span, kept, lens)
+  proof replacing_keeps_hidden(cells, edited, span, 0, lens)
   edited
 }
 
