@@ -30,6 +30,27 @@ pub fn cells_of(text: Str, nesting: Nesting) -> List<Cell> {
   cells
 }
 
+// Returns the cells as they are once they've been moved to a place with this nesting.
+pub fn moved_into(cells: [Cell], nesting: Nesting) -> List<Cell> {
+  claim result.map(cell => cell.char) == cells.map(cell => cell.char), result.size == cells.size
+  claim every audience: Audience {
+    variant(result, audience)
+      == if nesting.reaches(audience) { variant(cells, audience) } else { [] }
+  }
+
+  var moved = List<Cell>()
+  for at, cell in cells {
+    invariant every audience: Audience {
+      variant(moved, audience)
+        == if nesting.reaches(audience) { variant(cells[..at], audience) } else { [] }
+    }
+
+    moved.push(Cell { ..cell, nesting: nesting.around(cell.nesting) })
+  }
+
+  moved
+}
+
 // The spec's rule: text appears where its own condition and all the enclosing ones hold.
 pub spec fn appears(cell: Cell, audience: Audience) -> Bool {
   every condition in cell.nesting.conditions { condition.has(audience) }

@@ -2,8 +2,8 @@
 // about keys or the screen.
 import ./audience { Audience, Audiences }
 import ./caret { Caret, hidden_end, nestings_at, shown_caret, usual_caret }
-import ./document { Cell, Span, cells_of, variant }
-import ./edits { keeps_hidden, replaces, spares_others }
+import ./document { Cell, Span, cells_of, moved_into, variant }
+import ./edits { is_hidden, keeps_hidden, replaces, reworded, spares_others }
 import ./glyphs
 import ./history { Change, History, Travel }
 import ./lens { Lens }
@@ -119,13 +119,12 @@ pub fn Editor.type_text(edit self, text: Str) {
   claim keeps_hidden(old @cells, @cells, old @lens())
   claim spares_others(old @cells, @cells, old @lens())
 
-  // The words go to exactly the audiences that were promised them.
-  claim if (old self).selection() is none and (old self).recipients() returns promised {
-    every audience: Audience {
+  // The words go to exactly the audiences that were promised them, and so will the next ones.
+  claim if (old self).recipients() returns promised {
+    @recipients() == promised and every audience: Audience {
+      words = if promised.has(audience) { text.char_list() } else { [] }
       variant(@cells, audience)
-        == variant((old @cells)[..old @caret.at], audience)
-          + (if promised.has(audience) { text.char_list() } else { [] })
-          + variant((old @cells)[old @caret.at..], audience)
+        == reworded(old @cells, old @typing_span(), words, old @lens(), audience)
     }
   }
 
@@ -135,6 +134,12 @@ pub fn Editor.type_text(edit self, text: Str) {
 
 // Returns the selected text that's shown, with its conditions.
 pub fn Editor.selected_cells(self) -> List<Cell> {
+  claim match @selection() {
+    some(span) =>
+      result == @cells[span.start..span.end].filter(cell => not is_hidden(cell, @lens()))
+    none => result.size == 0
+  }
+
   span = @typing_span()
   @cells[span.start..span.end].filter(cell => @lens().shows(cell.nesting))
 }
@@ -145,9 +150,17 @@ pub fn Editor.paste(edit self, copied: [Cell]) {
   claim keeps_hidden(old @cells, @cells, old @lens())
   claim spares_others(old @cells, @cells, old @lens())
 
+  // Each audience that was promised the next words gets what it received of the copied text.
+  claim if (old self).recipients() returns promised {
+    every audience: Audience {
+      words = if promised.has(audience) { variant(copied, audience) } else { [] }
+      variant(@cells, audience)
+        == reworded(old @cells, old @typing_span(), words, old @lens(), audience)
+    }
+  }
+
   nesting = @typing_nesting()
-  added = copied.map(cell => Cell { ..cell, nesting: nesting.around(cell.nesting) })
-  @replace(@typing_span(), added, nesting)
+  @replace(@typing_span(), moved_into(copied, nesting), nesting)
 }
 
 // Leaves the caret after what was added.
@@ -155,14 +168,13 @@ fn Editor.replace(edit self, span: Span, added: [Cell], take nesting: Nesting) {
   claim replaces(old @cells, @cells, span, added.size, old @lens())
   claim keeps_hidden(old @cells, @cells, old @lens())
   claim spares_others(old @cells, @cells, old @lens())
-  claim if span.start == span.end {
-    every audience: Audience {
-      variant(@cells, audience)
-        == variant((old @cells)[..span.start], audience)
-          + (if (old @lens()).may_affect(audience) { variant(added, audience) } else { [] })
-          + variant((old @cells)[span.start..], audience)
-    }
+  claim every audience: Audience {
+    words = if (old @lens()).may_affect(audience) { variant(added, audience) } else { [] }
+    variant(@cells, audience) == reworded(old @cells, span, words, old @lens(), audience)
   }
+
+  claim @caret == Caret { at: span.start + added.size, nesting: old nesting }
+  claim @anchor is none, @lens() == old @lens()
 
   lens = @lens()
   edited = edits.inserted(edits.deleted(@cells, span, lens), span.start, added, lens)
@@ -172,7 +184,7 @@ fn Editor.replace(edit self, span: Span, added: [Cell], take nesting: Nesting) {
 
 // Every edit comes through here. `edited` is the new notes, which differ only within `span`.
 fn Editor.commit(edit self, take edited: List<Cell>, span: Span, take caret: Caret) {
-  claim @cells.value == old edited
+  claim @cells.value == old edited, @caret == old caret, @anchor is none, @lens() == old @lens()
 
   change = Change {
     at: span.start,

@@ -65,6 +65,28 @@ pub spec fn replaces(
     and after[left_end..] == before[span.end..]
 }
 
+// What an audience still receives of these cells once they've been deleted.
+pub spec fn spared_text(cells: [Cell], lens: Lens, audience: Audience) -> [Char] {
+  if not lens.may_affect(audience) { return variant(cells, audience) }
+  variant(cells.filter(cell => is_hidden(cell, lens)), audience)
+}
+
+// What an audience should receive once `span` has been replaced, if its share of the new text is
+// `words`.
+pub spec fn reworded(
+  cells: [Cell],
+  span: Span,
+  words: [Char],
+  lens: Lens,
+  audience: Audience,
+) -> [Char] {
+  if span.end > cells.size { return [] }
+  variant(cells[..span.start], audience)
+    + words
+    + spared_text(cells[span.start..span.end], lens, audience)
+    + variant(cells[span.end..], audience)
+}
+
 // Returns the notes with `added` inserted at `at`.
 pub fn inserted(cells: [Cell], at: Size, added: [Cell], lens: Lens) -> List<Cell> {
   require at <= cells.size
@@ -106,6 +128,10 @@ fn remains(cell: Cell, lens: Lens) -> Cell? {
 
 fn remains_of_all(cells: [Cell], lens: Lens) -> List<Cell> {
   claim is_remainder(cells, result, lens)
+  claim every audience: Audience {
+    variant(result, audience) == spared_text(cells, lens, audience)
+  }
+
   claim keeps_hidden(cells, result, lens), spares_others(cells, result, lens)
   claim if lens is :shared(viewer) { result == cells.filter(cell => not appears(cell, viewer)) }
   claim if lens is :everything or cells.is_empty() { result.size == 0 }
@@ -127,6 +153,12 @@ pub fn deleted(cells: [Cell], span: Span, lens: Lens) -> List<Cell> {
   require span.end <= cells.size
 
   claim replaces(cells, result, span, 0, lens)
+  claim every audience: Audience {
+    variant(result[span.start..], audience)
+      == spared_text(cells[span.start..span.end], lens, audience)
+        + variant(cells[span.end..], audience)
+  }
+
   claim keeps_hidden(cells, result, lens), spares_others(cells, result, lens)
 
   // A shared deletion leaves the hidden text exactly as it was. A restricted one adds to it.
@@ -157,9 +189,21 @@ pub fn deleted(cells: [Cell], span: Span, lens: Lens) -> List<Cell> {
 
 // Returns the passages that enclose all of these cells that are shown, or none if none is shown.
 pub fn enclosing(cells: [Cell], lens: Lens) -> Nesting? {
+  claim (result is none) == every cell in cells { is_hidden(cell, lens) }
+  claim if result is some(outer) {
+    every cell in cells { is_hidden(cell, lens) or cell.nesting.is_inside(outer) }
+  }
+
   first = try cells.first_where(cell => lens.shows(cell.nesting))
   var depth = first.nesting.depth()
-  for cell in cells {
+  for at, cell in cells {
+    invariant depth <= first.nesting.depth()
+    invariant every done in cells[..at] {
+      is_hidden(done, lens)
+        or (depth <= done.nesting.depth()
+          and every i in 0..depth { done.nesting.conditions[i] == first.nesting.conditions[i] })
+    }
+
     if lens.shows(cell.nesting) { depth = min(depth, first.nesting.shared_depth(cell.nesting)) }
   }
 

@@ -64,6 +64,10 @@ pub fn Nesting.with_replaced(self, depth: Size, condition: Audiences) -> Nesting
 // Returns the nesting that text gets when it's moved here. It keeps its own conditions, apart from
 // those of the passages that it's still in.
 pub fn Nesting.around(self, moved: Nesting) -> Nesting {
+  claim every audience: Audience {
+    result.reaches(audience) == (@reaches(audience) and moved.reaches(audience))
+  }
+
   var conditions = copy @conditions.value
   conditions.extend(moved.conditions[@shared_depth(moved)..])
   Nesting.of(conditions)
