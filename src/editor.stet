@@ -219,6 +219,19 @@ pub type Direction = backward | forward
 // Returns what Backspace or Delete applies to: the selection, or else the nearest character that's
 // shown, with any hidden text on the way to it.
 pub fn Editor.deletion_span(self, direction: Direction) -> Span? {
+  claim if @selection() is some(selected) {
+    result == selected
+  } else {
+    side = if direction is :backward { @cells[..@caret.at] } else { @cells[@caret.at..] }
+    match result {
+      none => every cell in side { is_hidden(cell, @lens()) }
+      some(span) => (if direction is :backward { span.end } else { span.start }) == @caret.at
+        and any at in span.start..span.end {
+          at < @cells.size and not is_hidden(@cells[at], @lens())
+        }
+    }
+  }
+
   if @selection() is some(span) { return span }
 
   at = @caret.at

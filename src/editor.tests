@@ -1,5 +1,8 @@
+import unicode
 import ./audience { parse_condition }
+import ./document { export }
 import ./markup
+import ./samples { Part, written }
 
 // Returns an editor in which the cells from `start` to `end` are selected.
 fn selecting(notes: Str, viewer: Audience?, start: Size, end: Size) -> Editor {
@@ -55,4 +58,31 @@ test "a restricted editor refuses to tag" {
   editor.toggle_restriction()
   expect after_tag(editor, "beta") fails :affects_others
   expect after_retag(editor, "beta") fails :affects_others
+}
+
+fn characters(text: Str) -> List<Text> { unicode.graphemes(text).map(each => Text(each)) }
+
+test "Backspace and Delete take exactly one character from the view, wherever the caret is" (
+  parts: List<Part>,
+  viewer: Audience,
+  is_restricted: Bool,
+) {
+  notes = "a\{nobody|b}" + written(parts.first_items(4))
+  cells = markup.parse(notes)
+  for at in 0..=cells.size {
+    // No key puts the caret between a letter and its accent.
+    if cells.get(at)?.char == '\u{301}' { continue }
+
+    (before, after) =
+      (characters(export(cells[..at], viewer)), characters(export(cells[at..], viewer)))
+    for (direction, expected) in [
+      (Direction.backward, before.first_items(max(before.size - 1, 0)) + after),
+      (Direction.forward, before + after.last_items(max(after.size - 1, 0))),
+    ] {
+      var editor = selecting(notes, viewer, at, at)
+      if is_restricted { editor.toggle_restriction() }
+      editor.delete(direction)
+      expect characters(export(editor.cells, viewer)) == expected
+    }
+  }
 }

@@ -31,11 +31,26 @@ pub fn Glyph.span(self) -> Span { Span { start: @caret.at, end: @end } }
 
 fn ends_line(cell: Cell, lens: Lens) -> Bool { cell.char == '\n' and lens.shows(cell.nesting) }
 
+spec fn next_start(glyphs: [Glyph], start: Int) -> Int {
+  if glyphs.size == 0 { start } else { glyphs[glyphs.size - 1].end }
+}
+
+// The glyphs skip no cell from `start` on.
+spec fn leaves_no_gap(glyphs: [Glyph], start: Int) -> Bool {
+  every i in 0..glyphs.size {
+    glyphs[i].caret.at <= if i == 0 { start } else { glyphs[i - 1].end }
+  }
+}
+
 // Returns the glyphs of the line that has this position. The last is a line break, or the end.
 pub fn line_at(cells: [Cell], position: Size, lens: Lens) -> List<Glyph> {
+  claim leaves_no_gap(result, position)
+
   var at = cells[..position].find_last_where(cell => ends_line(cell, lens)).map(i => i + 1) else 0
   var glyphs = List<Glyph>()
   loop {
+    invariant leaves_no_gap(glyphs, position), at <= next_start(glyphs, position)
+
     if lens is :everything { add_markers(edit glyphs, cells, at) }
     if at == cells.size {
       glyphs.push(glyph(:end, " ", cells, Span { start: at, end: at }, lens))
@@ -56,6 +71,8 @@ pub fn line_at(cells: [Cell], position: Size, lens: Lens) -> List<Glyph> {
 fn nesting_at(cells: [Cell], at: Int) -> Nesting { cells.get(at)?.nesting else Nesting.outermost() }
 
 fn glyph(kind: Kind, text: Str, cells: [Cell], span: Span, lens: Lens) -> Glyph {
+  claim result.caret.at == span.start, result.end == span.end
+
   nesting = nesting_at(cells, span.start)
   caret = match lens {
     :everything => Caret { at: span.start, nesting }
@@ -67,6 +84,9 @@ fn glyph(kind: Kind, text: Str, cells: [Cell], span: Span, lens: Lens) -> Glyph 
 
 // Adds the edges of the passages that end and start at this position.
 fn add_markers(edit glyphs: List<Glyph>, cells: [Cell], at: Size) {
+  claim glyphs.size >= old glyphs.size, glyphs[..old glyphs.size] == old glyphs
+  claim every i in old glyphs.size..glyphs.size { glyphs[i].caret.at == at and glyphs[i].end == at }
+
   (before, after) = (nesting_at(cells, at - 1), nesting_at(cells, at))
   shared = before.shared_depth(after)
 
@@ -88,6 +108,11 @@ fn add_markers(edit glyphs: List<Glyph>, cells: [Cell], at: Size) {
 
 // Adds the text from `start` until its conditions change or its line ends.
 fn add_text(edit glyphs: List<Glyph>, cells: [Cell], start: Size, lens: Lens) {
+  claim glyphs.size >= old glyphs.size, glyphs[..old glyphs.size] == old glyphs
+  claim every i in old glyphs.size..glyphs.size {
+    glyphs[i].caret.at == if i == old glyphs.size { start } else { glyphs[i - 1].end }
+  }
+
   var text = ""
   for cell in cells[start..] {
     if cell.nesting != cells[start].nesting { break }
@@ -127,9 +152,15 @@ pub fn character_before(cells: [Cell], at: Size, lens: Lens) -> Span? {
 
 // Returns the cells of the first character that's shown from this position on.
 pub fn character_after(cells: [Cell], at: Size, lens: Lens) -> Span? {
-  character_at(cells, hidden_end(cells, at, lens), lens)
+  start = hidden_end(cells, at, lens)
+  if start == cells.size { none } else { character_at(cells, start, lens) }
 }
 
-fn character_at(cells: [Cell], at: Size, lens: Lens) -> Span? {
-  line_at(cells, at, lens).first_where(glyph => at < glyph.end)?.span()
+fn character_at(cells: [Cell], at: Size, lens: Lens) -> Span {
+  claim result.start <= at < result.end
+
+  line = line_at(cells, at, lens)
+  index =
+    line.find_where(glyph => at < glyph.end) else panic("a line has a glyph for each of its cells")
+  line[index].span()
 }
