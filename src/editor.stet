@@ -2,13 +2,13 @@
 // about keys or the screen.
 import ./audience { Audience, Audiences }
 import ./caret { Caret, hidden_end, nestings_at, shown_caret, usual_caret }
-import ./document { Cell, Span, cells_of, moved_into, variant }
+import ./document { Cell, Span, cells_of, is_passage, moved_into, variant }
 import ./edits { is_hidden, keeps_hidden, replaces, reworded, spares_others }
 import ./glyphs
 import ./history { Change, History, Travel }
 import ./lens { Lens }
 import ./nesting { Nesting }
-import ./passages
+import ./passages { is_retagging, is_tagging }
 import ./unseen { Unseen }
 
 // The cells are shared, because the whole state is copied at each key.
@@ -272,7 +272,21 @@ pub fn Editor.retag_refusal(self) -> Refusal? {
 
 // Makes the selection a passage. With no selection, it starts one for the next words.
 pub fn Editor.tag(edit self, condition: Audiences) {
+  claim keeps_hidden(old @cells, @cells, old @lens())
   claim spares_others(old @cells, @cells, old @lens())
+  claim fails == (old @lens() is :restricted(_))
+  claim if fails {
+    identical(self, old self)
+  } else {
+    is_tagging(old @cells, @cells, old @typing_span(), condition, old @lens())
+  }
+
+  claim if succeeds and old @selection() is none {
+    every audience: Audience {
+      @recipients().has(audience)
+        == ((old self).recipients().has(audience) and condition.has(audience))
+    }
+  }
 
   if @tag_refusal() is some(refusal) { fail refusal }
 
@@ -280,6 +294,7 @@ pub fn Editor.tag(edit self, condition: Audiences) {
   caret = Caret { at: @typing_span().end, nesting: outer.with_inserted(outer.depth(), condition) }
   if @selection() is some(span) {
     edited = passages.tagged(@cells, span, outer.depth(), condition, @lens())
+    proof edits.in_place_keeps_hidden(@cells, edited, @lens())
     @commit(edited, span, shown_caret(edited, caret, @lens()))
   } else {
     // She has to see what she's about to type.
@@ -288,19 +303,50 @@ pub fn Editor.tag(edit self, condition: Audiences) {
   }
 }
 
-// Changes the condition of the innermost passage that the caret or the selection is in.
+// Returns the position of the first selected character that's shown, or else the caret's.
+fn Editor.retag_position(self) -> Size {
+  selected = @typing_span()
+  first_shown = hidden_end(@cells[..selected.end], selected.start, @lens())
+  if first_shown < selected.end { first_shown } else { @caret.at }
+}
+
+// Returns the innermost passage that the caret or the selection is in.
+fn Editor.current_passage(self) -> Span {
+  claim is_passage(@cells, result, @typing_nesting())
+  claim {
+    selected = @typing_span()
+    match @cells[selected.start..selected.end].find_where(cell => not is_hidden(cell, @lens())) {
+      some(first) => result.start <= selected.start + first < result.end
+      none => result.start <= @caret.at <= result.end
+    }
+  }
+
+  passages.passage_at(@cells, @retag_position(), @typing_nesting())
+}
+
+// Changes the condition of the current passage.
 pub fn Editor.retag(edit self, condition: Audiences) {
   claim spares_others(old @cells, @cells, old @lens())
+  claim fails == (old @lens() is :restricted(_) or old @typing_nesting().depth() == 0)
+  claim if fails {
+    identical(self, old self)
+  } else {
+    is_retagging(
+      old @cells,
+      @cells,
+      old @current_passage(),
+      old @typing_nesting().depth() - 1,
+      condition,
+    )
+  }
 
   if @retag_refusal() is some(refusal) { fail refusal }
 
   nesting = @typing_nesting()
   depth = nesting.depth() - 1
-  selected = @typing_span()
-  at = hidden_end(@cells[..selected.end], selected.start, @lens())
-  span = passages.passage_at(@cells, at, nesting)
+  span = @current_passage()
   edited = passages.retagged(@cells, span, depth, condition)
-  caret = Caret { at, nesting: nesting.with_replaced(depth, condition) }
+  caret = Caret { at: @retag_position(), nesting: nesting.with_replaced(depth, condition) }
   @commit(edited, span, shown_caret(edited, caret, @lens()))
 }
 

@@ -53,6 +53,11 @@ test "a passage's condition is changed or removed, and those inside it stay" {
   expect after_retag(selecting(notes, none, 4, 4), "linux") fails :no_passage
 }
 
+test "if only a tick is selected, it's the caret's passage that's changed" {
+  expect after_retag(selecting(`{windows|a}{mac|b}c`, :windows_beta, 2, 1), "beta")
+    == `{beta|a}{mac|b}c`
+}
+
 test "a restricted editor refuses to tag" {
   var editor = selecting(`{mac|ab}`, :mac_beta, 0, 1)
   editor.toggle_restriction()

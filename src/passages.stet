@@ -1,14 +1,36 @@
 // Finding passages, making them and changing their conditions.
-import ./audience { Audience, Audiences }
-import ./document { Cell, Span }
+import ./audience { Audience, Audiences, everyone }
+import ./document { Cell, Span, appears, is_passage }
+import ./edits { is_hidden }
 import ./lens { Lens }
 import ./nesting { Nesting }
 
 // Returns the passage with this nesting that touches this position. It's empty if there's none.
 pub fn passage_at(cells: [Cell], at: Size, nesting: Nesting) -> Span {
+  claim is_passage(cells, result, nesting), result.start <= at <= result.end
+
   before = cells[..at].find_last_where(cell => not cell.nesting.is_within(nesting))
   after = cells[at..].find_where(cell => not cell.nesting.is_within(nesting))
   Span { start: before.map(i => i + 1) else 0, end: after.map(i => at + i) else cells.size }
+}
+
+// The text that's shown in `span` now needs `condition` as well, and the rest is as it was.
+pub spec fn is_tagging(
+  before: [Cell],
+  after: [Cell],
+  span: Span,
+  condition: Audiences,
+  lens: Lens,
+) -> Bool {
+  after.size == before.size and every at in 0..before.size {
+    if span.start <= at < span.end and not is_hidden(before[at], lens) {
+      after[at].char == before[at].char and every audience: Audience {
+        appears(after[at], audience) == (appears(before[at], audience) and condition.has(audience))
+      }
+    } else {
+      after[at] == before[at]
+    }
+  }
 }
 
 // Returns the notes with a new passage around the text that's shown in `span`. It goes inside the
@@ -20,17 +42,7 @@ pub fn tagged(
   condition: Audiences,
   lens: Lens,
 ) -> List<Cell> {
-  claim result.size == cells.size
-  claim every at in 0..cells.size {
-    if span.start <= at < span.end and lens.shows(cells[at].nesting) {
-      result[at].char == cells[at].char and every audience: Audience {
-        result[at].nesting.reaches(audience)
-          == (cells[at].nesting.reaches(audience) and condition.has(audience))
-      }
-    } else {
-      result[at] == cells[at]
-    }
-  }
+  claim is_tagging(cells, result, span, condition, lens)
 
   List.filled_by(cells.size, at => {
     cell = cells[at]
@@ -42,9 +54,35 @@ pub fn tagged(
   })
 }
 
+// In `span`, the condition at this depth is now `condition`, or is gone if that's for everyone. The
+// conditions outside it and inside it are as they were, and so is all of the text.
+pub spec fn is_retagging(
+  before: [Cell],
+  after: [Cell],
+  span: Span,
+  depth: Int,
+  condition: Audiences,
+) -> Bool {
+  after.size == before.size and every at in 0..before.size {
+    if span.start <= at < span.end {
+      was = before[at].nesting.conditions.value
+      after[at].char == before[at].char
+        and 0 <= depth < was.size
+        and after[at].nesting.conditions.value
+          == was[..depth]
+            + (if condition == everyone { [] } else { [condition] })
+            + was[depth + 1..]
+    } else {
+      after[at] == before[at]
+    }
+  }
+}
+
 // Returns the notes with another condition on the passage at `span`, which is inside `depth`
 // others.
 pub fn retagged(cells: [Cell], span: Span, depth: Size, condition: Audiences) -> List<Cell> {
+  claim is_retagging(cells, result, span, depth, condition)
+
   var edited = copy cells
   for edit cell in edited[span.start..span.end] {
     cell.nesting = cell.nesting.with_replaced(depth, condition)
