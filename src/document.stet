@@ -60,6 +60,14 @@ pub spec fn variant(cells: [Cell], audience: Audience) -> [Char] {
   cells.filter(cell => appears(cell, audience)).map(cell => cell.char)
 }
 
+pub spec fn differs_only_within(before: [Cell], after: [Cell], span: Span) -> Bool {
+  end = after.size - (before.size - span.end)
+  span.end <= before.size
+    and span.start <= end
+    and after[..span.start] == before[..span.start]
+    and after[end..] == before[span.end..]
+}
+
 // The span is the whole of a passage: its text is inside it, and the text on each side isn't.
 pub spec fn is_passage(cells: [Cell], span: Span, nesting: Nesting) -> Bool {
   span.end <= cells.size

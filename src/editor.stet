@@ -2,7 +2,7 @@
 // about keys or the screen.
 import ./audience { Audience, Audiences }
 import ./caret { Caret, hidden_end, nestings_at, shown_caret, usual_caret }
-import ./document { Cell, Span, cells_of, is_passage, moved_into, variant }
+import ./document { Cell, Span, cells_of, differs_only_within, is_passage, moved_into, variant }
 import ./edits { is_hidden, keeps_hidden, replaces, reworded, spares_others }
 import ./glyphs
 import ./history { Change, History, Travel }
@@ -29,6 +29,13 @@ pub type Editor {
   // Neither of the answers that are kept is ever out of date.
   claim @unseen.value == unseen.find(@cells)
   claim @is_modified == (@cells != @saved_cells)
+  claim @history.notes == @cells.value
+
+  // These hold for every command, including any that's added later. Retagging reaches the passages
+  // inside the one that's changed, and undo goes to another view, so those may change hidden text.
+  claim every pub method { spares_others(old @cells, @cells, old @lens()) }
+  claim every pub method except [retag, travel] { keeps_hidden(old @cells, @cells, old @lens()) }
+  claim every pub method except [travel] { @history.has_recorded(old @history, old @lens()) }
 
 pub table Refusal | message: Str {
   nothing_to_undo | "There's nothing to undo."
@@ -43,15 +50,18 @@ pub fn Editor.new(take cells: List<Cell>) -> Editor {
   Editor {
     cells: shared,
     caret,
-    history: History.new(),
+    history: History.new(proof_only(shared.value)),
     saved_cells: shared,
     unseen: Frozen.of(unseen.find(shared)),
   }
 }
 
 // What follows from the cells is worked out here, since the screen is drawn far more often.
-fn Editor.set_cells(edit self, take cells: List<Cell>) {
+fn Editor.set_cells(edit self, take cells: List<Cell>, take history: History) {
+  proved require history.notes == cells
+
   @cells = Frozen.of(cells)
+  @history = history
   @is_modified = @cells != @saved_cells
   @unseen = Frozen.of(unseen.find(@cells))
 }
@@ -116,8 +126,6 @@ pub fn Editor.recipients(self) -> Audiences { @lens().confine(@typing_nesting())
 
 pub fn Editor.type_text(edit self, text: Str) {
   claim replaces(old @cells, @cells, old @typing_span(), text.char_list().size, old @lens())
-  claim keeps_hidden(old @cells, @cells, old @lens())
-  claim spares_others(old @cells, @cells, old @lens())
 
   // The words go to exactly the audiences that were promised them, and so will the next ones.
   claim if (old self).recipients() returns promised {
@@ -147,8 +155,6 @@ pub fn Editor.selected_cells(self) -> List<Cell> {
 // Pasted text keeps its conditions, so that moving a passage never shows it to more audiences.
 pub fn Editor.paste(edit self, copied: [Cell]) {
   claim replaces(old @cells, @cells, old @typing_span(), copied.size, old @lens())
-  claim keeps_hidden(old @cells, @cells, old @lens())
-  claim spares_others(old @cells, @cells, old @lens())
 
   // Each audience that was promised the next words gets what it received of the copied text.
   claim if (old self).recipients() returns promised {
@@ -175,6 +181,7 @@ fn Editor.replace(edit self, span: Span, added: [Cell], take nesting: Nesting) {
 
   claim @caret == Caret { at: span.start + added.size, nesting: old nesting }
   claim @anchor is none, @lens() == old @lens()
+  claim @history.has_recorded(old @history, old @lens())
 
   lens = @lens()
   edited = edits.inserted(edits.deleted(@cells, span, lens), span.start, added, lens)
@@ -184,6 +191,8 @@ fn Editor.replace(edit self, span: Span, added: [Cell], take nesting: Nesting) {
 
 // Every edit comes through here. `edited` is the new notes, which differ only within `span`.
 fn Editor.commit(edit self, take edited: List<Cell>, span: Span, take caret: Caret) {
+  proved require differs_only_within(@cells, edited, span), spares_others(@cells, edited, @lens())
+  claim @history.has_recorded(old @history, old @lens())
   claim @cells.value == old edited, @caret == old caret, @anchor is none, @lens() == old @lens()
 
   change = Change {
@@ -193,23 +202,32 @@ fn Editor.commit(edit self, take edited: List<Cell>, span: Span, take caret: Car
     lens: @lens(),
     caret_before: @caret,
     caret_after: caret,
+    before: proof_only(@cells.value),
+    after: proof_only(edited),
   }
 
-  if change.added != change.removed { @history.record(change) }
+  var history = copy @history
+  if change.added != change.removed { history.record(change) }
 
-  @set_cells(edited)
+  @set_cells(edited, history)
   @move_to(caret)
 }
 
 // Undoes or redoes an edit, and goes to the view in which it was made, so that the writer sees what
 // has changed.
 pub fn Editor.travel(edit self, travel: Travel) {
+  claim succeeds
+    == ((old @history).next_lens(travel) is some(lens)
+      and (old @lens() is not :restricted(_) or lens == old @lens()))
+  claim if fails { identical(self, old self) } else { @history.has_traveled(old @history, travel) }
+
   change = @history.next(travel)
     else fail if travel is :undo { Refusal.nothing_to_undo } else { Refusal.nothing_to_redo }
   if @lens() is :restricted(_) and change.lens != @lens() { fail Refusal.affects_others }
 
-  @history.advance(travel)
-  @set_cells(change.applied_to(@cells))
+  var history = copy @history
+  history.advance(travel)
+  @set_cells(change.applied_to(@cells), history)
   @viewer = change.lens.viewer()
   @move_to(change.caret_after)
 }
@@ -247,9 +265,6 @@ pub fn Editor.delete(edit self, direction: Direction) {
     none => @cells == old @cells
   }
 
-  claim keeps_hidden(old @cells, @cells, old @lens())
-  claim spares_others(old @cells, @cells, old @lens())
-
   span = @deletion_span(direction) else return
   had_selection = @selection() is not none
 
@@ -272,8 +287,6 @@ pub fn Editor.retag_refusal(self) -> Refusal? {
 
 // Makes the selection a passage. With no selection, it starts one for the next words.
 pub fn Editor.tag(edit self, condition: Audiences) {
-  claim keeps_hidden(old @cells, @cells, old @lens())
-  claim spares_others(old @cells, @cells, old @lens())
   claim fails == (old @lens() is :restricted(_))
   claim if fails {
     identical(self, old self)
@@ -326,7 +339,6 @@ fn Editor.current_passage(self) -> Span {
 
 // Changes the condition of the current passage.
 pub fn Editor.retag(edit self, condition: Audiences) {
-  claim spares_others(old @cells, @cells, old @lens())
   claim fails == (old @lens() is :restricted(_) or old @typing_nesting().depth() == 0)
   claim if fails {
     identical(self, old self)

@@ -1,6 +1,7 @@
 // The changes that can be undone and redone.
 import ./caret { Caret }
 import ./document { Cell }
+import ./edits { spares_others }
 import ./lens { Lens }
 
 // Replaces `removed` with `added`, at the position `at`.
@@ -11,10 +12,24 @@ pub data Change {
   lens: Lens,
   caret_before: Caret,
   caret_after: Caret,
+  // The whole of the notes, on each side of the change.
+  before: ProofOnly<List<Cell>>,
+  after: ProofOnly<List<Cell>>,
+}
+
+// It does turn `before` into `after`, and it keeps to its lens's restriction.
+pub spec fn Change.is_sound(self) -> Bool {
+  end = @at + @removed.size
+  end <= @before.size
+    and @before[@at..end] == @removed
+    and @after == @before[..@at] + @added + @before[end..]
+    and spares_others(@before, @after, @lens)
 }
 
 pub fn Change.applied_to(self, cells: [Cell]) -> List<Cell> {
   require cells[@at..@at + @removed.size] == @removed
+  proved require @is_sound(), cells == @before
+  claim result == @after
 
   var edited = copy cells
   edited.replace_range(@at, @at + @removed.size, @added)
@@ -22,12 +37,16 @@ pub fn Change.applied_to(self, cells: [Cell]) -> List<Cell> {
 }
 
 fn Change.reversed(self) -> Change {
+  claim if @is_sound() { result.is_sound() }
+
   Change {
     ..self,
     removed: @added,
     added: @removed,
     caret_before: @caret_after,
     caret_after: @caret_before,
+    before: @after,
+    after: @before,
   }
 }
 
@@ -49,18 +68,76 @@ pub type History {
   undone: List<Frozen<Change>> = [],
   // Whether the last thing that happened was that one character was typed.
   is_typing: Bool = false,
+  // The notes as they are now.
+  pub readonly notes: ProofOnly<List<Cell>>,
+}
+  claim every change in @done { change.is_sound() }
+  claim every change in @undone { change.is_sound() }
+
+  // On each list, the last change fits the notes, and each of the others fits the one after it.
+  claim every i in 0..@done.size {
+    @done[i].after == if i == @done.size - 1 { @notes } else { @done[i + 1].before }
+  }
+
+  claim every i in 0..@undone.size {
+    @undone[i].before == if i == @undone.size - 1 { @notes } else { @undone[i + 1].after }
+  }
+
+// The versions of the notes that undoing or redoing leads to, with the nearest last.
+pub spec fn History.versions(self, travel: Travel) -> [List<Cell>] {
+  match travel {
+    :undo => @done.map(change => change.before)
+    :redo => @undone.map(change => change.after)
+  }
 }
 
-pub fn History.new() -> History { History {} }
+// The lens of the edit that would be undone or redone, or none if there's none.
+pub spec fn History.next_lens(self, travel: Travel) -> Lens? {
+  (if travel is :undo { @done } else { @undone }).last()?.lens
+}
+
+spec fn adds_a_letter(before: [Cell], after: [Cell]) -> Bool {
+  any at in 0..after.size {
+    not after[at].char.is_space() and before == after[..at] + after[at + 1..]
+  }
+}
+
+// Any edit since `earlier` can be undone, and no older version is lost. An edit that only adds a
+// letter may be undone together with the one before it.
+pub spec fn History.has_recorded(self, earlier: History, lens: Lens) -> Bool {
+  if @notes == earlier.notes {
+    return every travel: Travel { @versions(travel) == earlier.versions(travel) }
+  }
+
+  @next_lens(:undo) == lens
+    and @versions(:redo).size == 0
+    and (@versions(:undo) == earlier.versions(:undo) + [earlier.notes]
+      or (@versions(:undo) == earlier.versions(:undo) and adds_a_letter(earlier.notes, @notes)))
+}
+
+// The notes are now the nearest version that way, and going the other way would bring them back.
+pub spec fn History.has_traveled(self, earlier: History, travel: Travel) -> Bool {
+  back: Travel = if travel is :undo { :redo } else { :undo }
+  @versions(travel) + [@notes] == earlier.versions(travel)
+    and @versions(back) == earlier.versions(back) + [earlier.notes]
+    and @next_lens(back) == earlier.next_lens(travel)
+}
+
+pub fn History.new(notes: ProofOnly<List<Cell>>) -> History { History { notes } }
 
 pub fn History.record(edit self, take change: Change) {
+  proved require change.is_sound(), change.before == @notes, change.after != @notes
+  claim @notes == old change.after, @has_recorded(old self, old change.lens)
+
   continues = @is_typing and @done.last() is some(last) and change.continues_word(last.value)
   @is_typing = change.added.size == 1
   @undone.clear()
+  @notes = change.after
   if continues {
     @done[@done.size - 1].edit_value(word => {
       word.added.extend(change.added)
       word.caret_after = change.caret_after
+      word.after = change.after
     })
   } else {
     @done.push(Frozen.of(change))
@@ -69,6 +146,11 @@ pub fn History.record(edit self, take change: Change) {
 
 // Returns the change that undoing or redoing would make, or none if there's nothing left.
 pub fn History.next(self, travel: Travel) -> Change? {
+  claim result?.lens == @next_lens(travel), (result is none) == (@versions(travel).size == 0)
+  claim if result is some(change) {
+    change.is_sound() and change.before == @notes and @versions(travel).last() == change.after
+  }
+
   match travel {
     :undo => @done.last()?.reversed()
     :redo => @undone.last()?.value
@@ -77,7 +159,11 @@ pub fn History.next(self, travel: Travel) -> Change? {
 
 // Notes that the change from `next` has been made.
 pub fn History.advance(edit self, travel: Travel) {
+  proved require @versions(travel).size > 0
+  claim @has_traveled(old self, travel)
+
   @is_typing = false
+  @notes = proof_only(@versions(travel)[@versions(travel).size - 1])
   match travel {
     :undo => @undone.push(@done.pop() else panic("there's a change to undo"))
     :redo => @done.push(@undone.pop() else panic("there's a change to redo"))
