@@ -50,6 +50,11 @@ fn Change.reversed(self) -> Change {
   }
 }
 
+// Tagging one character adds one too, but it's the one that was removed.
+fn Change.types_a_character(self) -> Bool {
+  @added is [typed] and not (@removed is [replaced] and replaced.char == typed.char)
+}
+
 // A word is undone as a whole, with the space before it.
 fn Change.continues_word(self, earlier: Change) -> Bool {
   @removed.is_empty()
@@ -130,7 +135,7 @@ pub fn History.record(edit self, take change: Change) {
   claim @notes == old change.after, @has_recorded(old self, old change.lens)
 
   continues = @is_typing and @done.last() is some(last) and change.continues_word(last.value)
-  @is_typing = change.added.size == 1
+  @is_typing = change.types_a_character()
   @undone.clear()
   @notes = change.after
   if continues {

@@ -164,6 +164,15 @@ test "typing is undone a word at a time, and can be redone" {
   expect edited("", "one two" + undo + "!" + redo) == "one!"
 }
 
+test "undoing a word leaves the edit before it, even if that changed just one character" {
+  expect edited("a", select_all + tag + "m\r" + "bc" + undo) == `{mac|a}`
+  expect edited(`{mac|a}`, right + retag + "6\r" + "bc" + undo) == `{mac, linux beta|a}`
+
+  // A word that replaces the selection is still one edit.
+  expect edited("a", select_all + "bc" + undo) == "a"
+  expect edited("a", select_all + "abc" + undo) == "a"
+}
+
 test "undo goes back to the view in which the edit was made" {
   var writer = Writer.new(`{windows|a}`)
   screen = writer.press("\t" + delete + "\t\t" + undo)
