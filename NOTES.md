@@ -22,6 +22,9 @@
   Backspace it goes where the deleted character was. Over a selection, it goes in the passages that
   enclose all of the selected text.
 - Backspace and Delete step over a tick, and delete the nearest character that's shown.
+- A tab is drawn as four spaces, another control character as `?`, and a character with no width of
+  its own on a `◌`. That includes an accent whose letter is in another passage. At most 15 accents
+  are drawn on one letter.
 - Home, Up, Down and a click put the cursor after a tick that begins a row. Left goes before it.
 - A restricted deletion of shared text tags it "not" that audience. Text that only that audience
   received is removed.

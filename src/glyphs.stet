@@ -129,8 +129,8 @@ fn add_text(edit glyphs: List<Glyph>, cells: [Cell], start: Size, lens: Lens) {
       "\t" => glyph(:space, "    ", cells, span, lens)
       // A plain brace mustn't pass for the edge of a passage.
       "\{" | "}" if lens is :everything => glyph(:letter, "\\{cluster}", cells, span, lens)
-      // Even a character with no width needs a column for the cursor.
-      _ if tui.display_width(cluster) == 0 => glyph(:letter, "◌", cells, span, lens)
+      // Even a character with no width needs a column for the cursor. An accent sits on the circle.
+      _ if tui.display_width(cluster) == 0 => glyph(:letter, "◌{cluster}", cells, span, lens)
       else => glyph(:letter, cluster, cells, span, lens)
     })
 

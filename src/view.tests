@@ -1,8 +1,11 @@
 // These tests type at the whole interface, with no terminal.
+import unicode
 import ./audience { Audience }
 import ./document { Cell, export }
+import ./editor { Editor }
 import ./markup
 import ./samples { Part, written }
+import ./unseen
 
 const back_tab = "\x1b[Z"
 const down = "\x1b[B"
@@ -266,6 +269,17 @@ test "typed braces are plain text, and don't look like a passage" {
   expect writer.press("\t").contains(` {mac|a}`)
 }
 
+test "an accent that has no letter in its passage is drawn on a dotted circle" {
+  var writer = Writer.new("e")
+  expect writer.press("\t" + restrict + end_key + "\u{301}").contains(" e◌\u{301}")
+}
+
+test "accents that are too many to draw are still in the notes" {
+  var writer = Writer.new("")
+  typed = "e" + "\u{301}".repeat(max_accents + 1)
+  expect writer.press("\t" + typed).count("\u{301}") == max_accents and writer.notes() == typed
+}
+
 test "a byte order mark isn't part of the text" { expect edited("\u{feff}b", "a") == "ab" }
 
 // Any session
@@ -274,6 +288,8 @@ table Press        | typed: Str {
   letter           | "x"
   space            | " "
   accent           | "\u{301}"
+  wide             | "語"
+  pasted_lines     | "\x1b[200~one two three\rfour\r\rfive six\x1b[201~"
   enter            | "\r"
   backspace        | "\x7f"
   delete           | "\x1b[3~"
@@ -281,6 +297,8 @@ table Press        | typed: Str {
   right            | "\x1b[C"
   up               | "\x1b[A"
   down             | "\x1b[B"
+  home             | "\x1b[H"
+  page_down        | "\x1b[6~"
   end              | "\x1b[F"
   select_right     | "\x1b[1;2C\x1b[1;2C"
   select_word_left | "\x1b[1;6D"
@@ -311,8 +329,13 @@ fn Press.may_change_hidden(self) -> Bool {
 type Start = Int where 0 <= it <= 6
 
 // Starts in one of the seven views, on notes that have some nesting even if `parts` has none.
-fn writer_for(parts: [Part], view: Start, is_restricted: Bool) -> Writer {
-  var writer = Writer.new(`a{mac|b{beta|c}}{stable|d}` + written(parts.first_items(6)))
+fn writer_for(
+  parts: [Part],
+  view: Start,
+  is_restricted: Bool,
+  size: (Int, Int) = (80, 12),
+) -> Writer {
+  var writer = Writer.new(`a{mac|b{beta|c}}{stable|d}` + written(parts.first_items(6)), size)
   _ = writer.press("\t".repeat(view) + if is_restricted { restrict } else { "" })
   writer
 }
@@ -384,4 +407,126 @@ test "after any keys, a typed word goes to the lit audiences, and undo restores 
 test "any size of screen works" (presses: List<Press>) {
   var writer = Writer.new(`語{mac|b}`, size: each((0, 0), (1, 1), (3, 6), (12, 7)))
   _ = writer.press(presses.first_items(20).map(press => press.typed).join(""))
+}
+
+// What's drawn
+
+// Returns the rows of the text area, without the margin on their left.
+fn text_rows(frame: Frame) -> List<Text> {
+  lines = frame.text().lines()
+  separator = lines.find_where(line => line.starts_with("─")) else panic("a line is below the text")
+  lines[1..separator].map(line => Text(line.trim_prefix(" ")))
+}
+
+// Returns a fresh screen that has room for all of the notes, with no wrapping.
+fn Writer.whole_frame(self, viewer: Audience) -> Frame {
+  lines = with_ticks(@app.editor.cells, viewer).lines()
+  columns = max(2 * (lines.map(line => line.char_count()).max() else 0) + 4, 80)
+  session = ui.Session.new((columns, lines.size + 8))
+  var roomy = Writer { app: App { ..@app, top: 0, notice: "" }, session }
+  roomy.frame()
+}
+
+// A model of a view, which shares nothing with the glyphs or the layout.
+fn with_ticks(cells: [Cell], viewer: Audience) -> Text {
+  var text = ""
+  for cell in cells {
+    if cell.nesting.reaches(viewer) {
+      text.push_char(cell.char)
+    } else if not text.ends_with("¦") {
+      text.add("¦")
+    }
+  }
+
+  text
+}
+
+// The terminal library draws no more than this many accents on one character.
+const max_accents = 15
+
+// Spaces at the end of a row can't be seen, and nor can empty rows at the end of the screen.
+fn as_seen(text: Str) -> Text {
+  var seen = Text(text.lines().map(line => line.trim_end()).join("\n").trim_end())
+  pile = "\u{301}".repeat(max_accents)
+  while seen.contains(pile + "\u{301}") { seen = seen.replace(pile + "\u{301}", pile) }
+  seen
+}
+
+// Leaves out all that depends on where the rows break, or that takes no column of its own.
+fn letters(text: Str) -> Text {
+  text.char_list()
+    .filter(char => char is not ' ' | '\n' | '¦' | '◌' | '\u{301}')
+    .map(char => "{char}")
+    .join("")
+}
+
+// A position between a letter and its accent is drawn as the start of that letter.
+fn letter_start(cells: [Cell], position: Size) -> Size {
+  var at = position
+  while 0 < at < cells.size
+      and cells[at].char == '\u{301}'
+      and cells[at - 1].char != '\n'
+      and cells[at - 1].nesting == cells[at].nesting {
+    at -= 1
+  }
+
+  at
+}
+
+fn expect_whole_screen_is_true(writer: Writer, viewer: Audience) {
+  editor = writer.app.editor
+  frame = writer.whole_frame(viewer)
+  drawn = text_rows(frame).join("\n").replace("◌", "")
+  expect as_seen(drawn) == as_seen(with_ticks(editor.cells, viewer))
+  expect as_seen(drawn.replace("¦", "")) == as_seen(export(editor.cells, viewer))
+
+  selected = match editor.selection() {
+    some(span) => export(editor.cells[letter_start(editor.cells, span.start)..span.end], viewer)
+    none => ""
+  }
+
+  expect letters(ui.highlighted_text(frame)) == letters(selected)
+
+  title = frame.text().lines()[0]
+  count = unseen.find(editor.cells).size
+  expect title.contains("‹ {viewer.title()} ›")
+  expect if count == 0 { not title.contains("nobody") } else { title.contains(" {count} passage") }
+}
+
+// The writer's own screen wraps and scrolls, so it shows a part of the export around the caret.
+fn expect_screen_is_true_at_cursor(frame: Frame, editor: Editor, viewer: Audience) {
+  rows = text_rows(frame)
+  (column, row) = frame.cursor else panic("the cursor is shown")
+  var before = rows[..row - 1].join(""), after = "", edge = 1
+  for character in unicode.graphemes(rows[row - 1]) {
+    if edge < column { before.add(character) } else { after.add(character) }
+    edge += tui.display_width(character)
+  }
+
+  after.add(rows[row..].join(""))
+  cells = editor.cells
+  at = letter_start(cells, editor.caret.at)
+  expect letters(export(cells[..at], viewer)).ends_with(letters(before))
+  expect letters(export(cells[at..], viewer)).starts_with(letters(after))
+  if cells.get(at) is some(next) and next.nesting.reaches(viewer) {
+    expect letters(after).starts_with(letters("{next.char}"))
+  }
+}
+
+test "after each key, an audience's screen shows its export, with a tick for each gap" (
+  parts: List<Part>,
+  first_viewer: Audience,
+  is_restricted: Bool,
+  presses: List<Press>,
+) {
+  // One screen soon scrolls, and the other soon wraps.
+  size = each((80, 8), (10, 16))
+  var writer = writer_for(parts, Int(first_viewer) + 1, is_restricted, size)
+  for press in presses.first_items(30) {
+    writer.session.send_keys(press.typed)
+    frame = writer.frame()
+    viewer = writer.app.editor.viewer else continue
+    expect_whole_screen_is_true(writer, viewer)
+    expect_screen_is_true_at_cursor(frame, writer.app.editor, viewer)
+  }
 }
