@@ -40,7 +40,8 @@
   export.
 - An export includes unsaved edits, and replaces the files of the last one.
 - Saving respells each condition in one standard way, doubles a lone backslash and drops a byte order
-  mark. Enter types CR LF if the file's first line ended with that.
+  mark, unless the text itself begins with that character. Enter types CR LF if the file's first
+  line ended with that.
 - A file with a mistake in its markup isn't opened. The message gives the line and the column.
 - If another program has changed the file, saving asks before it replaces those changes.
 - After a signal or a closed terminal, unsaved notes are written to NAME.rescued-N in the working

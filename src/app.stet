@@ -35,14 +35,12 @@ pub data App {
   has_quit: Bool = false,
 }
 
-const byte_order_mark = "\u{feff}"
-
 pub fn App.new(file_name: Str, text: Str) -> App {
   (first_line, _) = text.cut('\n')
   App {
     file_name,
     saved_text: Frozen.of(Text(text)),
-    editor: Editor.new(markup.parse(text.trim_prefix(byte_order_mark))),
+    editor: Editor.new(markup.parse(text)),
     line_break: if first_line.ends_with("\r") { "\r\n" } else { "\n" },
   }
 }

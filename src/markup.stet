@@ -6,11 +6,14 @@ import ./document { Cell }
 import ./nesting { Nesting }
 
 const condition_ends = ascii_set("|\{}\n")
+const byte_order_mark = "\u{feff}"
 
 fn is_special(char: Char) -> Bool { char is '{' | '}' | '\\' }
 
 pub fn parse(text: Str) -> List<Cell> {
-  var input = scan.new(text), cells = List<Cell>(), nesting = Nesting.outermost()
+  var input = scan.new(text.trim_prefix(byte_order_mark))
+  var cells = List<Cell>()
+  var nesting = Nesting.outermost()
   var unclosed_offsets = List<Size>()
   loop {
     offset = input.offset()
@@ -75,5 +78,7 @@ pub fn format(cells: [Cell]) -> Text {
     current = cell.nesting
   }
 
+  // If the notes themselves begin with this character, a second one is there for `parse` to drop.
+  if text.starts_with(byte_order_mark) { text.insert(0, byte_order_mark) }
   text + closing.repeat(current.depth())
 }

@@ -282,6 +282,13 @@ test "accents that are too many to draw are still in the notes" {
 
 test "a byte order mark isn't part of the text" { expect edited("\u{feff}b", "a") == "ab" }
 
+test "notes that begin with the same character as a byte order mark open as they were saved" {
+  var writer = Writer.new("b")
+  _ = writer.press("\x1b[200~\u{feff}\x1b[201~")
+  expect writer.app.editor.cells.size == 2
+  expect App.new("notes.md", writer.notes()).editor.cells == writer.app.editor.cells
+}
+
 // Any session
 
 table Press        | typed: Str {
