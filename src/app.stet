@@ -122,6 +122,8 @@ pub fn App.travel(edit self, travel: Travel) {
 }
 
 pub fn App.ask_to_quit(edit self) {
+  claim @has_quit == (old @has_quit or not old @editor.is_modified)
+
   if @editor.is_modified { @dialog = :confirm_quit } else { @has_quit = true }
 }
 

@@ -36,6 +36,7 @@ pub type Editor {
   claim every pub method { spares_others(old @cells, @cells, old @lens()) }
   claim every pub method except [retag, travel] { keeps_hidden(old @cells, @cells, old @lens()) }
   claim every pub method except [travel] { @history.has_recorded(old @history, old @lens()) }
+  claim every pub method except [mark_saved] { @saved_cells == old @saved_cells }
 
 pub table Refusal | message: Str {
   nothing_to_undo | "There's nothing to undo."

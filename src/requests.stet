@@ -1,12 +1,18 @@
 // Does the work with files that the writer has asked for.
 import io
 import ./app { App }
+import ./editor { Editor }
 import ./markup
 import ./storage
 
 pub data Places { notes: Path, exports: Path }
 
 pub fn serve(edit app: App, places: Places) {
+  // The notes only count as saved once they've been written to their own file.
+  claim before Editor.mark_saved(editor) {
+    storage.save(path: places.notes, text: markup.format(editor.cells)) returned _
+  }
+
   match app.request.take() else return {
     :save(then_quit) => save(edit app, places, then_quit, overwrites: false)
     :overwrite(then_quit) => save(edit app, places, then_quit, overwrites: true)
