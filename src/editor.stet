@@ -37,6 +37,7 @@ pub type Editor {
   claim every pub method except [retag, travel] { keeps_hidden(old @cells, @cells, old @lens()) }
   claim every pub method except [travel] { @history.has_recorded(old @history, old @lens()) }
   claim every pub method except [mark_saved] { @saved_cells == old @saved_cells }
+  claim every pub method except [toggle_restriction] { @is_restricted == old @is_restricted }
 
 pub table Refusal | message: Str {
   nothing_to_undo | "There's nothing to undo."
@@ -70,6 +71,12 @@ fn Editor.set_cells(edit self, take cells: List<Cell>, take history: History) {
 pub fn Editor.mark_saved(edit self) { (@saved_cells, @is_modified) = (@cells, false) }
 
 pub fn Editor.lens(self) -> Lens {
+  // The rules above are all stated through the lens, so it has to say what the writer chose.
+  claim result.viewer() == @viewer
+  claim every audience: Audience {
+    result.may_affect(audience) == (not @is_restricted or @viewer is none or @viewer == audience)
+  }
+
   viewer = @viewer else return :everything
   if @is_restricted { :restricted(viewer) } else { :shared(viewer) }
 }
