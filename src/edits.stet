@@ -141,6 +141,11 @@ fn remains_of_all(cells: [Cell], lens: Lens) -> List<Cell> {
   for at, cell in cells {
     invariant is_remainder(cells[..at], kept, lens)
 
+    // Without this, the proof needs a long search.
+    invariant every audience: Audience {
+      variant(kept, audience) == spared_text(cells[..at], lens, audience)
+    }
+
     if remains(cell, lens) is some(left) { kept.push(left) }
   }
 
@@ -176,7 +181,6 @@ pub fn deleted(cells: [Cell], span: Span, lens: Lens) -> List<Cell> {
   }
 
   kept = remains_of_all(cells[span.start..span.end], lens)
-  prove cells == cells[..span.start] + cells[span.start..span.end] + cells[span.end..]
   var edited = copy cells[..span.start]
   edited.extend(kept)
   edited.extend(cells[span.end..])
@@ -196,14 +200,7 @@ pub fn enclosing(cells: [Cell], lens: Lens) -> Nesting? {
 
   first = try cells.first_where(cell => lens.shows(cell.nesting))
   var depth = first.nesting.depth()
-  for at, cell in cells {
-    invariant depth <= first.nesting.depth()
-    invariant every done in cells[..at] {
-      is_hidden(done, lens)
-        or (depth <= done.nesting.depth()
-          and every i in 0..depth { done.nesting.conditions[i] == first.nesting.conditions[i] })
-    }
-
+  for cell in cells {
     if lens.shows(cell.nesting) { depth = min(depth, first.nesting.shared_depth(cell.nesting)) }
   }
 

@@ -52,8 +52,6 @@ pub fn find(cells: [Cell]) -> List<Unseen> {
   var passages = List<Unseen>()
   for at, cell in cells {
     invariant every found in passages { is_outermost_unseen(found.nesting) }
-    invariant every found in passages { found.span.end <= at }
-    invariant every i in 1..passages.size { passages[i - 1].span.end <= passages[i].span.start }
     invariant every i in 0..passages.size - 1 { passages[i].span.end < at }
     invariant if at > 0 and reaches_nobody(cells[at - 1].nesting) {
       passages.last() is some(last) and last.span.end == at

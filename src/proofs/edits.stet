@@ -26,9 +26,10 @@ pub proof fn keeps_hidden_within(before: [Cell], span: Span, middle: [Cell], len
   claim keeps_hidden(before, before[..span.start] + middle + before[span.end..], lens)
 
   (head, inner, tail) = (before[..span.start], before[span.start..span.end], before[span.end..])
+
+  // The three parts are joined one at a time.
   keeps_hidden_join(head, head, inner, middle, lens)
   keeps_hidden_join(head + inner, head + middle, tail, tail, lens)
-  prove before == head + inner + tail
 }
 
 pub proof fn in_place_keeps_hidden(before: [Cell], after: [Cell], lens: Lens) {
@@ -43,9 +44,6 @@ pub proof fn in_place_keeps_hidden(before: [Cell], after: [Cell], lens: Lens) {
   if before.size > 0 {
     last = before.size - 1
     in_place_keeps_hidden(before[..last], after[..last], lens)
-    prove keeps_hidden([before[last]], [after[last]], lens)
-    keeps_hidden_join(before[..last], after[..last], [before[last]], [after[last]], lens)
-    prove before == before[..last] + [before[last]] and after == after[..last] + [after[last]]
   }
 }
 
@@ -79,7 +77,6 @@ pub proof fn replacing_keeps_hidden(
   remainder_keeps_hidden(inner, left, lens)
   keeps_hidden_join([], added, inner, left, lens)
   keeps_hidden_within(before, span, added + left, lens)
-  prove after == before[..span.start] + (added + left) + before[span.end..]
 }
 
 // If the notes differ only within `span`, that's the only place where another audience could
