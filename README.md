@@ -35,19 +35,45 @@ A condition is a list of groups, such as `mac`, `beta`, `linux stable`, `everyon
 is `not` and one group. Write `\{`, `\}` and `\\` for those characters themselves.
 
 ## What's proved
-- Typing, pasting and deleting never remove a character that's hidden in the current view, or change
-  its conditions.
-- While edits are restricted, typing, pasting, deleting and tagging leave the text of every other
-  audience identical.
-- A variant's text has exactly the characters whose own and enclosing conditions all hold, in order.
-- With nothing selected, typed words are added at the cursor for exactly the audiences that the
-  editor gives to the strip, and nothing else changes for anyone.
-- The passages that are found for nobody cover exactly the characters that are in no variant.
+The proofs are about the editor's commands, for any notes and any view. They stop short of the keys,
+the screen and the files, and they say nothing about a command that panics.
+
+- **Hidden text.** No command removes or reorders text that's hidden in the current view, or changes
+  its conditions, except undo, redo and changing a passage's condition.
+- **Typing, pasting and deleting** take the shown text in the selection out of the view. What's
+  hidden in the selection stays there, after any new text, and the notes on either side are as they
+  were.
+- **Backspace and Delete,** with nothing selected, do the same to a stretch that starts at the cursor
+  and has a shown character in it. They do nothing only if nothing is shown on that side. That the
+  layout has a place for that character is checked on every call.
+- **Typed words** go to exactly the audiences that the editor gives to the strip, with or without a
+  selection. A copy takes just the selected text that's shown, and a paste gives each of those
+  audiences what it received of that text.
+- **A restriction.** While edits are restricted, every command leaves the text of every other
+  audience identical. That includes undo and redo.
+- **Tagging** narrows the selected text that's shown to the audiences of the new condition, and
+  changes nothing else. Changing a passage's condition changes that one condition, throughout that
+  passage and nowhere else.
+- **Undo** brings back the notes exactly as they were before the last edit, as far back as the
+  first, and redo reverses that. An edit that adds one character may be undone together with the
+  edit before it. Both are refused only when there's nothing left, or when edits are restricted and
+  that one wasn't restricted to the same audience.
+- **A variant's text** has exactly the characters whose own and enclosing conditions all hold, in
+  order.
+- **The passages for nobody** that the editor lists are those of its current notes. They cover
+  exactly the characters that are in no variant, and each is a whole outermost passage, listed once.
+- **Unsaved changes.** The notes count as modified exactly when they differ from those that were
+  opened or last saved, and a save only counts once the write has succeeded.
 
 ## What's only tested
-Which command a key runs, and that undo and redo respect a restriction; who receives words that are
-typed over a selection; which conditions a tag or the file's markup gives to each character; that
-the screen shows the variant, the strip and the unseen passages as the editor has them; and saving,
-reopening and writing the exports. Random keys at the whole interface check the rules in NOTES.md
-about editing, and a script runs a megabyte of notes through the built program, where an edit takes
-about 50 ms.
+- Which command a key runs, and where the cursor and the selection go.
+- That Backspace and Delete take just one character, and that it's only the letters of a word that
+  are undone together.
+- Which passages typing continues, how a new tag or a paste nests among the others, and which
+  conditions the file's markup gives to each character.
+- The screen. After each of a run of random keys, an audience's view is compared with its export,
+  and the ticks, the selection, the cursor and the count of passages for nobody are checked too.
+  Another such test checks that the strip lights those who receive the next word.
+- That saved notes open as they were, and writing the notes, the exports and the rescue file.
+
+A script runs a megabyte of notes through the built program, where an edit takes about 50 ms.
