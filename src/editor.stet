@@ -47,6 +47,9 @@ pub table Refusal | message: Str {
 }
 
 pub fn Editor.new(take cells: List<Cell>) -> Editor {
+  claim result.cells.value == old cells, not result.is_modified
+  claim every travel: Travel { result.history.versions(travel).size == 0 }
+
   caret = usual_caret(cells, 0, :everything)
   shared = Frozen.of(cells)
   Editor {
@@ -68,7 +71,11 @@ fn Editor.set_cells(edit self, take cells: List<Cell>, take history: History) {
   @unseen = Frozen.of(unseen.find(@cells))
 }
 
-pub fn Editor.mark_saved(edit self) { (@saved_cells, @is_modified) = (@cells, false) }
+pub fn Editor.mark_saved(edit self) {
+  claim @cells == old @cells, not @is_modified
+
+  (@saved_cells, @is_modified) = (@cells, false)
+}
 
 pub fn Editor.lens(self) -> Lens {
   // The rules above are all stated through the lens, so it has to say what the writer chose.
