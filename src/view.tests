@@ -182,6 +182,13 @@ test "undo goes back to the view in which the edit was made" {
   expect screen.contains("‹ Windows stable ›") and writer.notes() == `{windows|a}`
 }
 
+test "after a deletion is redone, typing goes to the audience in view" {
+  keys = select_all + backspace + undo + redo + "new"
+  expect edited(`{mac|hidden}old`, "\t" + keys) == `new{mac|hidden}`
+  expect edited(`{mac|hidden}old`, "\t" + restrict + keys)
+    == `{windows stable|new}{mac|hidden}{not windows stable|old}`
+}
+
 test "while edits are restricted, only that audience's can be undone" {
   var writer = Writer.new("")
   expect writer.press("\tshared" + restrict + "mine" + undo + undo)
