@@ -15,6 +15,8 @@ fn shown_cell(cells: [Cell], at: Int, lens: Lens) -> Cell? {
 
 // Returns a caret that continues the text before it, or at the start of a line, the text after it.
 pub fn usual_caret(cells: [Cell], at: Size, lens: Lens) -> Caret {
+  claim lens.shows(result.nesting)
+
   if shown_cell(cells, at - 1, lens) is some(before) and before.char != '\n' {
     return Caret { at, nesting: before.nesting }
   }
@@ -31,6 +33,8 @@ pub fn usual_caret(cells: [Cell], at: Size, lens: Lens) -> Caret {
 // Returns a caret that suits the lens. If this one's place is hidden, that's past the tick, so that
 // typing can't land in the middle of another audience's words.
 pub fn shown_caret(cells: [Cell], caret: Caret, lens: Lens) -> Caret {
+  claim lens.shows(result.nesting)
+
   follows_hidden = caret.at > 0 and not lens.shows(cells[caret.at - 1].nesting)
   if lens.shows(caret.nesting) and not follows_hidden { return caret }
   usual_caret(cells, hidden_end(cells, caret.at, lens), lens)

@@ -31,6 +31,9 @@ pub type Editor {
   claim @is_modified == (@cells != @saved_cells)
   claim @history.notes == @cells.value
 
+  // The caret is never in a passage that's hidden.
+  claim if @viewer is some(viewer) { @caret.nesting.reaches(viewer) }
+
   // These hold for every command, including any that's added later. Retagging reaches the passages
   // inside the one that's changed, and undo goes to another view, so those may change hidden text.
   claim every pub method { spares_others(old @cells, @cells, old @lens()) }
@@ -84,7 +87,11 @@ pub fn Editor.lens(self) -> Lens {
     result.may_affect(audience) == (not @is_restricted or @viewer is none or @viewer == audience)
   }
 
-  viewer = @viewer else return :everything
+  @lens_for(@viewer)
+}
+
+fn Editor.lens_for(self, view: Audience?) -> Lens {
+  viewer = view else return :everything
   if @is_restricted { :restricted(viewer) } else { :shared(viewer) }
 }
 
@@ -97,7 +104,7 @@ pub fn Editor.selection(self) -> Span? {
 }
 
 pub fn Editor.move_to(edit self, take caret: Caret, selects: Bool = false) {
-  require caret.at <= @cells.size
+  require caret.at <= @cells.size, @lens().shows(caret.nesting)
 
   @anchor = if selects { @anchor else @caret.at } else { none }
   @caret = caret
@@ -115,9 +122,16 @@ pub fn Editor.cycle_nesting(edit self) {
   @move_to(Caret { at: @caret.at, nesting: choices[next] })
 }
 
+// The view and the caret change together, since the old caret may be hidden in the new view.
+fn Editor.go_to(edit self, viewer: Audience?, take caret: Caret) {
+  require caret.at <= @cells.size
+  proved require @lens_for(viewer).shows(caret.nesting)
+
+  (@viewer, @caret, @anchor) = (viewer, caret, none)
+}
+
 pub fn Editor.view_as(edit self, viewer: Audience?) {
-  @viewer = viewer
-  @move_to(shown_caret(@cells, @caret, @lens()))
+  @go_to(viewer, shown_caret(@cells, @caret, @lens_for(viewer)))
 }
 
 // Steps through the views, which are everything and then each audience.
@@ -137,7 +151,12 @@ pub fn Editor.typing_nesting(self) -> Nesting {
 }
 
 // Returns who will receive the next words that are typed.
-pub fn Editor.recipients(self) -> Audiences { @lens().confine(@typing_nesting()).reach() }
+pub fn Editor.recipients(self) -> Audiences {
+  // The writer never types words that she can't see.
+  claim if @viewer is some(viewer) { result.has(viewer) }
+
+  @lens().confine(@typing_nesting()).reach()
+}
 
 pub fn Editor.type_text(edit self, text: Str) {
   claim replaces(old @cells, @cells, old @typing_span(), text.char_list().size, old @lens())
@@ -186,6 +205,7 @@ pub fn Editor.paste(edit self, copied: [Cell]) {
 
 // Leaves the caret after what was added.
 fn Editor.replace(edit self, span: Span, added: [Cell], take nesting: Nesting) {
+  proved require @lens().shows(nesting)
   claim replaces(old @cells, @cells, span, added.size, old @lens())
   claim keeps_hidden(old @cells, @cells, old @lens())
   claim spares_others(old @cells, @cells, old @lens())
@@ -207,6 +227,7 @@ fn Editor.replace(edit self, span: Span, added: [Cell], take nesting: Nesting) {
 // Every edit comes through here. `edited` is the new notes, which differ only within `span`.
 fn Editor.commit(edit self, take edited: List<Cell>, span: Span, take caret: Caret) {
   proved require differs_only_within(@cells, edited, span), spares_others(@cells, edited, @lens())
+  proved require @lens().shows(caret.nesting)
   claim @history.has_recorded(old @history, old @lens())
   claim @cells.value == old edited, @caret == old caret, @anchor is none, @lens() == old @lens()
 
@@ -243,8 +264,7 @@ pub fn Editor.travel(edit self, travel: Travel) {
   var history = copy @history
   history.advance(travel)
   @set_cells(change.applied_to(@cells), history)
-  @viewer = change.lens.viewer()
-  @move_to(change.caret_after)
+  @go_to(change.lens.viewer(), change.caret_after)
 }
 
 pub type Direction = backward | forward
@@ -390,7 +410,6 @@ pub fn Editor.go_to_unseen(edit self) -> Size? {
 
   carets = @unseen.map(passage => Caret { at: passage.span.start, nesting: passage.nesting })
   next = carets.find_where(caret => caret.at >= @caret.at and caret != @caret) else 0
-  @viewer = none
-  @move_to(carets[next])
+  @go_to(none, carets[next])
   next
 }

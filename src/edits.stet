@@ -195,7 +195,8 @@ pub fn deleted(cells: [Cell], span: Span, lens: Lens) -> List<Cell> {
 pub fn enclosing(cells: [Cell], lens: Lens) -> Nesting? {
   claim (result is none) == every cell in cells { is_hidden(cell, lens) }
   claim if result is some(outer) {
-    every cell in cells { is_hidden(cell, lens) or cell.nesting.is_inside(outer) }
+    lens.shows(outer)
+      and every cell in cells { is_hidden(cell, lens) or cell.nesting.is_inside(outer) }
   }
 
   first = try cells.first_where(cell => lens.shows(cell.nesting))

@@ -17,13 +17,16 @@ pub data Change {
   after: ProofOnly<List<Cell>>,
 }
 
-// It does turn `before` into `after`, and it keeps to its lens's restriction.
+// It does turn `before` into `after`, it keeps to its lens's restriction, and its lens shows both
+// of its carets.
 pub spec fn Change.is_sound(self) -> Bool {
   end = @at + @removed.size
   end <= @before.size
     and @before[@at..end] == @removed
     and @after == @before[..@at] + @added + @before[end..]
     and spares_others(@before, @after, @lens)
+    and @lens.shows(@caret_before.nesting)
+    and @lens.shows(@caret_after.nesting)
 }
 
 pub fn Change.applied_to(self, cells: [Cell]) -> List<Cell> {
