@@ -144,11 +144,13 @@ pub fn Editor.cycle_view(edit self, step: Int) {
 // The text that typing replaces, which is empty if nothing is selected.
 fn Editor.typing_span(self) -> Span { @selection() else Span { start: @caret.at, end: @caret.at } }
 
-// The passages that typing goes in.
-pub fn Editor.typing_nesting(self) -> Nesting {
-  span = @typing_span()
+// The passages around all of the text that's shown in `span`, or if there's none, the caret's.
+fn Editor.nesting_around(self, span: Span) -> Nesting {
   edits.enclosing(@cells[span.start..span.end], @lens()) else @caret.nesting
 }
+
+// The passages that typing goes in.
+pub fn Editor.typing_nesting(self) -> Nesting { @nesting_around(@typing_span()) }
 
 // Returns who will receive the next words that are typed.
 pub fn Editor.recipients(self) -> Audiences {
@@ -305,7 +307,7 @@ pub fn Editor.delete(edit self, direction: Direction) {
 
   // After Backspace, a correction goes to those who had the mistake, even if it was a whole
   // passage.
-  nesting = if direction is :backward { @cells[span.start].nesting } else { @caret.nesting }
+  nesting = if direction is :backward { @nesting_around(span) } else { @caret.nesting }
   @replace(span, [], nesting)
   if had_selection { @caret = usual_caret(@cells, span.start, @lens()) }
 }
