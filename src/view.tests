@@ -24,6 +24,7 @@ const copy_key = "\x03"
 const cut = "\x18"
 const paste = "\x16"
 const end_key = "\x1b[F"
+const shift_left = "\x1b[1;2D"
 const shift_right = "\x1b[1;2C"
 const page_down = "\x1b[6~"
 
@@ -243,6 +244,13 @@ test "a cut takes only what's shown, and a paste keeps its conditions" {
   expect edited(`{windows|a}{mac|b}c`, "\t" + select_all + cut + end_key + paste)
     == `{mac|b}{windows|a}c`
   expect edited(`{mac|ab}`, select_all + copy_key + "\t\t\t" + end_key + paste) == `{mac|abab}`
+}
+
+test "text that's cut or deleted beside a passage doesn't come back inside it" {
+  notes = `{mac|Cmd}{not mac|Ctrl}+G`
+  select_last_two = "\t" + end_key + shift_left.repeat(2)
+  expect edited(notes, select_last_two + cut + paste) == notes
+  expect edited(notes, select_last_two + backspace + "+H") == `{mac|Cmd}{not mac|Ctrl}+H`
 }
 
 test "a restricted paste goes to one audience" {
