@@ -302,6 +302,11 @@ pub fn Editor.delete(edit self, direction: Direction) {
     none => @cells == old @cells
   }
 
+  // What's typed or pasted next goes to those who would have had it in place of the selection.
+  claim if old @selection() is not none and (old self).recipients() returns promised {
+    @recipients() == promised
+  }
+
   span = @deletion_span(direction) else return
   had_selection = @selection() is not none
 

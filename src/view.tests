@@ -426,6 +426,28 @@ test "after any keys, a typed word goes to the lit audiences, and undo restores 
   }
 }
 
+test "cutting and pasting straight back takes nothing from any audience, and gives it nothing" (
+  parts: List<Part>,
+  view: Start,
+  is_restricted: Bool,
+  presses: List<Press>,
+) {
+  var writer = writer_for(parts, view, is_restricted)
+  _ = writer.press(presses.first_items(20).map(press => press.typed).join(""))
+  _ = writer.press(each(shift_left, shift_right).repeat(3))
+  before = copy writer.app.editor
+  if before.selected_cells().is_empty() { return }
+
+  _ = writer.press(cut + paste)
+  for audience in Audience.all {
+    (was, now) = (export(before.cells, audience), export(writer.app.editor.cells, audience))
+
+    // Text that was hidden in the selection now comes after it, so the order may have changed.
+    expect now.char_list().sorted() == was.char_list().sorted()
+    if before.lens() is not :shared(_) or before.viewer == audience { expect now == was }
+  }
+}
+
 test "any size of screen works" (presses: List<Press>) {
   var writer = Writer.new(`語{mac|b}`, size: each((0, 0), (1, 1), (3, 6), (12, 7)))
   _ = writer.press(presses.first_items(20).map(press => press.typed).join(""))
