@@ -20,8 +20,8 @@
 
 ## Other rules
 - Typing continues the passage before the cursor, or at the start of a line, the one after it. After
-  Backspace it goes where the deleted character was. Over a selection, it goes in the passages that
-  enclose all of the selected text.
+  Backspace it goes where the deleted character was. Over a selection, or after one is cut or deleted,
+  it goes in the passages that enclose all of the selected text.
 - Backspace and Delete step over a tick, and delete the nearest character that's shown.
 - A tab is drawn as four spaces, another control character as `?`, and a character with no width of
   its own on a `◌`. That includes an accent whose letter is in another passage. At most 15 accents

@@ -308,13 +308,11 @@ pub fn Editor.delete(edit self, direction: Direction) {
   }
 
   span = @deletion_span(direction) else return
-  had_selection = @selection() is not none
 
-  // After Backspace, a correction goes to those who had the mistake, even if it was a whole
-  // passage.
-  nesting = if direction is :backward { @nesting_around(span) } else { @caret.nesting }
-  @replace(span, [], nesting)
-  if had_selection { @caret = usual_caret(@cells, span.start, @lens()) }
+  // A correction goes to those who had the mistake, even if it was a whole passage. But Delete
+  // reaches ahead of the caret, which stays in its own passage.
+  stays = direction is :forward and @selection() is none
+  @replace(span, [], if stays { @caret.nesting } else { @nesting_around(span) })
 }
 
 // Says why the writer can't tag a new passage now, if she can't. A tag is there to change what
