@@ -21,6 +21,11 @@ assert Path("public/notes-mac-beta.md").read_text() == "New Dock icon\n"
 Path("notes.md").write_text("someone else's")
 program.press("\x13", until="elsewhere")
 assert Path("notes.md").read_text() == "someone else's"
+
+# She may save in the middle of a sentence, and type on before she notices the question.
+program.press("and so on\x03\x0e", until="reaches")
+assert Path("notes.md").read_text() == "someone else's"
+program.press("\x13", until="elsewhere")
 program.press("o\x11")
 assert program.wait() == 0
 assert Path("notes.md").read_text().startswith("{windows stable|Hello! }")
