@@ -448,6 +448,21 @@ test "cutting and pasting straight back takes nothing from any audience, and giv
   }
 }
 
+test "no key that's meant for the text agrees to replace another program's changes" {
+  printable = List.filled_by(95, offset => "{Char(u8(32 + offset))}")
+  save_export_quit: List<Text> = ["\x13", "\x05", "\x11"]
+  keys = printable + save_export_quit + Press.all.map(press => Text(press.typed))
+  agreeing = keys.filter(typed => {
+    var writer = Writer.new("")
+    writer.app.dialog = :confirm_overwrite(then_quit: false)
+    _ = writer.press("")
+    _ = writer.press(typed)
+    writer.app.request is some(:overwrite(_))
+  })
+
+  expect agreeing == []
+}
+
 test "any size of screen works" (presses: List<Press>) {
   var writer = Writer.new(`語{mac|b}`, size: each((0, 0), (1, 1), (3, 6), (12, 7)))
   _ = writer.press(presses.first_items(20).map(press => press.typed).join(""))
