@@ -47,6 +47,7 @@
   mark, unless the text itself begins with that character. Enter types CR LF if the file's first
   line ended with that.
 - A file with a mistake in its markup isn't opened. The message gives the line and the column.
-- If another program has changed the file, saving asks before it replaces those changes.
+- If another program has changed the file, saving asks before it replaces those changes. Only Ctrl-W
+  agrees, and what's typed while it asks is dropped.
 - After a signal or a closed terminal, unsaved notes are written to NAME.rescued-N in the working
   folder, and their own file is left alone.

@@ -35,10 +35,15 @@ fn confirm_quit(edit app: App) {
   })
 }
 
+// The writer doesn't expect this question, and may type on, so its answer is a key that does
+// nothing in the text.
 fn confirm_overwrite(edit app: App, then_quit: Bool) {
   box(edit app, "Changed elsewhere", (edit current) => {
     ui.text("Another program has changed {current.file_name}. Saving would replace its changes.")
-    if ui.is_pressed(:char('o'), help: "overwrite it") { current.request = :overwrite(then_quit) }
+    if ui.is_pressed(:char('w'), mods: :ctrl, help: "write over it") {
+      current.request = :overwrite(then_quit)
+    }
+
     current.request is not none
   })
 }

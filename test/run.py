@@ -26,7 +26,7 @@ assert Path("notes.md").read_text() == "someone else's"
 program.press("and so on\x03\x0e", until="reaches")
 assert Path("notes.md").read_text() == "someone else's"
 program.press("\x13", until="elsewhere")
-program.press("o\x11")
+program.press("\x17\x11")
 assert program.wait() == 0
 assert Path("notes.md").read_text().startswith("{windows stable|Hello! }")
 
