@@ -103,6 +103,7 @@ pub fn Editor.selection(self) -> Span? {
   Span { start: min(anchor, @caret.at), end: max(anchor, @caret.at) }
 }
 
+// allow(slow-guard): the check only goes through the passages around the caret.
 pub fn Editor.move_to(edit self, take caret: Caret, selects: Bool = false) {
   require caret.at <= @cells.size, @lens().shows(caret.nesting)
 
