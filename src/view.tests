@@ -225,6 +225,17 @@ test "Ctrl-P starts from the passage's condition" {
   expect edited(`{mac|a}`, retag + "a\r" + undo) == `{mac|a}`
 }
 
+test "Ctrl-P doesn't change just a part of the selection" {
+  var writer = Writer.new(`a{mac|hidden}c`)
+  screen = writer.press("\t\t" + select_all + tag + "b\r" + select_all + retag)
+  expect screen.contains("one at a time") and writer.app.dialog is none
+  expect writer.notes() == `{beta|a}{mac|hidden}{beta|c}`
+
+  // A tick that's inside the passage, or at the selection's edge, doesn't split it.
+  expect edited(`{mac|x}{beta|a{mac|y}c}{mac|z}`, "\t\t" + select_all + retag + "bw\r")
+    == `{mac|x}{windows|a{mac|y}c}{mac|z}`
+}
+
 test "passages for nobody are counted in every view, and Ctrl-N visits each" {
   var writer = Writer.new(`{nobody|a} {mac|b{linux|c}}`)
   expect writer.press("\t").contains("2 passages for nobody")
