@@ -393,6 +393,14 @@ pub fn Editor.retag(edit self, condition: Audiences) {
     )
   }
 
+  // None of the text that she selected is left with the old condition.
+  claim if succeeds {
+    (selected, changed) = (old @typing_span(), old @current_passage())
+    every at in selected.start..selected.end {
+      is_hidden((old @cells)[at], old @lens()) or changed.start <= at < changed.end
+    }
+  }
+
   if @retag_refusal() is some(refusal) { fail refusal }
 
   nesting = @typing_nesting()
