@@ -35,7 +35,7 @@
 - A typed word is undone as a whole, with the space before it or the selection that it replaced.
 - Undo and redo go to the view in which the edit was made.
 - Changing a passage's condition also affects the passages inside it, even those that are hidden.
-- If a tick splits the selection between two passages, Ctrl-P changes the first. If only a tick is
+- If a tick splits the selection between two passages, Ctrl-P is refused. If only a tick is
   selected, it changes the passage at the cursor.
 - A cut or a copy takes only the text that's shown. When pasted, it keeps its conditions and gains
   those at the cursor. Text that's pasted from the terminal is like typing, and isn't read as markup.

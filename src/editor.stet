@@ -46,6 +46,7 @@ pub table Refusal | message: Str {
   nothing_to_undo | "There's nothing to undo."
   nothing_to_redo | "There's nothing to redo."
   no_passage      | "The cursor isn't in a passage. Ctrl-T makes one."
+  split_selection | "The selection has several passages. Ctrl-P changes one at a time."
   affects_others  | "That could change what other audiences receive. Ctrl-O lifts the restriction."
 }
 
@@ -323,7 +324,26 @@ pub fn Editor.tag_refusal(self) -> Refusal? {
 }
 
 pub fn Editor.retag_refusal(self) -> Refusal? {
-  if @typing_nesting().depth() == 0 { :no_passage } else { @tag_refusal() }
+  if @typing_nesting().depth() == 0 { return :no_passage }
+  if @tag_refusal() is some(refusal) { return refusal }
+  if @is_selection_split() { :split_selection } else { none }
+}
+
+// A tick can hide the end of the current passage and the start of another with the same conditions.
+fn Editor.is_selection_split(self) -> Bool {
+  claim result == not @is_selection_within(@current_passage())
+
+  (selected, passage) = (@typing_span(), @current_passage())
+  passage.end < selected.end
+    and @cells[passage.end..selected.end].any(cell => @lens().shows(cell.nesting))
+}
+
+// The span has all of the selected text that's shown.
+spec fn Editor.is_selection_within(self, span: Span) -> Bool {
+  selected = @typing_span()
+  every at in selected.start..min(selected.end, @cells.size) {
+    is_hidden(@cells[at], @lens()) or span.start <= at < span.end
+  }
 }
 
 // Makes the selection a passage. With no selection, it starts one for the next words.
@@ -380,7 +400,11 @@ fn Editor.current_passage(self) -> Span {
 
 // Changes the condition of the current passage.
 pub fn Editor.retag(edit self, condition: Audiences) {
-  claim fails == (old @lens() is :restricted(_) or old @typing_nesting().depth() == 0)
+  // It never leaves some of the selected text with the old condition.
+  claim succeeds
+    == (old @lens() is not :restricted(_)
+      and old @typing_nesting().depth() > 0
+      and (old self).is_selection_within(old @current_passage()))
   claim if fails {
     identical(self, old self)
   } else {
@@ -391,14 +415,6 @@ pub fn Editor.retag(edit self, condition: Audiences) {
       old @typing_nesting().depth() - 1,
       condition,
     )
-  }
-
-  // None of the text that she selected is left with the old condition.
-  claim if succeeds {
-    (selected, changed) = (old @typing_span(), old @current_passage())
-    every at in selected.start..selected.end {
-      is_hidden((old @cells)[at], old @lens()) or changed.start <= at < changed.end
-    }
   }
 
   if @retag_refusal() is some(refusal) { fail refusal }
