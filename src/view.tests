@@ -177,6 +177,11 @@ test "undoing a word leaves the edit before it, even if that changed just one ch
   expect edited("a", select_all + "abc" + undo) == "a"
 }
 
+test "a word is undone with the selection that it replaced, even if some of that was kept" {
+  expect edited(`a{mac|hidden}b`, "\t" + select_all + "new" + undo) == `a{mac|hidden}b`
+  expect edited("old", "\t" + restrict + select_all + "new" + undo) == "old"
+}
+
 test "undo goes back to the view in which the edit was made" {
   var writer = Writer.new(`{windows|a}`)
   screen = writer.press("\t" + delete + "\t\t" + undo)
