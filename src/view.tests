@@ -442,6 +442,24 @@ test "after any keys, a typed word goes to the lit audiences, and undo restores 
   }
 }
 
+test "one undo takes back a word, with the space before it or the selection that it replaced" (
+  parts: List<Part>,
+  view: Start,
+  is_restricted: Bool,
+  presses: List<Press>,
+) {
+  var writer = writer_for(parts, view, is_restricted)
+  _ = writer.press(presses.first_items(20).map(press => press.typed).join(""))
+  _ = writer.press(each("", shift_left, shift_right).repeat(3))
+  before = writer.notes()
+  _ = writer.press(if writer.app.editor.selection() is none { " Zebra" } else { "Zebra" })
+  after = writer.notes()
+  _ = writer.press(undo)
+  expect writer.notes() == before
+  _ = writer.press(redo)
+  expect writer.notes() == after
+}
+
 test "cutting and pasting straight back takes nothing from any audience, and gives it nothing" (
   parts: List<Part>,
   view: Start,
