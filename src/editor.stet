@@ -225,11 +225,18 @@ fn Editor.replace(edit self, span: Span, added: [Cell], take nesting: Nesting) {
   lens = @lens()
   edited = edits.inserted(edits.deleted(@cells, span, lens), span.start, added, lens)
   proof edits.replacing_keeps_hidden(@cells, edited, span, added.size, lens)
-  @commit(edited, span, Caret { at: span.start + added.size, nesting })
+  caret = Caret { at: span.start + added.size, nesting }
+  @commit(edited, span, caret, types_a_character: added.size == 1)
 }
 
 // Every edit comes through here. `edited` is the new notes, which differ only within `span`.
-fn Editor.commit(edit self, take edited: List<Cell>, span: Span, take caret: Caret) {
+fn Editor.commit(
+  edit self,
+  take edited: List<Cell>,
+  span: Span,
+  take caret: Caret,
+  types_a_character: Bool = false,
+) {
   proved require differs_only_within(@cells, edited, span), spares_others(@cells, edited, @lens())
   proved require @lens().shows(caret.nesting)
   claim @history.has_recorded(old @history, old @lens())
@@ -247,7 +254,7 @@ fn Editor.commit(edit self, take edited: List<Cell>, span: Span, take caret: Car
   }
 
   var history = copy @history
-  if change.added != change.removed { history.record(change) }
+  if change.added != change.removed { history.record(change, types_a_character) }
 
   @set_cells(edited, history)
   @move_to(caret)

@@ -53,19 +53,15 @@ fn Change.reversed(self) -> Change {
   }
 }
 
-// Tagging one character adds one too, but it's the one that was removed.
-fn Change.types_a_character(self) -> Bool {
-  @added is [typed] and not (@removed is [replaced] and replaced.char == typed.char)
-}
-
-// A word is undone as a whole, with the space before it.
+// A word is undone as a whole, with the space before it or the selection that it replaced. What was
+// kept of that selection comes after the word, so the next letter may go in the middle of `added`.
 fn Change.continues_word(self, earlier: Change) -> Bool {
   @removed.is_empty()
     and @added is [typed]
     and not typed.char.is_space()
     and @lens == earlier.lens
     and @caret_before == earlier.caret_after
-    and @at == earlier.at + earlier.added.size
+    and earlier.at < @at <= earlier.at + earlier.added.size
 }
 
 pub type Travel = undo | redo
@@ -133,17 +129,17 @@ pub spec fn History.has_traveled(self, earlier: History, travel: Travel) -> Bool
 
 pub fn History.new(notes: ProofOnly<List<Cell>>) -> History { History { notes } }
 
-pub fn History.record(edit self, take change: Change) {
+pub fn History.record(edit self, take change: Change, types_a_character: Bool) {
   proved require change.is_sound(), change.before == @notes, change.after != @notes
   claim @notes == old change.after, @has_recorded(old self, old change.lens)
 
   continues = @is_typing and @done.last() is some(last) and change.continues_word(last.value)
-  @is_typing = change.types_a_character()
+  @is_typing = types_a_character
   @undone.clear()
   @notes = change.after
   if continues {
     @done[@done.size - 1].edit_value(word => {
-      word.added.extend(change.added)
+      word.added.insert(change.at - word.at, change.added[0])
       word.caret_after = change.caret_after
       word.after = change.after
     })

@@ -21,8 +21,8 @@ def exercise(name, notes, for_windows, for_mac):
     assert Path(f"exports/{name}-windows-beta").read_text() == for_windows
     assert Path(f"exports/{name}-mac-stable").read_text() == for_mac
 
-    # One undo takes back the last three letters, and another the replacement.
-    program.press("\x1a\x1a\x13\x11")
+    # One undo takes back the word, and brings back all that it replaced.
+    program.press("\x1a\x13\x11")
     assert program.wait() == 0
     assert Path(name).read_text() == notes
 
