@@ -1,11 +1,13 @@
 #!/usr/bin/env python3
 """Types into the built program."""
+import os
 import signal
 import tempfile
 from pathlib import Path
 
 from terminal import Program
 
+os.umask(0o022)  # the usual one, which lets everyone read a new file
 Path("notes.md").write_text("New {mac|Dock}{not mac|taskbar} icon\n")
 program = Program("notes.md", "--out", "public")
 program.press("", until="All text")
@@ -41,3 +43,6 @@ with tempfile.TemporaryDirectory() as folder:
     assert program.wait() == -signal.SIGHUP
     assert notes.read_text() == "kept"
     assert Path("far.md.rescued-1").read_text() == "kept unsaved"
+
+    # The notes were in a private folder, and the working folder may be one that others can read.
+    assert Path("far.md.rescued-1").stat().st_mode & 0o077 == 0
