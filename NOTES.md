@@ -50,4 +50,4 @@
 - If another program has changed the file, saving asks before it replaces those changes. Only Ctrl-W
   agrees, and what's typed while it asks is dropped.
 - After a signal or a closed terminal, unsaved notes are written to NAME.rescued-N in the working
-  folder, and their own file is left alone.
+  folder, and their own file is left alone. Only the writer can read the rescue file.

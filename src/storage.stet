@@ -27,13 +27,17 @@ pub fn save(path: Path, text: Str, expected: Str?) {
 
 // Saves notes that would otherwise be lost, under a new name in the working folder, and returns
 // that name. Their own file is left alone, since the writer never chose to save them there.
+// Nor did she choose to share them, so only she can read the new file.
 pub fn rescue(file_name: Str, cells: [Cell]) -> Text {
   text = markup.format(cells)
   var number = 0
   loop {
     number += 1
     name = "{file_name}.rescued-{number}"
-    io.save_new("./{name}", text) catch io.Error { reason: :exists, .. } { continue }
+
+    // An empty file takes the name, since a private save would replace whatever had it.
+    io.save_new("./{name}", "") catch io.Error { reason: :exists, .. } { continue }
+    io.save_private("./{name}", text)
     return name
   }
 }
