@@ -7,6 +7,18 @@
   change who receives words that the writer can't see.
 - Is an edit in one audience's view restricted to that audience? Only after Ctrl-O. Otherwise it
   affects everyone who receives the text at that place, so a typo is fixed once.
+- Should Ctrl-P warn when the passage has hidden text inside it? It doesn't. In Mac stable's view,
+  removing the tag from `{mac|a{beta|secret}}` sends "secret" to Windows beta and Linux beta too.
+- Should Ctrl-P change all the passages in a selection that a tick splits? It's refused, and the
+  writer changes them one at a time.
+- Where should notes be rescued if the working folder can't be written? Nowhere else is tried, so
+  the unsaved changes are lost. Another place would widen the limits in package.stet.
+- Should a link in the working folder be followed out of it? The limits refuse that, so such notes
+  have to be opened by their real path, and such an exports folder given to `--out` by its own.
+- Should notes with the same name in two folders export to different files? They don't, so without
+  `--out`, 2/notes.md replaces the exports of 1/notes.md.
+- Should discarding changes need more than a letter? After Ctrl-Q it's just D, so a writer who hits
+  Ctrl-Q by mistake and types on can lose what she hasn't saved.
 
 ## Rules that must always hold
 1. Deleting across a tick never removes the text hidden there, or changes who receives it.
@@ -20,8 +32,8 @@
 
 ## Other rules
 - Typing continues the passage before the cursor, or at the start of a line, the one after it. After
-  Backspace it goes where the deleted character was. Over a selection, or after one is cut or deleted,
-  it goes in the passages that enclose all of the selected text.
+  Backspace it goes where the deleted character was. Over a selection, or after one is cut or
+  deleted, it goes in the passages that enclose all of the selected text.
 - Backspace and Delete step over a tick, and delete the nearest character that's shown.
 - A tab is drawn as four spaces, another control character as `?`, and a character with no width of
   its own on a `◌`. That includes an accent whose letter is in another passage. At most 15 accents

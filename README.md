@@ -48,12 +48,16 @@ the screen and the files, and they say nothing about a command that panics.
   layout has a place for that character is checked on every call.
 - **Typed words** go to exactly the audiences that the editor gives to the strip, with or without a
   selection. A copy takes just the selected text that's shown, and a paste gives each of those
-  audiences what it received of that text.
+  audiences what it received of that text. Cutting or deleting a selection doesn't change who gets
+  the next words.
+- **The audience in view** always receives what's typed. That the cursor isn't put in a hidden
+  passage is proved for edits, undo, redo and a change of view, and is checked on every other move.
 - **A restriction.** While edits are restricted, every command leaves the text of every other
   audience identical. That includes undo and redo.
 - **Tagging** narrows the selected text that's shown to the audiences of the new condition, and
   changes nothing else. Changing a passage's condition changes that one condition, throughout that
-  passage and nowhere else.
+  passage and nowhere else. It's refused if some of the selected text that's shown is outside that
+  passage.
 - **Undo** brings back the notes exactly as they were before the last edit, as far back as the
   first, and redo reverses that. An edit that adds one character may be undone together with the
   edit before it. Both are refused only when there's nothing left, or when edits are restricted and
@@ -67,13 +71,14 @@ the screen and the files, and they say nothing about a command that panics.
 
 ## What's only tested
 - Which command a key runs, and where the cursor and the selection go.
-- That Backspace and Delete take just one character, and that it's only the letters of a word that
-  are undone together.
+- That Backspace and Delete take just one character, that one undo takes back a whole word, and that
+  it's only the letters of a word that are undone together.
 - Which passages typing continues, how a new tag or a paste nests among the others, and which
   conditions the file's markup gives to each character.
 - The screen. After each of a run of random keys, an audience's view is compared with its export,
   and the ticks, the selection, the cursor and the count of passages for nobody are checked too.
   Another such test checks that the strip lights those who receive the next word.
 - That saved notes open as they were, and writing the notes, the exports and the rescue file.
+- That saving asks before it replaces another program's changes, and that typing can't answer.
 
 A script runs a megabyte of notes through the built program, where an edit takes about 50 ms.
