@@ -1,22 +1,8 @@
 # Notes
 
 ## Open questions about the spec
-- The spec doesn't name the systems or the channels. They are Windows, Mac and Linux, and stable and
-  beta. "Edition" is taken to mean the release channel.
-- Should tagging a selection also tag the text that's hidden inside it? It doesn't, since that would
-  change who receives words that the writer can't see.
-- Is an edit in one audience's view restricted to that audience? Only after Ctrl-O. Otherwise it
-  affects everyone who receives the text at that place, so a typo is fixed once.
 - Should Ctrl-P warn when the passage has hidden text inside it? It doesn't. In Mac stable's view,
   removing the tag from `{mac|a{beta|secret}}` sends "secret" to Windows beta and Linux beta too.
-- Should Ctrl-P change all the passages in a selection that a tick splits? It's refused, and the
-  writer changes them one at a time.
-- Where should notes be rescued if the working folder can't be written? Nowhere else is tried, so
-  the unsaved changes are lost. Another place would widen the limits in package.stet.
-- Should a link in the working folder be followed out of it? The limits refuse that, so such notes
-  have to be opened by their real path, and such an exports folder given to `--out` by its own.
-- Should notes with the same name in two folders export to different files? They don't, so without
-  `--out`, 2/notes.md replaces the exports of 1/notes.md.
 - Should discarding changes need more than a letter? After Ctrl-Q it's just D, so a writer who hits
   Ctrl-Q by mistake and types on can lose what she hasn't saved.
 
@@ -31,6 +17,11 @@
 7. I don't lose work: what I save opens as it was, and any edit can be undone.
 
 ## Other rules
+- The spec's "edition" is the release channel. The systems are Windows, Mac and Linux, and the
+  channels are stable and beta.
+- An edit in one audience's view affects everyone who receives the text at that place, so a typo is
+  fixed once. It's restricted to that audience only while Ctrl-O is on.
+- Tagging a selection leaves the text that's hidden in it alone.
 - Typing continues the passage before the cursor, or at the start of a line, the one after it. After
   Backspace it goes where the deleted character was. Over a selection, or after one is cut or
   deleted, it goes in the passages that enclose all of the selected text.

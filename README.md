@@ -34,6 +34,17 @@ The notes are a UTF-8 text file, which is made at the first save if it's new. A 
 A condition is a list of groups, such as `mac`, `beta`, `linux stable`, `everyone` or `nobody`, or it
 is `not` and one group. Write `\{`, `\}` and `\\` for those characters themselves.
 
+## Limits
+The working folder is the one that you start the program in.
+
+- **Unsaved notes are rescued to the working folder only.** After a signal or a closed terminal they
+  go to NAME.rescued-N there, and if that can't be written, they're lost. So start the program in a
+  folder that you can write to, and don't remove it while you work.
+- **A link that leads out of the working folder is refused,** with "access is denied". Open such
+  notes by their real path, and give such an exports folder to `--out` by its real path.
+- **Exports are named by the file's name alone,** so those of 2/notes.md replace those of
+  1/notes.md. Give each its own folder with `--out`, or give the files different names.
+
 ## What's proved
 The proofs are about the editor's commands, for any notes and any view. They stop short of the keys,
 the screen and the files, and they say nothing about a command that panics.
