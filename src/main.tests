@@ -1,6 +1,7 @@
 // These tests run the real main on a fake terminal. Time is simulated, so waiting takes no time.
 import sockets { FakeSignals }
 import system { FakeDisk, FakeEnv, FakeLog, FakeStdin, FakeStdout }
+import tasks
 import unix { FakeTerminal }
 
 with Env = FakeEnv { vars: Map(), arguments: ["notes.md"] },
@@ -40,6 +41,26 @@ test "quitting asks about unsaved changes" {
   (answer, saved) = each(("s", "new old"), ("d", "old"), ("\x03!\x11s", "new !old"))
   Stdin.after(1s, "new \x11{answer}")
   expect main() == 0 and Fs.files["notes.md"] == saved and Fs.files.size == 1
+}
+
+test "typing on after a slip onto Ctrl-Q neither saves nor quits" {
+  run_as_written()
+  write_notes("Notes\n")
+  started = Clock.monotonic()
+  Stdin.after(1s, "\x1b[1;5F- New\x11{each(" tabs and more", " and more")}\r")
+  Stdin.after(3s, "\x1b")
+  Stdin.after(4s, "\x13")
+  Stdin.after(5s, "\x11")
+  (status, _) = tasks.all(
+    () => main(),
+    () => {
+      _ = tasks.sleep(2s)
+      expect Fs.files["notes.md"] == "Notes\n"
+    },
+  )
+
+  expect status == 0 and Clock.monotonic() - started >= 5s
+  expect Fs.files["notes.md"] == "Notes\n- New"
 }
 
 test "a save that fails says so, and doesn't quit" {
