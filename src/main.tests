@@ -63,6 +63,15 @@ test "typing on after a slip onto Ctrl-Q neither saves nor quits" {
   expect Fs.files["notes.md"] == "Notes\n- New"
 }
 
+// A session has no terminal to give up, so only the real event loop can show this.
+test "Ctrl-Z doesn't suspend the program while quitting asks" {
+  run_as_written()
+  Stdin.after(1s, "new\x11\x1a")
+  Stdin.after(2s, "\x03\x13\x11")
+  leave_full_screen = "\x1b[?1049l"
+  expect main() == 0 and Stdout.out.utf8_lossy().count(leave_full_screen) == 1
+}
+
 test "a save that fails says so, and doesn't quit" {
   run_as_written()
   write_notes("old")

@@ -497,6 +497,30 @@ test "no key that's meant for the text agrees to replace another program's chang
   expect agreeing == []
 }
 
+// Every ASCII key, the keys that move or delete with any modifiers, and pastes of any of those.
+fn keys_and_pastes() -> List<Text> {
+  var keys = List.filled_by(128, code => "{Char(u8(code))}")
+  for mods in 1..=8 {
+    keys.append(["A", "B", "C", "D", "F", "H"].map(letter => "\x1b[1;{mods}{letter}"))
+    keys.append([3, 5, 6].map(number => "\x1b[{number};{mods}~"))
+  }
+
+  keys + keys.map(key => "\x1b[200~{key}\x1b[201~")
+}
+
+test "while quitting asks, whatever isn't one of its four answers is dropped" {
+  answers: List<Text> = ["\x13", "\x04", "\x1b", "\x03"]
+  keys = keys_and_pastes() + Press.all.map(press => Text(press.typed))
+  heeded = keys.filter(typed => {
+    var writer = Writer.new("")
+    asking = writer.press("new\x11")
+    screen = writer.press(typed)
+    screen != asking or writer.app.request is not none or writer.app.has_quit
+  })
+
+  expect Set.of(heeded) == Set.of(answers)
+}
+
 test "any size of screen works" (presses: List<Press>) {
   var writer = Writer.new(`語{mac|b}`, size: each((0, 0), (1, 1), (3, 6), (12, 7)))
   _ = writer.press(presses.first_items(20).map(press => press.typed).join(""))
