@@ -3,8 +3,6 @@
 ## Open questions about the spec
 - Should Ctrl-P warn when the passage has hidden text inside it? It doesn't. In Mac stable's view,
   removing the tag from `{mac|a{beta|secret}}` sends "secret" to Windows beta and Linux beta too.
-- Should discarding changes need more than a letter? After Ctrl-Q it's just D, so a writer who hits
-  Ctrl-Q by mistake and types on can lose what she hasn't saved.
 
 ## Rules that must always hold
 1. Deleting across a tick never removes the text hidden there, or changes who receives it.
@@ -15,6 +13,7 @@
 5. What I see in an audience's view, apart from the ticks, is what that audience's export says.
 6. Every passage that nobody would see is pointed out, and no other is.
 7. I don't lose work: what I save opens as it was, and any edit can be undone.
+8. No key that types, deletes or moves in the text ever agrees to quit, save or discard.
 
 ## Other rules
 - The spec's "edition" is the release channel. The systems are Windows, Mac and Linux, and the
@@ -50,6 +49,8 @@
   mark, unless the text itself begins with that character. Enter types CR LF if the file's first
   line ended with that.
 - A file with a mistake in its markup isn't opened. The message gives the line and the column.
+- While quitting asks about unsaved changes, Escape and Ctrl-C go back. Whatever else is typed or
+  pasted is dropped, apart from its two answers.
 - If another program has changed the file, saving asks before it replaces those changes. Only Ctrl-W
   agrees, and what's typed while it asks is dropped.
 - After a signal or a closed terminal, unsaved notes are written to NAME.rescued-N in the working

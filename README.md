@@ -23,7 +23,7 @@ and the strip at the bottom lights the audiences that will receive what you type
 | Ctrl-R | Steps out of a passage, or into the one beside it |
 | Ctrl-N | Goes to the next passage that nobody would see. The title bar counts them |
 | Ctrl-E | Exports the variants, as exports/sample-mac-beta.md and so on. `--out FOLDER` chooses another folder |
-| Ctrl-S, Ctrl-Q | Saves, and quits |
+| Ctrl-S, Ctrl-Q | Saves, and quits. If there are unsaved changes, Ctrl-Q asks: Ctrl-S saves and quits, and Ctrl-D discards them |
 | F1 or Ctrl-G | Lists the keys, with those for selecting, cutting, pasting and undoing |
 
 The notes are a UTF-8 text file, which is made at the first save if it's new. A passage is written
@@ -90,6 +90,7 @@ the screen and the files, and they say nothing about a command that panics.
   and the ticks, the selection, the cursor and the count of passages for nobody are checked too.
   Another such test checks that the strip lights those who receive the next word.
 - That saved notes open as they were, and writing the notes, the exports and the rescue file.
-- That saving asks before it replaces another program's changes, and that typing can't answer.
+- That quitting asks about unsaved changes, that saving asks before it replaces another program's,
+  and that typing can't answer either question.
 
 A script runs a megabyte of notes through the built program, where an edit takes about 50 ms.

@@ -26,19 +26,30 @@ fn box(edit app: App, title: Str, content: fn(edit App) -> Bool) {
   })
 }
 
+// Draws a question that the writer may not expect, so that she types on. Its answers have to be
+// keys that don't type, delete or move in the text.
+fn question(edit app: App, title: Str, content: fn(edit App) -> Bool) {
+  box(edit app, title, (edit current) => {
+    // She means to undo, and left alone, this key would suspend the program.
+    _ = ui.is_pressed(:char('z'), mods: :ctrl)
+    content(edit current)
+  })
+}
+
 fn confirm_quit(edit app: App) {
-  box(edit app, "Unsaved changes", (edit current) => {
+  question(edit app, "Unsaved changes", (edit current) => {
     ui.text("{current.file_name} has changes that aren't saved.")
-    if ui.is_pressed(:char('s'), help: "save and quit") { current.request = :save(then_quit: true) }
-    if ui.is_pressed(:char('d'), help: "discard them") { current.has_quit = true }
+    if ui.is_pressed(:char('s'), mods: :ctrl, help: "save and quit") {
+      current.request = :save(then_quit: true)
+    }
+
+    if ui.is_pressed(:char('d'), mods: :ctrl, help: "discard them") { current.has_quit = true }
     current.request is not none
   })
 }
 
-// The writer doesn't expect this question, and may type on, so its answer is a key that does
-// nothing in the text.
 fn confirm_overwrite(edit app: App, then_quit: Bool) {
-  box(edit app, "Changed elsewhere", (edit current) => {
+  question(edit app, "Changed elsewhere", (edit current) => {
     ui.text("Another program has changed {current.file_name}. Saving would replace its changes.")
     if ui.is_pressed(:char('w'), mods: :ctrl, help: "write over it") {
       current.request = :overwrite(then_quit)

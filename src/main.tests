@@ -38,7 +38,7 @@ test "Ctrl-S saves, and makes the file if it's new" {
 test "quitting asks about unsaved changes" {
   run_as_written()
   write_notes("old")
-  (answer, saved) = each(("s", "new old"), ("d", "old"), ("\x03!\x11s", "new !old"))
+  (answer, saved) = each(("\x13", "new old"), ("\x04", "old"), ("\x03!\x11\x13", "new !old"))
   Stdin.after(1s, "new \x11{answer}")
   expect main() == 0 and Fs.files["notes.md"] == saved and Fs.files.size == 1
 }
@@ -77,8 +77,8 @@ test "a save that fails says so, and doesn't quit" {
   write_notes("old")
   Fs.free_bytes = 0
   started = Clock.monotonic()
-  Stdin.after(1s, "new\x11s")
-  Stdin.after(2s, "\x11d")
+  Stdin.after(1s, "new\x11\x13")
+  Stdin.after(2s, "\x11\x04")
   expect main() == 0 and Fs.files["notes.md"] == "old"
   expect Stdout.out.contains("saved:") and Clock.monotonic() - started >= 2s
 }
@@ -105,7 +105,7 @@ test "Ctrl-E exports every variant, with the edits that aren't saved" {
   run_as_written()
   write_notes(`{mac|M{beta|B}{linux|?}}{not mac|N}{stable|S}`)
   Stdin.after(1s, "\x1b[H!\x05")
-  Stdin.after(2s, "\x11d")
+  Stdin.after(2s, "\x11\x04")
   expect main() == 0
   for (label, text) in [
     ("windows-stable", "!NS"),

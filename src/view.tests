@@ -320,6 +320,11 @@ test "notes that begin with the same character as a byte order mark open as they
   expect App.new("notes.md", writer.notes()).editor.cells == writer.app.editor.cells
 }
 
+test "the question about quitting names its keys" {
+  var writer = Writer.new("", size: (80, 24))
+  expect writer.press("new\x11").contains("ctrl+s save and quit  ctrl+d discard them  escape back")
+}
+
 // Any session
 
 table Press        | typed: Str {
