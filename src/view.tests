@@ -230,6 +230,46 @@ test "Ctrl-P starts from the passage's condition" {
   expect edited(`{mac|a}`, retag + "a\r" + undo) == `{mac|a}`
 }
 
+// Returns whom the box names on its two lines about hidden text, or none for a line that's left
+// out.
+fn hidden_text_warnings(screen: Str) -> (Text?, Text?) {
+  (
+    rest_of_row(screen, "Hidden text will also go to:"),
+    rest_of_row(screen, "Hidden text will no longer go to:"),
+  )
+}
+
+fn rest_of_row(screen: Str, start: Str) -> Text? {
+  (_, after) = screen.cut_text(start)
+  (rest, _) = (try after).cut_text("│")
+  Text(rest.trim())
+}
+
+const touch_id = `{mac|Touch ID{beta|, and a secret}.}`
+const as_mac_stable = "\t\t\t"
+
+test "Ctrl-P says who will also get hidden text" {
+  var writer = Writer.new(touch_id, size: (80, 24))
+  opened = writer.press(as_mac_stable + right + retag)
+  expect opened.contains("Reaches") and not opened.contains("Hidden text")
+  expect hidden_text_warnings(writer.press("a")) == ("windows beta, linux beta", none)
+  _ = writer.press("\r")
+  expect writer.notes() == `Touch ID{beta|, and a secret}.`
+}
+
+test "Ctrl-P says who will lose hidden text, as the writer chooses" {
+  var writer = Writer.new(touch_id, size: (80, 24))
+  expect hidden_text_warnings(writer.press(as_mac_stable + right + retag + "3")) == (none, none)
+  expect hidden_text_warnings(writer.press("4w")) == ("windows beta", "mac beta")
+  expect not writer.press("\x1b").contains("Reaches") and writer.notes() == touch_id
+}
+
+test "Ctrl-P says nothing about hidden text in All text" {
+  var writer = Writer.new(touch_id, size: (80, 24))
+  screen = writer.press(right + retag + each("", "a", "3", "34w"))
+  expect screen.contains("Reaches") and not screen.contains("Hidden text")
+}
+
 test "Ctrl-P doesn't change just a part of the selection" {
   var writer = Writer.new(`a{mac|hidden}c`)
   screen = writer.press("\t\t" + select_all + tag + "b\r" + select_all + retag)
