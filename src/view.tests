@@ -1,6 +1,6 @@
 // These tests type at the whole interface, with no terminal.
 import unicode
-import ./audience { Audience }
+import ./audience { Audience, Audiences }
 import ./document { Cell, export }
 import ./editor { Editor }
 import ./markup
@@ -525,6 +525,54 @@ test "cutting and pasting straight back takes nothing from any audience, and giv
     expect now.char_list().sorted() == was.char_list().sorted()
     if before.lens() is not :shared(_) or before.viewer == audience { expect now == was }
   }
+}
+
+// Spells those who receive one of these characters in `has` and not in `lacks`, if anyone does.
+fn only_received_in(has: [Cell], lacks: [Cell], positions: [Int]) -> Text? {
+  found = Audiences.matching(audience => positions.any(at => {
+    has[at].nesting.reaches(audience) and not lacks[at].nesting.reaches(audience)
+  }))
+
+  if found == nobody { none } else { found.spelling() }
+}
+
+test "the box names exactly those who then gain hidden text, and those who lose some" (
+  parts: List<Part>,
+  presses: List<Press>,
+  toggled: List<Audience>,
+) {
+  var writer = writer_for(parts, each(0..=6), is_restricted: false, size: (80, 24))
+  _ = writer.press(presses.first_items(10).map(press => press.typed).join(""))
+  _ = writer.press("\x1b[1;5H")
+  choice = "i" + toggled.first_items(6).map(audience => "{Int(audience) + 1}").join("")
+  (step, open_box) = (each(right, shift_right), each(retag, tag))
+  for _ in 0..8 {
+    _ = writer.press(step)
+    var trial = Writer { app: writer.app, session: ui.Session.new((80, 24)) }
+    _ = trial.press("")
+    if not trial.press(open_box).contains("Reaches") { continue }
+
+    warnings = hidden_text_warnings(trial.press(choice))
+    _ = trial.press("\r")
+    (before, after) = (writer.app.editor.cells, trial.app.editor.cells)
+    hidden = List
+      .filled_by(before.size, at => Int(at))
+      .filter(
+        at => writer.app.editor.viewer is some(viewer) and not before[at].nesting.reaches(viewer)
+      )
+    expect warnings
+      == (only_received_in(after, before, hidden), only_received_in(before, after, hidden))
+  }
+}
+
+test "both lines about hidden text can be read whole, however long the rest of the box is" {
+  depth = each(0, 100)
+  passage = `{windows, mac stable, linux beta|a{not windows beta|b}}`
+  notes = `{not linux stable|`.repeat(depth) + passage + "}".repeat(depth)
+  var writer = Writer.new(notes, size: (80, 24))
+  gaining = if depth == 0 { "mac beta, linux stable" } else { "mac beta" }
+  expect hidden_text_warnings(writer.press("\t\t" + retag + "i"))
+    == (gaining, "windows stable, mac stable, linux beta")
 }
 
 test "no key that's meant for the text agrees to replace another program's changes" {
