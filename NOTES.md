@@ -1,8 +1,7 @@
 # Notes
 
 ## Open questions about the spec
-- Should Ctrl-P warn when the passage has hidden text inside it? It doesn't. In Mac stable's view,
-  removing the tag from `{mac|a{beta|secret}}` sends "secret" to Windows beta and Linux beta too.
+None.
 
 ## Rules that must always hold
 1. Deleting across a tick never removes the text hidden there, or changes who receives it.
@@ -14,6 +13,8 @@
 6. Every passage that nobody would see is pointed out, and no other is.
 7. I don't lose work: what I save opens as it was, and any edit can be undone.
 8. No key that types, deletes or moves in the text ever agrees to quit, save or discard.
+9. Before Ctrl-P changes who receives text that I can't see, the box names exactly the audiences
+   that gain some of it and those that lose some.
 
 ## Other rules
 - The spec's "edition" is the release channel. The systems are Windows, Mac and Linux, and the
@@ -37,6 +38,8 @@
 - A typed word is undone as a whole, with the space before it or the selection that it replaced.
 - Undo and redo go to the view in which the edit was made.
 - Changing a passage's condition also affects the passages inside it, even those that are hidden.
+  The box's two lines about hidden text spell the audiences as its "Reaches" line does, and can be
+  read whole on a screen of 80 by 24. A line that would name nobody is left out.
 - If a tick splits the selection between two passages, Ctrl-P is refused. If only a tick is
   selected, it changes the passage at the cursor.
 - A cut or a copy takes only the text that's shown. When pasted, it keeps its conditions and gains

@@ -19,7 +19,7 @@ and the strip at the bottom lights the audiences that will receive what you type
 | Tab, Shift-Tab | Views the next or the previous audience, or all of the text |
 | Ctrl-O | Restricts edits to the audience in view, or shares them again |
 | Ctrl-T | Tags the selection with a condition, or with no selection, the next words |
-| Ctrl-P | Changes the condition of the passage at the cursor. Choosing everyone removes it |
+| Ctrl-P | Changes the condition of the passage at the cursor. Choosing everyone removes it. The box says who would gain or lose text that's hidden in this view |
 | Ctrl-R | Steps out of a passage, or into the one beside it |
 | Ctrl-N | Goes to the next passage that nobody would see. The title bar counts them |
 | Ctrl-E | Exports the variants, as exports/sample-mac-beta.md and so on. `--out FOLDER` chooses another folder |

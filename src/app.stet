@@ -137,8 +137,12 @@ pub fn App.start_retag(edit self) {
 
   nesting = @editor.typing_nesting()
   depth = nesting.depth() - 1
-  @dialog =
-    :pick(Picker { is_new: false, outer: nesting.outer(depth), chosen: nesting.conditions[depth] })
+  @dialog = :pick(Picker {
+    is_new: false,
+    outer: nesting.outer(depth),
+    chosen: nesting.conditions[depth],
+    hidden: @editor.hidden_reach(),
+  })
 }
 
 pub fn App.finish_tag(edit self, picked: Picker) {

@@ -62,6 +62,10 @@ pub fn Audiences.union(self, other: Audiences) -> Audiences {
   Audiences.matching(audience => @has(audience) or other.has(audience))
 }
 
+pub fn Audiences.intersection(self, other: Audiences) -> Audiences {
+  Audiences.matching(audience => @has(audience) and other.has(audience))
+}
+
 pub fn Audiences.without(self, other: Audiences) -> Audiences {
   Audiences.matching(audience => @has(audience) and not other.has(audience))
 }

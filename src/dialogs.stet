@@ -16,8 +16,8 @@ pub fn show(edit app: App, dialog: Dialog) {
 }
 
 // Draws a dialog, which closes when `content` returns true or the writer cancels.
-fn box(edit app: App, title: Str, content: fn(edit App) -> Bool) {
-  ui.dialog(title, title, width: :fixed(66), () => {
+fn box(edit app: App, title: Str, is_wide: Bool = false, content: fn(edit App) -> Bool) {
+  ui.dialog(title, title, width: :fixed(if is_wide { 78 } else { 66 }), () => {
     is_done = content(edit app)
     is_canceled = ui.is_pressed(:escape, help: "back") or ui.is_pressed(:char('c'), mods: :ctrl)
     if is_done or is_canceled { app.dialog = none }
@@ -61,7 +61,9 @@ fn confirm_overwrite(edit app: App, then_quit: Bool) {
 
 fn pick_condition(edit app: App, take choice: Picker) {
   title = if choice.is_new { "Who is this passage for?" } else { "Change who this passage is for" }
-  box(edit app, title, (edit current) => {
+
+  // A line about hidden text mustn't wrap, or "linux beta" could be read as "linux".
+  box(edit app, title, is_wide: not choice.is_new, (edit current) => {
     is_accepted = picker.show(edit choice)
     current.dialog = :pick(choice)
     if is_accepted { current.finish_tag(choice) }

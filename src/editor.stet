@@ -8,7 +8,7 @@ import ./glyphs
 import ./history { Change, History, Travel }
 import ./lens { Lens }
 import ./nesting { Nesting }
-import ./passages { is_retagging, is_tagging }
+import ./passages { HiddenReach, is_retagging, is_tagging }
 import ./unseen { Unseen }
 
 // The cells are shared, because the whole state is copied at each key.
@@ -403,6 +403,11 @@ fn Editor.current_passage(self) -> Span {
   }
 
   passages.passage_at(@cells, @retag_position(), @typing_nesting())
+}
+
+// Returns whom the text that's hidden in the current passage reaches.
+pub fn Editor.hidden_reach(self) -> HiddenReach {
+  passages.hidden_reach(@cells, @current_passage(), @typing_nesting().depth() - 1, @lens())
 }
 
 // Changes the condition of the current passage.

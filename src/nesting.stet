@@ -26,6 +26,12 @@ pub fn Nesting.reaches_other_than(self, audience: Audience) -> Bool {
   Audience.all.any(other => other != audience and @reaches(other))
 }
 
+// Returns whether all of the conditions hold, apart from the one at this depth.
+pub fn Nesting.reaches_apart_from(self, depth: Size, audience: Audience) -> Bool {
+  @conditions[..depth].all(condition => condition.has(audience))
+    and @conditions[depth + 1..].all(condition => condition.has(audience))
+}
+
 // Returns everyone who receives text that has this nesting.
 pub fn Nesting.reach(self) -> Audiences {
   claim every audience: Audience { result.has(audience) == @reaches(audience) }

@@ -1,5 +1,5 @@
 // Finding passages, making them and changing their conditions.
-import ./audience { Audience, Audiences, everyone }
+import ./audience { Audience, Audiences, everyone, nobody }
 import ./document { Cell, Span, appears, is_passage }
 import ./edits { is_hidden }
 import ./lens { Lens }
@@ -90,3 +90,27 @@ pub fn retagged(cells: [Cell], span: Span, depth: Size, condition: Audiences) ->
 
   edited
 }
+
+// Who receives some of the text that's hidden in a passage, and who would if it had no condition.
+pub data HiddenReach { now: Audiences = nobody, untagged: Audiences = nobody }
+
+// The passage is at `span`, and is inside `depth` others.
+pub fn hidden_reach(cells: [Cell], span: Span, depth: Size, lens: Lens) -> HiddenReach {
+  passage = cells[span.start..span.end]
+  HiddenReach {
+    now: Audiences.matching(audience => passage.any(cell => {
+      not lens.shows(cell.nesting) and cell.nesting.reaches(audience)
+    })),
+    untagged: Audiences.matching(audience => passage.any(cell => {
+      not lens.shows(cell.nesting) and cell.nesting.reaches_apart_from(depth, audience)
+    })),
+  }
+}
+
+// Returns who would start to receive hidden text, if the passage had this condition.
+pub fn HiddenReach.gaining(self, condition: Audiences) -> Audiences {
+  @untagged.intersection(condition).without(@now)
+}
+
+// Returns who would stop receiving hidden text, if the passage had this condition.
+pub fn HiddenReach.losing(self, condition: Audiences) -> Audiences { @now.without(condition) }

@@ -3,9 +3,16 @@ import extra/term_ui as ui
 import extra/tui { Run, Style }
 import ./audience { Audience, Audiences, Channel, Platform, everyone, nobody }
 import ./nesting { Nesting }
+import ./passages { HiddenReach }
 
-// `outer` is the passages around the one whose condition is being chosen.
-pub data Picker { is_new: Bool, outer: Nesting, chosen: Audiences }
+pub data Picker {
+  is_new: Bool,
+  // The passages around the one whose condition is being chosen.
+  outer: Nesting,
+  chosen: Audiences,
+  // A new passage has no hidden text in it.
+  hidden: HiddenReach = HiddenReach {},
+}
 
 // A digit stands for one audience, and an initial for a whole platform or channel.
 fn group_for_key(key: Char) -> Audiences? {
@@ -55,7 +62,17 @@ fn grid(chosen: Audiences) {
   ui.styled_text(named_key("all", 10) + named_key("invert", 10))
 }
 
+fn warn(start: Str, audiences: Audiences) {
+  if audiences != nobody {
+    ui.text("{start} {audiences.spelling()}", style: Style { color: :yellow, bold: true })
+  }
+}
+
 fn outcome(picker: Picker) {
+  // These come first, since deep nesting can make the last line longer than the screen.
+  warn("Hidden text will also go to:", picker.hidden.gaining(picker.chosen))
+  warn("Hidden text will no longer go to:", picker.hidden.losing(picker.chosen))
+
   is_untagged = picker.chosen == everyone
   condition = if is_untagged { "none, so there's no tag" } else { picker.chosen.spelling() }
   ui.text("Condition: {condition}")

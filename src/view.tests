@@ -241,16 +241,19 @@ fn hidden_text_warnings(screen: Str) -> (Text?, Text?) {
 
 fn rest_of_row(screen: Str, start: Str) -> Text? {
   (_, after) = screen.cut_text(start)
-  (rest, _) = (try after).cut_text("│")
+
+  // The box's edge is thick beside its scroll bar.
+  row = (try after).replace("┃", "│")
+  (rest, _) = row.cut_text("│")
   Text(rest.trim())
 }
 
 const touch_id = `{mac|Touch ID{beta|, and a secret}.}`
-const as_mac_stable = "\t\t\t"
+const into_touch_as_mac_stable = "\t\t\t\x1b[H\x1b[C"
 
 test "Ctrl-P says who will also get hidden text" {
   var writer = Writer.new(touch_id, size: (80, 24))
-  opened = writer.press(as_mac_stable + right + retag)
+  opened = writer.press(into_touch_as_mac_stable + retag)
   expect opened.contains("Reaches") and not opened.contains("Hidden text")
   expect hidden_text_warnings(writer.press("a")) == ("windows beta, linux beta", none)
   _ = writer.press("\r")
@@ -259,7 +262,7 @@ test "Ctrl-P says who will also get hidden text" {
 
 test "Ctrl-P says who will lose hidden text, as the writer chooses" {
   var writer = Writer.new(touch_id, size: (80, 24))
-  expect hidden_text_warnings(writer.press(as_mac_stable + right + retag + "3")) == (none, none)
+  expect hidden_text_warnings(writer.press(into_touch_as_mac_stable + retag + "3")) == (none, none)
   expect hidden_text_warnings(writer.press("4w")) == ("windows beta", "mac beta")
   expect not writer.press("\x1b").contains("Reaches") and writer.notes() == touch_id
 }
