@@ -69,6 +69,8 @@ the screen and the files, and they say nothing about a command that panics.
   changes nothing else. Changing a passage's condition changes that one condition, throughout that
   passage and nowhere else. It's refused if some of the selected text that's shown is outside that
   passage.
+- **Hidden text under Ctrl-P.** The audiences that the editor names beforehand are exactly those that
+  then gain a character that's hidden in the view, and those that lose one.
 - **Undo** brings back the notes exactly as they were before the last edit, as far back as the
   first, and redo reverses that. An edit that adds one character may be undone together with the
   edit before it. Both are refused only when there's nothing left, or when edits are restricted and
@@ -89,6 +91,7 @@ the screen and the files, and they say nothing about a command that panics.
 - The screen. After each of a run of random keys, an audience's view is compared with its export,
   and the ticks, the selection, the cursor and the count of passages for nobody are checked too.
   Another such test checks that the strip lights those who receive the next word.
+- That Ctrl-P's box shows who will gain or lose hidden text, and fits that on a screen of 80 by 24.
 - That saved notes open as they were, and writing the notes, the exports and the rescue file.
 - That quitting asks about unsaved changes, that saving asks before it replaces another program's,
   and that typing can't answer either question.

@@ -2,13 +2,15 @@
 // about keys or the screen.
 import ./audience { Audience, Audiences }
 import ./caret { Caret, hidden_end, nestings_at, shown_caret, usual_caret }
-import ./document { Cell, Span, cells_of, differs_only_within, is_passage, moved_into, variant }
+import ./document {
+  Cell, Span, appears, cells_of, differs_only_within, is_passage, moved_into, variant,
+}
 import ./edits { is_hidden, keeps_hidden, replaces, reworded, spares_others }
 import ./glyphs
 import ./history { Change, History, Travel }
 import ./lens { Lens }
 import ./nesting { Nesting }
-import ./passages { HiddenReach, is_retagging, is_tagging }
+import ./passages { HiddenReach, gains_hidden, is_retagging, is_tagging, loses_hidden }
 import ./unseen { Unseen }
 
 // The cells are shared, because the whole state is copied at each key.
@@ -429,11 +431,32 @@ pub fn Editor.retag(edit self, condition: Audiences) {
     )
   }
 
+  // The writer can be told beforehand exactly who gains text that she can't see, and who loses
+  // some.
+  claim if succeeds and (old self).hidden_reach() returns hidden {
+    every audience: Audience {
+      hidden.gaining(condition).has(audience)
+          == gains_hidden(old @cells, @cells, old @lens(), audience)
+        and hidden.losing(condition).has(audience)
+          == loses_hidden(old @cells, @cells, old @lens(), audience)
+    }
+  }
+
   if @retag_refusal() is some(refusal) { fail refusal }
 
   nesting = @typing_nesting()
   depth = nesting.depth() - 1
   span = @current_passage()
+
+  // The passage has one condition throughout, so nobody who has some of it now can gain more.
+  prove every at in span.start..span.end {
+    every audience: Audience {
+      appears(@cells[at], audience)
+        == (@cells[at].nesting.holds_apart_from(depth, audience)
+          and nesting.conditions[depth].has(audience))
+    }
+  }
+
   edited = passages.retagged(@cells, span, depth, condition)
   caret = Caret { at: @retag_position(), nesting: nesting.with_replaced(depth, condition) }
   @commit(edited, span, shown_caret(edited, caret, @lens()))

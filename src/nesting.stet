@@ -28,8 +28,14 @@ pub fn Nesting.reaches_other_than(self, audience: Audience) -> Bool {
 
 // Returns whether all of the conditions hold, apart from the one at this depth.
 pub fn Nesting.reaches_apart_from(self, depth: Size, audience: Audience) -> Bool {
+  claim result == @holds_apart_from(depth, audience)
+
   @conditions[..depth].all(condition => condition.has(audience))
     and @conditions[depth + 1..].all(condition => condition.has(audience))
+}
+
+pub spec fn Nesting.holds_apart_from(self, depth: Int, audience: Audience) -> Bool {
+  every i in 0..@depth() { i == depth or @conditions[i].has(audience) }
 }
 
 // Returns everyone who receives text that has this nesting.
@@ -62,6 +68,10 @@ pub fn Nesting.with_inserted(self, depth: Size, condition: Audiences) -> Nesting
 
 // A condition that holds for everyone isn't kept, so that's how a passage's tag is removed.
 pub fn Nesting.with_replaced(self, depth: Size, condition: Audiences) -> Nesting {
+  claim every audience: Audience {
+    result.reaches(audience) == (@holds_apart_from(depth, audience) and condition.has(audience))
+  }
+
   var conditions = copy @conditions.value
   if condition == everyone { conditions.remove(depth) } else { conditions[depth] = condition }
   Nesting.of(conditions)

@@ -82,6 +82,12 @@ pub spec fn is_retagging(
 // others.
 pub fn retagged(cells: [Cell], span: Span, depth: Size, condition: Audiences) -> List<Cell> {
   claim is_retagging(cells, result, span, depth, condition)
+  claim every at in span.start..span.end {
+    every audience: Audience {
+      appears(result[at], audience)
+        == (cells[at].nesting.holds_apart_from(depth, audience) and condition.has(audience))
+    }
+  }
 
   var edited = copy cells
   for edit cell in edited[span.start..span.end] {
@@ -91,11 +97,41 @@ pub fn retagged(cells: [Cell], span: Span, depth: Size, condition: Audiences) ->
   edited
 }
 
+// The audience now receives a character that was hidden, and that it didn't receive before.
+pub spec fn gains_hidden(before: [Cell], after: [Cell], lens: Lens, audience: Audience) -> Bool {
+  any at in 0..min(before.size, after.size) {
+    is_hidden(before[at], lens)
+      and not appears(before[at], audience)
+      and appears(after[at], audience)
+  }
+}
+
+// The audience no longer receives a character that was hidden.
+pub spec fn loses_hidden(before: [Cell], after: [Cell], lens: Lens, audience: Audience) -> Bool {
+  any at in 0..min(before.size, after.size) {
+    is_hidden(before[at], lens)
+      and appears(before[at], audience)
+      and not appears(after[at], audience)
+  }
+}
+
 // Who receives some of the text that's hidden in a passage, and who would if it had no condition.
 pub data HiddenReach { now: Audiences = nobody, untagged: Audiences = nobody }
 
 // The passage is at `span`, and is inside `depth` others.
 pub fn hidden_reach(cells: [Cell], span: Span, depth: Size, lens: Lens) -> HiddenReach {
+  claim every audience: Audience {
+    result.now.has(audience) == any at in span.start..span.end {
+      is_hidden(cells[at], lens) and appears(cells[at], audience)
+    }
+  }
+
+  claim every audience: Audience {
+    result.untagged.has(audience) == any at in span.start..span.end {
+      is_hidden(cells[at], lens) and cells[at].nesting.holds_apart_from(depth, audience)
+    }
+  }
+
   passage = cells[span.start..span.end]
   HiddenReach {
     now: Audiences.matching(audience => passage.any(cell => {
