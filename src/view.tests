@@ -122,6 +122,12 @@ test "new lines end as the file's do" {
   expect edited("a\r\nb", down + backspace) == "ab"
 }
 
+test "an LF that's sent as a key breaks the line, and CR LF breaks it once" {
+  keys = "a\nb\r\nc\n\nd"
+  expect edited("", keys) == "a\nb\nc\n\nd"
+  expect edited("\r\n", keys) == "a\r\nb\r\nc\r\n\r\nd\r\n"
+}
+
 test "the strip shows who will receive the next words" {
   var writer = Writer.new(`a{not mac|b{stable|c}}`)
   expect writer.press("\t")
