@@ -514,6 +514,29 @@ test "one undo takes back a word, with the space before it or the selection that
   expect writer.notes() == after
 }
 
+test "any text has the same lines whether it's sent as plain keys or as a bracketed paste" {
+  pieces = ["a", "\r", "\n"]
+  text = "{each(pieces)}{each(pieces)}{each(pieces)}{each(pieces)}"
+  notes = each("", "\r\n")
+  expect edited(notes, text) == edited(notes, "\x1b[200~{text}\x1b[201~")
+}
+
+test "after any keys, an LF does what Enter does, unless it follows a CR" (
+  parts: List<Part>,
+  view: Start,
+  is_restricted: Bool,
+  presses: List<Press>,
+) {
+  // A CR may go to the text or to a box, and something may come between it and the LF.
+  last = each("", "\r", tag + "m\r", "\x07\r", "\r\x07\x03", "\r\x04", "\r" + Press.drag.typed)
+  keys = presses.first_items(10).map(press => press.typed).join("") + last
+  var sent_lf = writer_for(parts, view, is_restricted)
+  var model = writer_for(parts, view, is_restricted)
+  _ = sent_lf.press(keys + "\n")
+  _ = model.press(if keys.ends_with("\r") { keys } else { keys + "\r" })
+  expect sent_lf.notes() == model.notes() and sent_lf.app.editor.caret == model.app.editor.caret
+}
+
 test "cutting and pasting straight back takes nothing from any audience, and gives it nothing" (
   parts: List<Part>,
   view: Start,
