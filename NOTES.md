@@ -44,6 +44,8 @@ None.
   selected, it changes the passage at the cursor.
 - A cut or a copy takes only the text that's shown. When pasted, it keeps its conditions and gains
   those at the cursor. Text that's pasted from the terminal is like typing, and isn't read as markup.
+- An LF (Ctrl-J) in the text does what Enter does, unless the key just before it was a CR, even one
+  that closed a box. So CR LF is one line break. After a paste or a click, an LF counts again.
 - Passages that touch and have the same conditions are one passage, and an empty one is dropped.
 - Of nested passages that nobody would see, only the outermost is pointed out. They don't stop an
   export.

@@ -83,7 +83,8 @@ the screen and the files, and they say nothing about a command that panics.
   opened or last saved, and a save only counts once the write has succeeded.
 
 ## What's only tested
-- Which command a key runs, and where the cursor and the selection go.
+- Which command a key runs, and where the cursor and the selection go. That CR, LF and CR LF each
+  make one line break, whether they come as keys or in a paste.
 - That Backspace and Delete take just one character, that one undo takes back a whole word, and that
   it's only the letters of a word that are undone together.
 - Which passages typing continues, how a new tag or a paste nests among the others, and which

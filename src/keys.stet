@@ -17,13 +17,20 @@ fn motion_of(key: Key, has_ctrl: Bool, page_rows: Size, column: Int) -> Motion? 
   }
 }
 
+// Returns true for the LF of a CR LF, since its CR has already counted as Enter. This has to see
+// every key, because that CR may have gone to a dialog.
+pub fn skip_lf_after_cr(edit app: App, event: Event) -> Bool {
+  follows_cr = replace(edit app.follows_cr, event is :key(:enter, _))
+  follows_cr and event is :key(:char('j'), :ctrl)
+}
+
 // Returns false if the event means nothing here.
 pub fn handle(edit app: App, event: Event, area: Area) -> Bool {
   goal_column = app.goal_column.take() else app.window(area).column()
   app.notice.clear()
   match event {
     :key(:char(char), :plain) => app.type_text("{char}")
-    :key(:enter, _) => app.type_text("\n")
+    :key(:enter, _) | :key(:char('j'), :ctrl) => app.type_text("\n")
     :paste(text) => app.type_text(text)
     :key(:backspace, _) | :key(:char('h'), :ctrl) => app.delete(:backward)
     :key(:delete, _) => app.delete(:forward)
@@ -58,6 +65,7 @@ pub fn handle(edit app: App, event: Event, area: Area) -> Bool {
 const wheel_rows = 3
 
 fn handle_mouse(edit app: App, mouse: MouseEvent, area: Area, goal_column: Int) {
+  app.follows_cr = false
   match mouse.act {
     :press(:left) => app.point_at(mouse.column, mouse.row, area, selects: mouse.mods.has_shift)
     :drag(:left) => app.point_at(mouse.column, mouse.row, area, selects: true)

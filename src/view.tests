@@ -383,6 +383,7 @@ table Press        | typed: Str {
   wide             | "語"
   pasted_lines     | "\x1b[200~one two three\rfour\r\rfive six\x1b[201~"
   enter            | "\r"
+  line_feed        | "\n"
   backspace        | "\x7f"
   delete           | "\x1b[3~"
   left             | "\x1b[D"
