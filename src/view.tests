@@ -188,6 +188,19 @@ test "a word is undone with the selection that it replaced, even if some of that
   expect edited("old", "\t" + restrict + select_all + "new" + undo) == "old"
 }
 
+fn bracketed(text: Str) -> Text { "\x1b[200~{text}\x1b[201~" }
+
+test "a paste of one character is undone by itself" {
+  (notes, keys) = each(("", "go" + bracketed("→")), ("→", select_all + cut + "go" + paste))
+  expect [1, 2, 3].map(count => edited(notes, keys + "next" + undo.repeat(count)))
+    == ["go→", "go", ""]
+}
+
+test "a paste that changes nothing still ends the word before it" {
+  pasting = each(bracketed(""), shift_left + bracketed("o"), shift_left + copy_key + paste)
+  expect edited("", "go" + pasting + "next" + undo) == "go"
+}
+
 test "undo goes back to the view in which the edit was made" {
   var writer = Writer.new(`{windows|a}`)
   screen = writer.press("\t" + delete + "\t\t" + undo)
@@ -519,7 +532,7 @@ test "any text has the same lines whether it's sent as plain keys or as a bracke
   pieces = ["a", "\r", "\n"]
   text = "{each(pieces)}{each(pieces)}{each(pieces)}{each(pieces)}"
   notes = each("", "\r\n")
-  expect edited(notes, text) == edited(notes, "\x1b[200~{text}\x1b[201~")
+  expect edited(notes, text) == edited(notes, bracketed(text))
 }
 
 test "after any keys, an LF does what Enter does, unless it follows a CR" (
@@ -631,7 +644,7 @@ fn keys_and_pastes() -> List<Text> {
     keys.append([3, 5, 6].map(number => "\x1b[{number};{mods}~"))
   }
 
-  keys + keys.map(key => "\x1b[200~{key}\x1b[201~")
+  keys + keys.map(key => bracketed(key))
 }
 
 test "while quitting asks, whatever isn't one of its four answers is dropped" {
