@@ -41,6 +41,7 @@ pub type Editor {
   claim every pub method { spares_others(old @cells, @cells, old @lens()) }
   claim every pub method except [retag, travel] { keeps_hidden(old @cells, @cells, old @lens()) }
   claim every pub method except [travel] { @history.has_recorded(old @history, old @lens()) }
+  claim every pub method except [travel, type_text] { @history.has_kept_apart(old @history) }
   claim every pub method except [mark_saved] { @saved_cells == old @saved_cells }
   claim every pub method except [toggle_restriction] { @is_restricted == old @is_restricted }
 
@@ -269,6 +270,7 @@ pub fn Editor.travel(edit self, travel: Travel) {
     == ((old @history).next_lens(travel) is some(lens)
       and (old @lens() is not :restricted(_) or lens == old @lens()))
   claim if fails { identical(self, old self) } else { @history.has_traveled(old @history, travel) }
+  claim if succeeds { not @history.is_typing }
 
   change = @history.next(travel)
     else fail if travel is :undo { Refusal.nothing_to_undo } else { Refusal.nothing_to_redo }

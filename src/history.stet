@@ -71,7 +71,7 @@ pub type History {
   done: List<Frozen<Change>> = [],
   undone: List<Frozen<Change>> = [],
   // Whether the last thing that happened was that one character was typed.
-  is_typing: Bool = false,
+  pub readonly is_typing: Bool = false,
   // The notes as they are now.
   pub readonly notes: ProofOnly<List<Cell>>,
 }
@@ -107,16 +107,25 @@ spec fn adds_a_letter(before: [Cell], after: [Cell]) -> Bool {
 }
 
 // Any edit since `earlier` can be undone, and no older version is lost. An edit that only adds a
-// letter may be undone together with the one before it.
+// letter may be undone together with the one before it, if that was typing.
 pub spec fn History.has_recorded(self, earlier: History, lens: Lens) -> Bool {
   if @notes == earlier.notes {
-    return every travel: Travel { @versions(travel) == earlier.versions(travel) }
+    return (earlier.is_typing or not @is_typing)
+      and every travel: Travel { @versions(travel) == earlier.versions(travel) }
   }
 
   @next_lens(:undo) == lens
     and @versions(:redo).size == 0
     and (@versions(:undo) == earlier.versions(:undo) + [earlier.notes]
-      or (@versions(:undo) == earlier.versions(:undo) and adds_a_letter(earlier.notes, @notes)))
+      or (@versions(:undo) == earlier.versions(:undo)
+        and earlier.is_typing
+        and adds_a_letter(earlier.notes, @notes)))
+}
+
+// Any edit since `earlier` is a step of undo by itself, and the next edit can't join it.
+pub spec fn History.has_kept_apart(self, earlier: History) -> Bool {
+  @notes == earlier.notes
+    or (@versions(:undo) == earlier.versions(:undo) + [earlier.notes] and not @is_typing)
 }
 
 // The notes are now the nearest version that way, and going the other way would bring them back.
@@ -164,7 +173,7 @@ pub fn History.next(self, travel: Travel) -> Change? {
 // Notes that the change from `next` has been made.
 pub fn History.advance(edit self, travel: Travel) {
   proved require @versions(travel).size > 0
-  claim @has_traveled(old self, travel)
+  claim @has_traveled(old self, travel), not @is_typing
 
   @is_typing = false
   @notes = proof_only(@versions(travel)[@versions(travel).size - 1])

@@ -528,6 +528,33 @@ test "one undo takes back a word, with the space before it or the selection that
   expect writer.notes() == after
 }
 
+test "a paste is undone and redone by itself, whatever comes before it and after it" (
+  parts: List<Part>,
+  view: Start,
+  is_restricted: Bool,
+  presses: List<Press>,
+  pasted: samples.Word,
+) {
+  var writer = writer_for(parts, view, is_restricted)
+  _ = writer.press(presses.first_items(10).map(press => press.typed).join(""))
+  _ = writer.press(bracketed(pasted.text) + shift_left + copy_key + end_key + "go")
+  var versions: List<Text> = [writer.notes()]
+  for keys in [each("", shift_left) + each(bracketed(pasted.text), Text(paste)), "next"] {
+    _ = writer.press(keys)
+    versions.push_unique(writer.notes())
+  }
+
+  for i in reverse 0..versions.size - 1 {
+    _ = writer.press(undo)
+    expect writer.notes() == versions[i]
+  }
+
+  for notes in versions[1..] {
+    _ = writer.press(redo)
+    expect writer.notes() == notes
+  }
+}
+
 test "any text has the same lines whether it's sent as plain keys or as a bracketed paste" {
   pieces = ["a", "\r", "\n"]
   text = "{each(pieces)}{each(pieces)}{each(pieces)}{each(pieces)}"
