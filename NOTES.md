@@ -15,6 +15,7 @@ None.
 8. No key that types, deletes or moves in the text ever agrees to quit, save or discard.
 9. Before Ctrl-P changes who receives text that I can't see, the box names exactly the audiences
    that gain some of it and those that lose some.
+10. One undo never takes back a paste together with another edit.
 
 ## Other rules
 - The spec's "edition" is the release channel. The systems are Windows, Mac and Linux, and the
@@ -35,7 +36,10 @@ None.
 - While edits are restricted, tagging is refused, and so is undoing or redoing an edit that wasn't
   restricted to the same audience.
 - The restriction stays on from one audience's view to the next. In "All text", edits are shared.
-- A typed word is undone as a whole, with the space before it or the selection that it replaced.
+- A typed word is undone as a whole, with the space before it or the selection that it replaced. Only
+  letters typed one after another are undone together, and an undo or a redo ends the word.
+- A paste, by Ctrl-V or bracketed from the terminal, is one step of undo, however short. One that
+  changes nothing makes no step, but ends the word. One that's sent as plain keys is typing.
 - Undo and redo go to the view in which the edit was made.
 - Changing a passage's condition also affects the passages inside it, even those that are hidden.
   The box's two lines about hidden text spell the audiences as its "Reaches" line does, and can be
@@ -43,7 +47,8 @@ None.
 - If a tick splits the selection between two passages, Ctrl-P is refused. If only a tick is
   selected, it changes the passage at the cursor.
 - A cut or a copy takes only the text that's shown. When pasted, it keeps its conditions and gains
-  those at the cursor. Text that's pasted from the terminal is like typing, and isn't read as markup.
+  those at the cursor. Text that's pasted from the terminal goes where typing would, and isn't read
+  as markup.
 - An LF (Ctrl-J) in the text does what Enter does, unless the key just before it was a CR, even one
   that closed a box. So CR LF is one line break. After a paste or a click, an LF counts again.
 - Passages that touch and have the same conditions are one passage, and an empty one is dropped.

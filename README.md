@@ -72,9 +72,10 @@ the screen and the files, and they say nothing about a command that panics.
 - **Hidden text under Ctrl-P.** The audiences that the editor names beforehand are exactly those that
   then gain a character that's hidden in the view, and those that lose one.
 - **Undo** brings back the notes exactly as they were before the last edit, as far back as the
-  first, and redo reverses that. An edit that adds one character may be undone together with the
-  edit before it. Both are refused only when there's nothing left, or when edits are restricted and
-  that one wasn't restricted to the same audience.
+  first, and redo reverses that. Both are refused only when there's nothing left, or when edits are
+  restricted and that one wasn't restricted to the same audience. A typed letter may be undone
+  together with the typing before it, unless an undo, a redo or a paste came between. A paste, like
+  any other edit that isn't typing, is always a step by itself.
 - **A variant's text** has exactly the characters whose own and enclosing conditions all hold, in
   order.
 - **The passages for nobody** that the editor lists are those of its current notes. They cover
@@ -86,7 +87,8 @@ the screen and the files, and they say nothing about a command that panics.
 - Which command a key runs, and where the cursor and the selection go. That CR, LF and CR LF each
   make one line break, whether they come as keys or in a paste.
 - That Backspace and Delete take just one character, that one undo takes back a whole word, and that
-  it's only the letters of a word that are undone together.
+  of what's typed, it's only the letters of a word that are undone together. That a paste from the
+  terminal counts as a paste.
 - Which passages typing continues, how a new tag or a paste nests among the others, and which
   conditions the file's markup gives to each character.
 - The screen. After each of a run of random keys, an audience's view is compared with its export,

@@ -1,11 +1,12 @@
 // The state of the interface around the editor.
 import ./audience { nobody }
-import ./document { Cell }
+import ./document { Cell, cells_of }
 import ./editor { Direction, Editor }
 import ./history { Travel }
 import ./layout { Excerpt, Page }
 import ./markup
 import ./motion { Motion, caret_in_row, moved }
+import ./nesting { Nesting }
 import ./picker { Picker }
 
 // The room that the text has on the screen.
@@ -75,8 +76,15 @@ pub fn App.point_at(edit self, column: Int, row: Int, area: Area, selects: Bool)
 }
 
 // Terminals send the line breaks of a paste in any of three ways.
-pub fn App.type_text(edit self, text: Str) {
-  @editor.type_text(text.replace("\r\n", "\n").replace("\r", "\n").replace("\n", @line_break))
+fn App.with_line_breaks(self, text: Str) -> Text {
+  text.replace("\r\n", "\n").replace("\r", "\n").replace("\n", @line_break)
+}
+
+pub fn App.type_text(edit self, text: Str) { @editor.type_text(@with_line_breaks(text)) }
+
+// Text from the terminal has no conditions of its own.
+pub fn App.paste_text(edit self, text: Str) {
+  @editor.paste(cells_of(@with_line_breaks(text), Nesting.outermost()))
 }
 
 pub fn App.delete(edit self, direction: Direction) {

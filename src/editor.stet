@@ -178,7 +178,8 @@ pub fn Editor.type_text(edit self, text: Str) {
   }
 
   nesting = @typing_nesting()
-  @replace(@typing_span(), cells_of(text, nesting), nesting)
+  typed = cells_of(text, nesting)
+  @replace(@typing_span(), typed, nesting, types_a_character: typed.size == 1)
 }
 
 // Returns the selected text that's shown, with its conditions.
@@ -196,22 +197,32 @@ pub fn Editor.selected_cells(self) -> List<Cell> {
 // Pasted text keeps its conditions, so that moving a passage never shows it to more audiences.
 pub fn Editor.paste(edit self, copied: [Cell]) {
   claim replaces(old @cells, @cells, old @typing_span(), copied.size, old @lens())
+  claim not @history.is_typing
 
-  // Each audience that was promised the next words gets what it received of the copied text.
+  // Each audience that was promised the next words gets what it received of the copied text, and
+  // the promise still stands.
   claim if (old self).recipients() returns promised {
-    every audience: Audience {
+    @recipients() == promised and every audience: Audience {
       words = if promised.has(audience) { variant(copied, audience) } else { [] }
       variant(@cells, audience)
         == reworded(old @cells, old @typing_span(), words, old @lens(), audience)
     }
   }
 
+  // Even a paste that changes nothing comes between the letters on either side of it.
+  @history.end_word()
   nesting = @typing_nesting()
   @replace(@typing_span(), moved_into(copied, nesting), nesting)
 }
 
 // Leaves the caret after what was added.
-fn Editor.replace(edit self, span: Span, added: [Cell], take nesting: Nesting) {
+fn Editor.replace(
+  edit self,
+  span: Span,
+  added: [Cell],
+  take nesting: Nesting,
+  types_a_character: Bool = false,
+) {
   proved require @lens().shows(nesting)
   claim replaces(old @cells, @cells, span, added.size, old @lens())
   claim keeps_hidden(old @cells, @cells, old @lens())
@@ -224,12 +235,13 @@ fn Editor.replace(edit self, span: Span, added: [Cell], take nesting: Nesting) {
   claim @caret == Caret { at: span.start + added.size, nesting: old nesting }
   claim @anchor is none, @lens() == old @lens()
   claim @history.has_recorded(old @history, old @lens())
+  claim if not types_a_character { @history.has_kept_apart(old @history) }
 
   lens = @lens()
   edited = edits.inserted(edits.deleted(@cells, span, lens), span.start, added, lens)
   proof edits.replacing_keeps_hidden(@cells, edited, span, added.size, lens)
   caret = Caret { at: span.start + added.size, nesting }
-  @commit(edited, span, caret, types_a_character: added.size == 1)
+  @commit(edited, span, caret, types_a_character)
 }
 
 // Every edit comes through here. `edited` is the new notes, which differ only within `span`.
@@ -243,6 +255,7 @@ fn Editor.commit(
   proved require differs_only_within(@cells, edited, span), spares_others(@cells, edited, @lens())
   proved require @lens().shows(caret.nesting)
   claim @history.has_recorded(old @history, old @lens())
+  claim if not types_a_character { @history.has_kept_apart(old @history) }
   claim @cells.value == old edited, @caret == old caret, @anchor is none, @lens() == old @lens()
 
   change = Change {

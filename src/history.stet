@@ -141,8 +141,12 @@ pub fn History.new(notes: ProofOnly<List<Cell>>) -> History { History { notes } 
 pub fn History.record(edit self, take change: Change, types_a_character: Bool) {
   proved require change.is_sound(), change.before == @notes, change.after != @notes
   claim @notes == old change.after, @has_recorded(old self, old change.lens)
+  claim if not types_a_character { @has_kept_apart(old self) }
 
-  continues = @is_typing and @done.last() is some(last) and change.continues_word(last.value)
+  continues = types_a_character
+    and @is_typing
+    and @done.last() is some(last)
+    and change.continues_word(last.value)
   @is_typing = types_a_character
   @undone.clear()
   @notes = change.after
@@ -156,6 +160,8 @@ pub fn History.record(edit self, take change: Change, types_a_character: Bool) {
     @done.push(Frozen.of(change))
   }
 }
+
+pub fn History.end_word(edit self) { @is_typing = false }
 
 // Returns the change that undoing or redoing would make, or none if there's nothing left.
 pub fn History.next(self, travel: Travel) -> Change? {

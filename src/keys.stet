@@ -31,7 +31,7 @@ pub fn handle(edit app: App, event: Event, area: Area) -> Bool {
   match event {
     :key(:char(char), :plain) => app.type_text("{char}")
     :key(:enter, _) | :key(:char('j'), :ctrl) => app.type_text("\n")
-    :paste(text) => app.type_text(text)
+    :paste(text) => app.paste_text(text)
     :key(:backspace, _) | :key(:char('h'), :ctrl) => app.delete(:backward)
     :key(:delete, _) => app.delete(:forward)
     :key(key, mods) if motion_of(key, mods.has_ctrl, area.rows, goal_column) is some(motion) =>

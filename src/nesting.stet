@@ -84,8 +84,12 @@ pub fn Nesting.around(self, moved: Nesting) -> Nesting {
     result.reaches(audience) == (@reaches(audience) and moved.reaches(audience))
   }
 
+  // Sharing this list saves making one for each character of a long paste.
+  own = moved.conditions[@shared_depth(moved)..]
+  if own.is_empty() { return self }
+
   var conditions = copy @conditions.value
-  conditions.extend(moved.conditions[@shared_depth(moved)..])
+  conditions.extend(own)
   Nesting.of(conditions)
 }
 
