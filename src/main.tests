@@ -72,6 +72,26 @@ test "Ctrl-Z doesn't suspend the program while quitting asks" {
   expect main() == 0 and Stdout.out.utf8_lossy().count(leave_full_screen) == 1
 }
 
+test "save and quit still quits after the writer agrees to overwrite" {
+  run_as_written()
+  write_notes("a")
+  Stdin.after(1s, "b")
+  Stdin.after(3s, "\x11\x13")
+  Stdin.after(5s, "\x17")
+  Signals.after(6s, :term)  // This only arrives if the program is still running.
+  (status, _) = tasks.all(
+    () => main(),
+    () => {
+      _ = tasks.sleep(2s)
+      write_notes("other")
+      _ = tasks.sleep(2s)
+      expect Stdout.out.contains("elsewhere") and Fs.files["notes.md"] == "other"
+    },
+  )
+
+  expect status == 0 and Fs.files["notes.md"] == "ba"
+}
+
 test "a save that fails says so, and doesn't quit" {
   run_as_written()
   write_notes("old")

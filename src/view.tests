@@ -9,6 +9,7 @@ import ./unseen
 
 const back_tab = "\x1b[Z"
 const down = "\x1b[B"
+const left = "\x1b[D"
 const right = "\x1b[C"
 const backspace = "\x7f"
 const delete = "\x1b[3~"
@@ -172,6 +173,15 @@ test "typing is undone a word at a time, and can be redone" {
   expect edited("", "one two" + undo) == "one"
   expect edited("", "one two" + undo.repeat(3) + redo) == "one"
   expect edited("", "one two" + undo + "!" + redo) == "one!"
+}
+
+test "only letters that are typed one after another are undone together" {
+  expect edited("", "abc" + left + "X" + undo) == "abc"
+}
+
+test "an undo or a redo ends the word" {
+  expect edited("", "ab cd" + undo + "X" + undo) == "ab"
+  expect edited("", "ab" + undo + redo + "X" + undo) == "ab"
 }
 
 test "undoing a word leaves the edit before it, even if that changed just one character" {
