@@ -37,3 +37,13 @@ exercise(
 )
 exercise("one-line", "word " * 20_000, "word " * 20_000, "word " * 20_000)
 exercise("deep", "{not mac|a" * 1000 + "}" * 1000, "a" * 1000, "")
+
+# Ctrl-P finds the last of a megabyte of hidden text, which is all that Windows would gain.
+Path("hidden").write_text("{mac|a{mac beta|" + "b" * 1_000_000 + "}{windows|c}}")
+program = Program("hidden")
+program.press("", until="All text")
+program.press("\t\t\t\x1b[H\x10", until="Reaches")
+program.press("a", until="Hidden text will also go to: windows")
+program.press("\r\x05\x11\x04")
+assert program.wait() == 0
+assert Path("exports/hidden-windows-beta").read_text() == "ac"
