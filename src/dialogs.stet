@@ -66,13 +66,17 @@ fn pick_condition(edit app: App, take choice: Picker) {
   box(edit app, title, is_wide: not choice.is_new, (edit current) => {
     is_accepted = picker.show(edit choice)
     current.dialog = :pick(choice)
-    if is_accepted { current.finish_tag(choice) }
+    if is_accepted {
+      current.finish_tag(choice)
+      current.follows_cr = true
+    }
+
     is_accepted
   })
 }
 
 fn help(edit app: App) {
-  box(edit app, "Keys (^ means Ctrl)", (edit _) => {
+  box(edit app, "Keys (^ means Ctrl)", (edit current) => {
     for (key, meaning) in keys.help {
       ui.row(() => {
         ui.label(key, style: Style { bold: true }, width: :fixed(16))
@@ -84,6 +88,8 @@ fn help(edit app: App) {
     ui.text(
       "{glyphs.tick} marks hidden text. Cyan text goes to some audiences, magenta to one, and red to nobody."
     )
-    ui.is_pressed(:function(1)) or ui.is_pressed(:enter)
+    is_enter = ui.is_pressed(:enter)
+    if is_enter { current.follows_cr = true }
+    ui.is_pressed(:function(1)) or is_enter
   })
 }

@@ -17,15 +17,12 @@ fn motion_of(key: Key, has_ctrl: Bool, page_rows: Size, column: Int) -> Motion? 
   }
 }
 
-// Returns true for the LF of a CR LF, since its CR has already counted as Enter. This has to see
-// every key, because that CR may have gone to a dialog.
-pub fn skip_lf_after_cr(edit app: App, event: Event) -> Bool {
-  follows_cr = replace(edit app.follows_cr, event is :key(:enter, _))
-  follows_cr and event is :key(:char('j'), :ctrl)
-}
-
 // Returns false if the event means nothing here.
 pub fn handle(edit app: App, event: Event, area: Area) -> Bool {
+  // The CR of a CR LF has already counted as Enter.
+  follows_cr = replace(edit app.follows_cr, event is :key(:enter, _))
+  if follows_cr and event is :key(:char('j'), :ctrl) { return true }
+
   goal_column = app.goal_column.take() else app.window(area).column()
   app.notice.clear()
   match event {
@@ -65,7 +62,6 @@ pub fn handle(edit app: App, event: Event, area: Area) -> Bool {
 const wheel_rows = 3
 
 fn handle_mouse(edit app: App, mouse: MouseEvent, area: Area, goal_column: Int) {
-  app.follows_cr = false
   match mouse.act {
     :press(:left) => app.point_at(mouse.column, mouse.row, area, selects: mouse.mods.has_shift)
     :drag(:left) => app.point_at(mouse.column, mouse.row, area, selects: true)

@@ -10,7 +10,6 @@ import ./keys
 import ./strip
 
 pub fn show(edit app: App) {
-  ui.intercept_keys(event => keys.skip_lf_after_cr(edit app, event))
   title_bar(app)
   ui.column(height: :fill, padding: (1, 0), () => text_area(edit app))
   ui.separator()
