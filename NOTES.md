@@ -65,3 +65,5 @@ None.
   agrees, and what's typed while it asks is dropped.
 - After a signal or a closed terminal, unsaved notes are written to NAME.rescued-N in the working
   folder, and their own file is left alone. Only the writer can read the rescue file.
+- The three limits in README.md are meant: a rescue tries no other folder, a link out of the working
+  folder is refused, and exports are named by the file's name alone.
