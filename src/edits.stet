@@ -149,6 +149,7 @@ fn remains_of_all(cells: [Cell], lens: Lens) -> List<Cell> {
     if remains(cell, lens) is some(left) { kept.push(left) }
   }
 
+  // Every hidden cell survives as it was.
   proof remainder_keeps_hidden(cells, kept, lens)
   kept
 }
@@ -184,6 +185,8 @@ pub fn deleted(cells: [Cell], span: Span, lens: Lens) -> List<Cell> {
   var edited = copy cells[..span.start]
   edited.extend(kept)
   edited.extend(cells[span.end..])
+
+  // Only the span has changed, so what's true of `kept` carries over to the whole of the notes.
   prove edited == cells[..span.start] + kept + cells[span.end..]
   prove edited[span.start..edited.size - (cells.size - span.end)] == kept
   proof spares_others_within(cells, span, kept, lens)
