@@ -139,6 +139,7 @@ fn remains_of_all(cells: [Cell], lens: Lens) -> List<Cell> {
 
   var kept = List<Cell>()
   for at, cell in cells {
+    // `kept` has what survives of the cells so far.
     invariant is_remainder(cells[..at], kept, lens)
 
     // Without this, the proof needs a long search.
