@@ -623,17 +623,18 @@ test "the box names exactly those who then gain hidden text, and those who lose 
   parts: List<Part>,
   presses: List<Press>,
   toggled: List<Audience>,
+  selects: Bool,
+  is_new: Bool,
 ) {
   var writer = writer_for(parts, each(0..=6), is_restricted: false, size: (80, 24))
   _ = writer.press(presses.first_items(10).map(press => press.typed).join(""))
   _ = writer.press("\x1b[1;5H")
   choice = "i" + toggled.first_items(6).map(audience => "{Int(audience) + 1}").join("")
-  (step, open_box) = (each(right, shift_right), each(retag, tag))
   for _ in 0..8 {
-    _ = writer.press(step)
+    _ = writer.press(if selects { shift_right } else { right })
     var trial = Writer { app: writer.app, session: ui.Session.new((80, 24)) }
     _ = trial.press("")
-    if not trial.press(open_box).contains("Reaches") { continue }
+    if not trial.press(if is_new { tag } else { retag }).contains("Reaches") { continue }
 
     warnings = hidden_text_warnings(trial.press(choice))
     _ = trial.press("\r")
