@@ -1,7 +1,11 @@
 # Notes
 
 ## Open questions about the spec
-None.
+- Should Ctrl-K say `Kept for:` while Ctrl-O is on? The other audiences do keep an entry that I lose,
+  so it names those who have a line in it.
+- Is a hidden line break inside an entry hidden text, if it ends an earlier entry's line in some
+  export? It's taken to be, so Ctrl-K keeps the entry for those who receive it. But it's retagged
+  like the line break that ends an entry, since that line couldn't move or leave whole without it.
 
 ## Rules that must always hold
 1. Deleting across a tick never removes the text hidden there, or changes who receives it.
@@ -13,16 +17,22 @@ None.
 6. Every passage that nobody would see is pointed out, and no other is.
 7. I don't lose work: what I save opens as it was, and any edit can be undone.
 8. No key that types, deletes or moves in the text ever agrees to quit, save or discard.
-9. Before Ctrl-P changes who receives text that I can't see, the box names exactly the audiences
-   that gain some of it and those that lose some.
+9. Before Ctrl-P or Ctrl-L changes who receives text that I can't see, the box names exactly the
+   audiences that gain some of it and those that lose some.
 10. One undo never takes back a paste together with another edit.
+11. Alt-Up, Alt-Down, Ctrl-K and Ctrl-L never split, join or reword a line in any export. Lines only
+    change places, or leave whole.
+12. After a move, every audience has the same lines as before, and those that I didn't move are in
+    the same order.
+13. Ctrl-K never removes hidden text, or changes who receives it. The line break that ends an entry
+    doesn't count as hidden text.
 
 ## Other rules
 - The spec's "edition" is the release channel. The systems are Windows, Mac and Linux, and the
   channels are stable and beta.
 - An edit in one audience's view affects everyone who receives the text at that place, so a typo is
   fixed once. It's restricted to that audience only while Ctrl-O is on.
-- Tagging a selection leaves the text that's hidden in it alone.
+- Tagging a selection with Ctrl-T leaves the text that's hidden in it alone.
 - Typing continues the passage before the cursor, or at the start of a line, the one after it. After
   Backspace it goes where the deleted character was. Over a selection, or after one is cut or
   deleted, it goes in the passages that enclose all of the selected text.
@@ -33,6 +43,25 @@ None.
 - Home, Up, Down and a click put the cursor after a tick that begins a row. Left goes before it.
 - A restricted deletion of shared text tags it "not" that audience. Text that only that audience
   received is removed.
+- An entry is a line of "All text". If some export has text from two such lines on one line, they and
+  any between are one entry. An export's empty line belongs to the entry that holds its line break.
+- The commands on entries take that of the cursor's line in this view. If shown text is selected,
+  they take those from its first character's line to its last's, with any hidden ones between. Where
+  there's no line, they change nothing and say so. Each is one step of undo, unless it changes nothing.
+- Those commands may retag the line breaks in and around the entries, so that each line ends in its
+  own entry. A line keeps its LF or CR LF. A line break that nobody needs any more is removed, unless
+  it ends text that's for nobody.
+- A move passes the nearest entry that has a line in this view, and any hidden ones on the way. Hidden
+  text, the cursor and the selection go along. An export's last line that has no line break gets one,
+  as Enter types it, when its entry is moved or passed.
+- A restricted move tags the moved lines "not" that audience, and gives it a copy at the new place.
+  If that would make two entries of one, the entry that's passed is copied instead.
+- After Ctrl-K, an audience that receives hidden text in an entry keeps that entry whole, and an entry
+  with no line in this view stays. Shown text that nobody keeps is removed. `Kept for:` names those
+  who keep an entry that I lose. The cursor goes to the start of the next line, or the end.
+- Ctrl-L's tag goes inside the passages that enclose all of the entries, and around any others. Its
+  box names who loses hidden text as Ctrl-P's does, and "Reaches" names those who'll still have any
+  of the entries. The cursor stays, or goes to the next line if its own is now hidden.
 - While edits are restricted, tagging is refused, and so is undoing or redoing an edit that wasn't
   restricted to the same audience.
 - The restriction stays on from one audience's view to the next. In "All text", edits are shared.
