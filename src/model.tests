@@ -1,0 +1,60 @@
+// A slow model of entries, written from the ticket's words, and notes to try it on.
+import ./audience { Audience }
+import ./document { Cell }
+import ./samples { Condition }
+
+// Line breaks are common here, so that conditions often cut across lines.
+pub table Piece | text: Str {
+  letter        | "a"
+  other_letter  | "b"
+  lf            | "\n"
+  lf_line       | "c\n"
+  cr_lf         | "\r\n"
+  cr            | "\r"
+}
+
+pub data Run { piece: Piece, outer: Condition?, inner: Condition? }
+
+fn inside(condition: Condition?, text: Str) -> Text {
+  if condition is some(known) { "\{{known.spelling}|{text}}" } else { Text(text) }
+}
+
+pub fn notes_of(runs: [Run]) -> Text {
+  runs.first_items(14).map(run => inside(run.outer, inside(run.inner, run.piece.text))).join("")
+}
+
+// A line of a view, as the positions of its cells.
+pub data Line { text: List<Int>, ending: List<Int> }
+
+pub fn Line.positions(self) -> List<Int> { @text + @ending }
+
+pub fn lines(cells: [Cell], viewer: Audience?) -> List<Line> {
+  var found = List<Line>(), text = List<Int>()
+  for at, cell in cells {
+    if viewer is some(audience) and not cell.nesting.reaches(audience) { continue }
+
+    if cell.char != '\n' {
+      text.push(at)
+    } else {
+      has_cr = text.last() is some(last) and cells[last].char == '\r'
+      ending = text.split_off(if has_cr { text.size - 1 } else { text.size }) + [Int(at)]
+      found.push(Line { text: replace(edit text, []), ending })
+    }
+  }
+
+  if not text.is_empty() { found.push(Line { text, ending: [] }) }
+  found
+}
+
+// Returns the number of each cell's entry.
+pub fn entry_numbers(cells: [Cell]) -> List<Int> {
+  exported = Audience.all.flat_map(audience => lines(cells, audience))
+  var numbers = List<Int>(), number = 0
+  for at, cell in cells {
+    numbers.push(number)
+    is_joined = exported.any(line => line.text.any(i => i <= at) and line.text.any(i => i > at))
+    if cell.char == '\n' and not is_joined { number += 1 }
+  }
+
+  numbers
+}
