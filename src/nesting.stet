@@ -56,6 +56,16 @@ pub fn Nesting.narrowed(self, condition: Audiences) -> Nesting {
   Nesting.of(conditions)
 }
 
+// Returns a nesting that reaches exactly these audiences, and stays in all of these passages that it
+// can.
+pub fn Nesting.fitted_to(self, audiences: Audiences) -> Nesting {
+  claim every audience: Audience { result.reaches(audience) == audiences.has(audience) }
+
+  depth = @conditions.find_where(condition => not condition.has_all(audiences)) else @depth()
+  outer = if depth == @depth() { self } else { @outer(depth) }
+  if outer.reach() == audiences { outer } else { outer.narrowed(audiences) }
+}
+
 pub fn Nesting.with_inserted(self, depth: Size, condition: Audiences) -> Nesting {
   claim every audience: Audience {
     result.reaches(audience) == (@reaches(audience) and condition.has(audience))
