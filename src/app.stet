@@ -97,6 +97,11 @@ pub fn App.delete(edit self, direction: Direction) {
   @editor.delete(direction)
 }
 
+pub fn App.delete_entries(edit self) {
+  kept_for = @editor.delete_entries() catch refusal { return @notice.add(refusal.message) }
+  if kept_for != nobody { @notice = "Kept for: {kept_for.spelling()}" }
+}
+
 // Returns false if no text is selected.
 pub fn App.copy_selection(edit self) -> Bool {
   selected = @editor.selected_cells()

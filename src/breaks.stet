@@ -8,6 +8,8 @@ import ./caret { hidden_end }
 import ./document { Cell, Span }
 import ./nesting { Nesting }
 
+pub fn is_break(char: Char) -> Bool { char is '\r' | '\n' }
+
 // Returns where the line break that ends this entry starts, or the entry's end if it has none.
 pub fn text_end(cells: [Cell], entry: Span) -> Size {
   claim entry.start <= result <= entry.end
@@ -52,11 +54,12 @@ fn Draft.note_sent(edit self, char: Char, audiences: Audiences) {
   @in_line = if char == '\n' { @in_line.without(audiences) } else { @in_line.union(audiences) }
 }
 
-fn Draft.copy_up_to(edit self, notes: [Cell], end: Size) {
+// `is_spent` says that these cells are a line break whose place another has taken.
+fn Draft.copy_up_to(edit self, notes: [Cell], end: Size, is_spent: Bool = false) {
   while @at < end {
     cell = notes[@at]
     waiting = @waiting_for(notes, @at)
-    if waiting == cell.nesting.reach() {
+    if waiting == cell.nesting.reach() and not is_spent {
       @cells.push(cell)
     } else {
       add_break(edit @cells, cell.char, waiting)
@@ -87,13 +90,12 @@ fn Draft.bring_forward(edit self, notes: [Cell], char: Char, audiences: Audience
 fn Draft.copy_entry(edit self, notes: [Cell], end: Size) {
   @copy_up_to(notes, text_end(notes, Span { start: @at, end }))
   ended = if @at < end { @waiting_for(notes, end - 1) } else { nobody }
-  if not ended.has_all(@in_line) {
-    ending = ended.union(@in_line)
-    @bring_forward(notes, '\r', ending)
-    @bring_forward(notes, '\n', ending)
-  }
+  if ended.has_all(@in_line) { return @copy_up_to(notes, end) }
 
-  @copy_up_to(notes, end)
+  ending = ended.union(@in_line)
+  @bring_forward(notes, '\r', ending)
+  @bring_forward(notes, '\n', ending)
+  @copy_up_to(notes, end, is_spent: true)
 }
 
 // The notes, and where some edges of their entries now are.

@@ -23,6 +23,11 @@ test "a line break that nobody needs is removed, unless it ends text that's for 
   expect all_settled(`a{mac|⏎}{nobody|b}{not mac|⏎}c`) == `a⏎{nobody|b⏎}c`
 }
 
+test "a line break that was for nobody is retagged like any other" {
+  expect all_settled(`a{nobody|b⏎}⏎`, each("\n", "\r\n")) == `a{nobody|b}⏎`
+  expect all_settled("a\{nobody|b\r}\{mac|⏎}\{not mac|⏎}") == `a{nobody|b}⏎`
+}
+
 test "a line break is fetched from the middle of a later entry" {
   expect all_settled(`{beta|x}{stable|⏎a}{beta|⏎}b⏎`) == `{beta|x}⏎{stable|a}b⏎`
 }

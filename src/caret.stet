@@ -37,7 +37,14 @@ pub fn shown_caret(cells: [Cell], caret: Caret, lens: Lens) -> Caret {
 
   follows_hidden = caret.at > 0 and not lens.shows(cells[caret.at - 1].nesting)
   if lens.shows(caret.nesting) and not follows_hidden { return caret }
-  usual_caret(cells, hidden_end(cells, caret.at, lens), lens)
+  caret_past_tick(cells, caret.at, lens)
+}
+
+// Returns a caret for the first text that's shown from this position on, or else for the end.
+pub fn caret_past_tick(cells: [Cell], at: Size, lens: Lens) -> Caret {
+  claim lens.shows(result.nesting)
+
+  usual_caret(cells, hidden_end(cells, at, lens), lens)
 }
 
 // Returns the end of the hidden text that starts here, which is `start` if there's none.

@@ -68,6 +68,21 @@ pub spec fn differs_only_within(before: [Cell], after: [Cell], span: Span) -> Bo
     and after[end..] == before[span.end..]
 }
 
+// Returns the part of `before` that's left once what both have at their starts and ends is set
+// aside.
+pub fn changed_span(before: [Cell], after: [Cell]) -> Span {
+  claim differs_only_within(before, after, result)
+
+  shorter = min(before.size, after.size)
+  var head = 0, tail = 0
+  while head < shorter and before[head] == after[head] { head += 1 }
+  while head + tail < shorter and before[before.size - 1 - tail] == after[after.size - 1 - tail] {
+    tail += 1
+  }
+
+  Span { start: head, end: before.size - tail }
+}
+
 // The span is the whole of a passage: its text is inside it, and the text on each side isn't.
 pub spec fn is_passage(cells: [Cell], span: Span, nesting: Nesting) -> Bool {
   span.end <= cells.size

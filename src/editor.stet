@@ -1,11 +1,13 @@
 // The notes that are being edited, and what the writer can do to them. This module knows nothing
 // about keys or the screen.
 import ./audience { Audience, Audiences }
-import ./caret { Caret, hidden_end, nestings_at, shown_caret, usual_caret }
+import ./caret { Caret, caret_past_tick, hidden_end, nestings_at, shown_caret, usual_caret }
 import ./document {
-  Cell, Span, appears, cells_of, differs_only_within, is_passage, moved_into, variant,
+  Cell, Span, appears, cells_of, changed_span, differs_only_within, is_passage, moved_into, variant,
 }
 import ./edits { is_hidden, keeps_hidden, replaces, reworded, spares_others }
+import ./entries { Taken }
+import ./entry_edits
 import ./glyphs
 import ./history { Change, History, Travel }
 import ./lens { Lens }
@@ -38,8 +40,11 @@ pub type Editor {
 
   // These hold for every command, including any that's added later. Retagging reaches the passages
   // inside the one that's changed, and undo goes to another view, so those may change hidden text.
+  // The commands on whole entries have claims of their own about it.
   claim every pub method { spares_others(old @cells, @cells, old @lens()) }
-  claim every pub method except [retag, travel] { keeps_hidden(old @cells, @cells, old @lens()) }
+  claim every pub method except [retag, travel, delete_entries] {
+    keeps_hidden(old @cells, @cells, old @lens())
+  }
   claim every pub method except [travel] { @history.has_recorded(old @history, old @lens()) }
   claim every pub method except [travel, type_text] { @history.has_kept_apart(old @history) }
   claim every pub method except [mark_saved] { @saved_cells == old @saved_cells }
@@ -50,6 +55,7 @@ pub table Refusal | message: Str {
   nothing_to_redo | "There's nothing to redo."
   no_passage      | "The cursor isn't in a passage. Ctrl-T makes one."
   split_selection | "The selection has several passages. Ctrl-P changes one at a time."
+  no_line         | "There's no line here."
   affects_others  | "That could change what other audiences receive. Ctrl-O lifts the restriction."
 }
 
@@ -475,6 +481,20 @@ pub fn Editor.retag(edit self, condition: Audiences) {
   edited = passages.retagged(@cells, span, depth, condition)
   caret = Caret { at: @retag_position(), nesting: nesting.with_replaced(depth, condition) }
   @commit(edited, span, shown_caret(edited, caret, @lens()))
+}
+
+fn Editor.taken_entries(self) -> Taken {
+  entries.taken(@cells, @typing_span(), @caret.at, @lens()) else fail Refusal.no_line
+}
+
+// Returns who keeps an entry that this view has lost.
+pub fn Editor.delete_entries(edit self) -> Audiences {
+  claim if fails { identical(self, old self) }
+
+  deletion = entry_edits.deleted(@cells, @taken_entries(), @lens())
+  caret = caret_past_tick(deletion.cells, deletion.end, @lens())
+  @commit(deletion.cells, changed_span(@cells, deletion.cells), caret)
+  deletion.kept_for
 }
 
 // Goes into the next passage that nobody would see, and returns its index, or none if there are

@@ -1,7 +1,8 @@
 import unicode
-import ./audience { parse_condition }
+import ./audience { nobody, parse_condition }
 import ./document { export }
 import ./markup
+import ./model { Run, notes_of }
 import ./samples { Part, written }
 
 // Returns an editor in which the cells from `start` to `end` are selected.
@@ -89,5 +90,73 @@ test "Backspace and Delete take exactly one character from the view, wherever th
       editor.delete(direction)
       expect characters(export(editor.cells, viewer)) == expected
     }
+  }
+}
+
+// Whole entries
+
+// Notes, a view, and a selection or a cursor.
+data Scene { runs: List<Run>, viewer: Audience?, is_restricted: Bool, anchor: u8?, cursor: u8 }
+
+fn Scene.editor(self) -> Editor {
+  notes = notes_of(@runs)
+  places = markup.parse(notes).size + 1
+  var editor = selecting(notes, @viewer, Int(@anchor else @cursor) % places, Int(@cursor) % places)
+  if @is_restricted { editor.toggle_restriction() }
+  editor
+}
+
+fn Editor.taken_by_model(self) -> (Int, Int)? {
+  model.taken(@cells, @viewer, @anchor else @caret.at, @caret.at)
+}
+
+fn Editor.may_affect(self, audience: Audience) -> Bool {
+  @lens() is not :restricted(_) or @viewer == audience
+}
+
+fn hidden_words(cells: [Cell], viewer: Audience?) -> List<Cell> {
+  cells.filter(cell => cell.char is not '\r' | '\n' and not model.is_shown(cell, viewer))
+}
+
+fn words_for_nobody(cells: [Cell]) -> Size {
+  cells.count(cell => cell.char is not '\r' | '\n' and cell.nesting.reach() == nobody)
+}
+
+test "deleting entries takes the lines that the model takes, and no hidden text" (scene: Scene) {
+  before = scene.editor()
+  var editor = copy before
+  (first, last) = before.taken_by_model() else {
+    expect editor.delete_entries() fails :no_line
+    return
+  }
+
+  kept_for = editor.delete_entries()
+  in_view = model.exported(before.cells, before.viewer).map(line => line.entry)
+  lost = in_view.filter(entry => first <= entry <= last)
+  for audience in Audience.all {
+    lines = model.exported(before.cells, audience)
+    kept = lines.filter(line => {
+      not lost.has(line.entry)
+        or not before.may_affect(audience)
+        or model.has_hidden_text(before.cells, line.entry, before.viewer, audience)
+    })
+
+    expect export(editor.cells, audience) == kept.map(line => line.text).join("")
+    expect kept_for.has(audience) == kept.any(line => lost.has(line.entry))
+  }
+
+  var unfound = hidden_words(before.cells, before.viewer).reversed()
+  for cell in editor.cells {
+    if unfound.last() == cell { _ = unfound.pop() }
+  }
+
+  expect unfound == []
+  expect words_for_nobody(editor.cells) <= words_for_nobody(before.cells)
+
+  // A passage for nobody that runs through two entries may become two, but none comes from nothing.
+  expect editor.unseen.is_empty() or not before.unseen.is_empty()
+  if before.viewer is some(viewer) {
+    later = model.exported(before.cells, viewer).filter(line => line.entry > last)
+    expect export(editor.cells[editor.caret.at..], viewer) == later.map(line => line.text).join("")
   }
 }

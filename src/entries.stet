@@ -50,6 +50,14 @@ pub data Taken { edges: List<Size>, first: Size, end: Size } where first < end <
 
 pub fn Taken.span(self) -> Span { Span { start: @edges[@first], end: @edges[@end] } }
 
+pub fn Taken.count(self) -> Size { @end - @first }
+
+pub fn Taken.entry(self, i: Size) -> Span {
+  Span { start: @edges[@first + i], end: @edges[@first + i + 1] }
+}
+
+pub fn Taken.own_edges(self) -> [Size] { @edges[@first..@end + 1] }
+
 // Returns the entries of the lines that have selected text, or else that of the cursor's line.
 pub fn taken(cells: [Cell], selected: Span, cursor: Size, lens: Lens) -> Taken? {
   last_shown = cells[selected.start..selected.end].find_last_where(cell => lens.shows(cell.nesting))

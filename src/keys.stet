@@ -42,6 +42,7 @@ pub fn handle(edit app: App, event: Event, area: Area) -> Bool {
     :key(:char('c'), :ctrl) => if app.copy_selection() { app.notice = "Copied." }
     :key(:char('x'), :ctrl) => if app.copy_selection() { app.delete(:forward) }
     :key(:char('v'), :ctrl) => app.paste()
+    :key(:char('k'), :ctrl) => app.delete_entries()
     :key(:char('t'), :ctrl) => app.start_tag()
     :key(:char('p'), :ctrl) => app.start_retag()
     :key(:char('n'), :ctrl) => app.go_to_unseen()
@@ -83,6 +84,7 @@ pub const help: List<(Text, Text)> = [
   ("^E", "Export all six variants"),
   ("Shift-arrows ^A", "Select, or select all"),
   ("^X ^C ^V", "Cut, copy and paste"),
+  ("^K", "Delete whole lines"),
   ("^Z ^Y", "Undo and redo"),
   ("^S ^Q", "Save, and quit"),
   ("F1 ^G", "Show this help"),

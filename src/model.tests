@@ -46,6 +46,56 @@ pub fn lines(cells: [Cell], viewer: Audience?) -> List<Line> {
   found
 }
 
+// A line of an export, and the number of its entry.
+pub data Exported { text: Text, entry: Int }
+
+pub fn exported(cells: [Cell], viewer: Audience?) -> List<Exported> {
+  numbers = entry_numbers(cells)
+  lines(cells, viewer).map(line => Exported {
+    text: line.positions().map(at => "{cells[at].char}").join(""),
+    entry: numbers[line.positions()[0]],
+  })
+}
+
+pub fn is_shown(cell: Cell, viewer: Audience?) -> Bool {
+  audience = viewer else return true
+  cell.nesting.reaches(audience)
+}
+
+// Returns the numbers of the first and the last entry that a command takes.
+pub fn taken(cells: [Cell], viewer: Audience?, anchor: Int, cursor: Int) -> (Int, Int)? {
+  numbers = entry_numbers(cells)
+  shown = lines(cells, viewer)
+  selected = shown.filter(line => {
+    line.positions().any(at => min(anchor, cursor) <= at < max(anchor, cursor))
+  })
+
+  if selected.first() is some(first) and selected.last() is some(last) {
+    return (numbers[first.positions()[0]], numbers[last.positions()[0]])
+  }
+
+  line =
+    try shown.first_where(line => line.ending.is_empty() or line.ending.any(at => at >= cursor))
+  (numbers[line.positions()[0]], numbers[line.positions()[0]])
+}
+
+// Returns whether the audience receives hidden text in an entry, before the line break that ends
+// it.
+pub fn has_hidden_text(cells: [Cell], entry: Int, viewer: Audience?, audience: Audience) -> Bool {
+  numbers = entry_numbers(cells)
+  var text = List.filled_by(cells.size, at => Int(at)).filter(at => numbers[at] == entry)
+  if text.last() is some(lf) and cells[lf].char == '\n' {
+    _ = text.pop()
+    if text.last() is some(cr)
+        and cells[cr].char == '\r'
+        and cells[lf].nesting.reach().has_all(cells[cr].nesting.reach()) {
+      _ = text.pop()
+    }
+  }
+
+  text.any(at => not is_shown(cells[at], viewer) and cells[at].nesting.reaches(audience))
+}
+
 // Returns the number of each cell's entry.
 pub fn entry_numbers(cells: [Cell]) -> List<Int> {
   exported = Audience.all.flat_map(audience => lines(cells, audience))

@@ -56,8 +56,8 @@ pub fn Nesting.narrowed(self, condition: Audiences) -> Nesting {
   Nesting.of(conditions)
 }
 
-// Returns a nesting that reaches exactly these audiences, and stays in all of these passages that it
-// can.
+// Returns a nesting that reaches exactly these audiences, and stays in all of these passages that
+// it can.
 pub fn Nesting.fitted_to(self, audiences: Audiences) -> Nesting {
   claim every audience: Audience { result.reaches(audience) == audiences.has(audience) }
 

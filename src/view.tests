@@ -397,6 +397,94 @@ test "the question about quitting names its keys" {
   expect writer.press("new\x11").contains("ctrl+s save and quit  ctrl+d discard them  escape back")
 }
 
+// Whole entries
+
+const delete_entries = "\x0b"
+const first_key = "\x1b[1;5H"
+const last_key = "\x1b[1;5F"
+const home = "\x1b[H"
+const shift_down = "\x1b[1;2B"
+const as_windows_stable = "\t"
+const as_mac_stable = "\t\t\t"
+const as_mac_beta = "\t\t\t\t"
+
+// These tests write a line break as ⏎.
+fn writer_of(notes: Str, typed: Str) -> Writer {
+  var writer = Writer.new(notes.replace("⏎", "\n"), size: (80, 24))
+  _ = writer.press(typed)
+  writer
+}
+
+// Types the keys, and returns the notes.
+fn Writer.after(edit self, typed: Str) -> Text {
+  _ = @press(typed)
+  @notes().replace("\n", "⏎")
+}
+
+fn Writer.exports(self) -> List<Text> {
+  Audience.all.map(audience => export(@app.editor.cells, audience).replace("\n", "⏎"))
+}
+
+fn by_platform(windows: Text, mac: Text, linux: Text) -> List<Text> {
+  [windows, windows, mac, mac, linux, linux]
+}
+
+const bullets = `- Press {mac|Cmd}{not mac|Ctrl}+G.⏎{windows|- Taskbar⏎}- Other⏎`
+const added_bullet = `- A{mac|⏎- B}⏎- C⏎`
+
+fn in_press() -> Writer { writer_of(bullets, as_mac_beta + right.repeat(4)) }
+
+test "Ctrl-K leaves an entry to those who have hidden text in it, and names them" {
+  var writer = in_press()
+  expect writer.press(delete_entries).lines().any(line => line.trim() == "Kept for: not mac")
+  expect writer.after("") == `{not mac|- Press Ctrl+G.⏎}{windows|- Taskbar⏎}- Other⏎`
+  expect writer.after("x") == `{not mac|- Press Ctrl+G.⏎}{windows|- Taskbar⏎}x- Other⏎`
+  expect writer.after(undo + undo) == bullets
+}
+
+test "Ctrl-K leaves the selected entries that have no line in this view" {
+  var writer = in_press()
+  _ = writer.press(select_all + delete_entries)
+  expect writer.exports() == by_platform("- Press Ctrl+G.⏎- Taskbar⏎", "", "- Press Ctrl+G.⏎")
+}
+
+test "in All text, Ctrl-K deletes an entry for everyone" {
+  expect writer_of(bullets, delete_entries).after("") == `{windows|- Taskbar⏎}- Other⏎`
+}
+
+test "only those who receive the hidden text keep the entry" {
+  notes = `{mac|- Touch ID{beta|, and Watch}.⏎}- Other⏎`
+  var stable = writer_of(notes, as_mac_stable + first_key + right.repeat(4) + delete_entries)
+  expect stable.app.notice == "Kept for: mac beta"
+  rest = "- Other⏎"
+  expect stable.exports() == [rest, rest, rest, "- Touch ID, and Watch.⏎" + rest, rest, rest]
+
+  var beta = writer_of(notes, as_mac_beta + first_key + right.repeat(4) + delete_entries)
+  expect beta.app.notice == "" and beta.after("") == rest
+}
+
+test "Ctrl-K takes either of two bullets that share their line breaks" {
+  expect writer_of(added_bullet, as_mac_stable + down + delete_entries).after("") == "- A⏎- C⏎"
+  expect writer_of(added_bullet, as_windows_stable + delete_entries).after("") == `{mac|- B⏎}- C⏎`
+}
+
+test "Ctrl-K leaves hidden text that's for nobody on a line of its own" {
+  expect writer_of(`a{nobody|b}⏎c⏎`, as_mac_beta + delete_entries).after("") == `{nobody|b⏎}c⏎`
+}
+
+test "a restricted Ctrl-K takes an entry from one audience" {
+  var writer = writer_of("a⏎b⏎", as_mac_beta + restrict + delete_entries)
+  expect writer.app.notice == "Kept for: not mac beta"
+  expect writer.after("") == `{not mac beta|a⏎}b⏎`
+}
+
+test "where there's no line, the commands on entries say so and change nothing" {
+  notes = each("", "a⏎", `a⏎{linux|b}`)
+  var writer = writer_of(notes, as_mac_stable + last_key)
+  expect writer.press(delete_entries).contains("There's no line here.")
+  expect writer.press(undo).contains("nothing to undo") and writer.after("") == notes
+}
+
 // Any session
 
 table Press        | typed: Str {
