@@ -2,6 +2,7 @@
 import ./audience { nobody }
 import ./document { Cell, cells_of }
 import ./editor { Direction, Editor }
+import ./entries { Way }
 import ./history { Travel }
 import ./layout { Excerpt, Page }
 import ./markup
@@ -95,6 +96,10 @@ pub fn App.delete(edit self, direction: Direction) {
   }
 
   @editor.delete(direction)
+}
+
+pub fn App.move_entries(edit self, way: Way) {
+  @editor.move_entries(way, @line_break) catch refusal { @notice = refusal.message }
 }
 
 pub fn App.delete_entries(edit self) {

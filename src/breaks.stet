@@ -92,10 +92,10 @@ fn Draft.copy_entry(edit self, notes: [Cell], end: Size) {
   ended = if @at < end { @waiting_for(notes, end - 1) } else { nobody }
   if ended.has_all(@in_line) { return @copy_up_to(notes, end) }
 
-  ending = ended.union(@in_line)
+  (ending, size_before) = (ended.union(@in_line), @cells.size)
   @bring_forward(notes, '\r', ending)
   @bring_forward(notes, '\n', ending)
-  @copy_up_to(notes, end, is_spent: true)
+  @copy_up_to(notes, end, is_spent: @cells.size > size_before)
 }
 
 // The notes, and where some edges of their entries now are.

@@ -14,8 +14,9 @@ test "each entry gets the line breaks of its own lines" {
 }
 
 test "entries that already have them are left as they are" {
-  notes = each(`a{mac|⏎}b⏎c`, `{mac|a}⏎{nobody|b⏎}`, `{mac|a{everyone|⏎}}`, `a{mac|⏎}`)
+  notes = each(`a{mac|⏎}b⏎c`, `{mac|a}⏎{nobody|b⏎}`, `{mac|a{everyone|⏎}}`, `a{nobody|⏎}`)
   expect all_settled(notes) == notes
+  expect all_settled(`a{mac|⏎}`) == `a{mac|⏎}`
 }
 
 test "a line break that nobody needs is removed, unless it ends text that's for nobody" {

@@ -6,7 +6,7 @@ import ./document {
   Cell, Span, appears, cells_of, changed_span, differs_only_within, is_passage, moved_into, variant,
 }
 import ./edits { is_hidden, keeps_hidden, replaces, reworded, spares_others }
-import ./entries { Taken }
+import ./entries { Taken, Way }
 import ./entry_edits
 import ./glyphs
 import ./history { Change, History, Travel }
@@ -42,7 +42,7 @@ pub type Editor {
   // inside the one that's changed, and undo goes to another view, so those may change hidden text.
   // The commands on whole entries have claims of their own about it.
   claim every pub method { spares_others(old @cells, @cells, old @lens()) }
-  claim every pub method except [retag, travel, delete_entries] {
+  claim every pub method except [retag, travel, delete_entries, move_entries] {
     keeps_hidden(old @cells, @cells, old @lens())
   }
   claim every pub method except [travel] { @history.has_recorded(old @history, old @lens()) }
@@ -495,6 +495,28 @@ pub fn Editor.delete_entries(edit self) -> Audiences {
   caret = caret_past_tick(deletion.cells, deletion.end, @lens())
   @commit(deletion.cells, changed_span(@cells, deletion.cells), caret)
   deletion.kept_for
+}
+
+// `line_break` is for a last line that has none.
+pub fn Editor.move_entries(edit self, way: Way, line_break: Str) {
+  claim if fails { identical(self, old self) }
+
+  (taken, lens) = (@taken_entries(), @lens())
+  if lens is :restricted(_) { fail Refusal.affects_others }
+
+  moved = entry_edits.moved(@cells, taken, way, lens, line_break) else return
+  placed = moved.cells[moved.span.start..moved.span.end]
+  anchor = @anchor.map(at => moved.span.start + taken.follow(@cells, at, placed, lens))
+  at = moved.span.start + taken.follow(@cells, @caret.at, placed, lens)
+
+  // If she has stepped out of a passage, she stays out, unless the text has new conditions.
+  var caret = usual_caret(moved.cells, at, lens)
+  if caret.nesting == usual_caret(@cells, @caret.at, lens).nesting {
+    caret.nesting = @caret.nesting
+  }
+
+  @commit(moved.cells, changed_span(@cells, moved.cells), caret)
+  @anchor = anchor
 }
 
 // Goes into the next passage that nobody would see, and returns its index, or none if there are

@@ -160,3 +160,70 @@ test "deleting entries takes the lines that the model takes, and no hidden text"
     expect export(editor.cells[editor.caret.at..], viewer) == later.map(line => line.text).join("")
   }
 }
+
+fn ended(line: Str) -> Text {
+  if line.ends_with("\n") {
+    Text(line)
+  } else if line.ends_with("\r") {
+    "{line}\r\n"
+  } else {
+    "{line}\n"
+  }
+}
+
+test "moving entries puts each line where the model does" (scene: Scene, way: Way) {
+  before = Scene { ..scene, is_restricted: false }.editor()
+  var editor = copy before
+  (first, last) = before.taken_by_model() else {
+    expect editor.move_entries(way, "\n") fails :no_line
+    return
+  }
+
+  editor.move_entries(way, "\n")
+  (first_passed, last_passed) = model.passed(
+    before.cells,
+    before.viewer,
+    first,
+    last,
+    way is :up,
+  ) else {
+    expect editor.cells == before.cells and editor.selection() == before.selection()
+    return
+  }
+
+  (low, high) = (min(first, first_passed), max(last, last_passed))
+  middle = max(first, first_passed)
+  for audience in Audience.all {
+    lines = model.exported(before.cells, audience)
+    expected = lines.filter(line => line.entry < low).map(line => line.text)
+      + lines.filter(line => middle <= line.entry <= high).map(line => ended(line.text))
+      + lines.filter(line => low <= line.entry < middle).map(line => ended(line.text))
+      + lines.filter(line => line.entry > high).map(line => line.text)
+    expect export(editor.cells, audience)
+      == (if before.may_affect(audience) {
+        expected.join("")
+      } else {
+        export(before.cells, audience)
+      })
+  }
+
+  expect editor.unseen.is_empty() or not before.unseen.is_empty()
+}
+
+// Returns the view's lines in the entries that a command would take, and the selected text.
+fn Editor.in_hand(self) -> (List<Text>, List<Char>)? {
+  (first, last) = try @taken_by_model()
+  lines = model.exported(@cells, @viewer).filter(line => first <= line.entry <= last)
+  (lines.map(line => ended(line.text)), @selected_cells().map(cell => cell.char))
+}
+
+test "after a move, the same lines are ready to move again, with the same text selected" (
+  scene: Scene,
+  viewer: Audience,
+  way: Way,
+) {
+  var editor = Scene { ..scene, viewer, is_restricted: false }.editor()
+  in_hand = editor.in_hand() else return
+  editor.move_entries(way, "\n")
+  expect editor.in_hand() == in_hand
+}

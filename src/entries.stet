@@ -5,11 +5,13 @@ import ./caret { hidden_end }
 import ./document { Cell, Span }
 import ./lens { Lens }
 
-// Returns whether the audience receives this cell as a part of a line's text, and not of its break.
-fn is_text_for(cells: [Cell], at: Size, audience: Audience) -> Bool {
-  if cells[at].char == '\n' or not cells[at].nesting.reaches(audience) { return false }
-  cells[at].char != '\r' or cells.get(hidden_end(cells, at + 1, :shared(audience)))?.char != '\n'
+// Returns whether this cell is shown as a part of a line's text, and not of its line break.
+fn is_text(cells: [Cell], at: Size, lens: Lens) -> Bool {
+  if cells[at].char == '\n' or not lens.shows(cells[at].nesting) { return false }
+  cells[at].char != '\r' or cells.get(hidden_end(cells, at + 1, lens))?.char != '\n'
 }
+
+fn is_lf(cell: Cell, lens: Lens) -> Bool { cell.char == '\n' and lens.shows(cell.nesting) }
 
 // Returns the edges of the entries, from the start of the notes to their end.
 pub fn edges(cells: [Cell]) -> List<Size> {
@@ -20,10 +22,10 @@ pub fn edges(cells: [Cell]) -> List<Size> {
   for at, cell in cells {
     for audience in Audience.all {
       edit latest = latest_text[Int(audience)]
-      if is_text_for(cells, at, audience) {
+      if is_text(cells, at, :shared(audience)) {
         while latest is some(earlier) and found[found.size - 1] > earlier { _ = found.pop() }
         latest = at
-      } else if cell.char == '\n' and cell.nesting.reaches(audience) {
+      } else if is_lf(cell, :shared(audience)) {
         latest = none
       }
     }
@@ -36,8 +38,8 @@ pub fn edges(cells: [Cell]) -> List<Size> {
 
 // Returns the first character of the view's line that has this position. That character says which
 // entry the line belongs to. After the view's last line break, there's no line.
-fn line_start(cells: [Cell], at: Size, lens: Lens) -> Size? {
-  previous = cells[..at].find_last_where(cell => cell.char == '\n' and lens.shows(cell.nesting))
+pub fn line_start(cells: [Cell], at: Size, lens: Lens) -> Size? {
+  previous = cells[..at].find_last_where(cell => is_lf(cell, lens))
   start = hidden_end(cells, previous.map(i => i + 1) else 0, lens)
   if start < cells.size { start } else { none }
 }
@@ -69,4 +71,48 @@ pub fn taken(cells: [Cell], selected: Span, cursor: Size, lens: Lens) -> Taken? 
   (first_line, last_line) = (try line_start(cells, from, lens), try line_start(cells, to, lens))
   all = edges(cells)
   Taken { first: index_at(all, first_line), end: index_at(all, last_line) + 1, edges: all }
+}
+
+// Returns the first character of the view's first line that belongs after this edge.
+fn line_after(cells: [Cell], edge: Size, lens: Lens) -> Size? {
+  start = try line_start(cells, edge, lens)
+  if start >= edge { return start }
+  line_start(cells, edge + (try cells[edge..].find_where(cell => is_lf(cell, lens))) + 1, lens)
+}
+
+// Returns the first character of the view's last line that belongs before this edge.
+fn line_before(cells: [Cell], edge: Size, lens: Lens) -> Size? {
+  line_start(cells, try cells[..edge].find_last_where(cell => lens.shows(cell.nesting)), lens)
+}
+
+pub type Way = up | down
+
+// Returns these entries and those that a move passes, as far as the nearest that has a line in this
+// view.
+pub fn Taken.with_passed(self, cells: [Cell], way: Way, lens: Lens) -> Taken? {
+  span = @span()
+  match way {
+    :up => Taken { ..self, first: index_at(@edges, try line_before(cells, span.start, lens)) }
+    :down => Taken { ..self, end: index_at(@edges, try line_after(cells, span.end, lens)) + 1 }
+  }
+}
+
+// Returns where a position on these entries' lines is in `placed`, which has the same lines. It
+// goes by what's shown, since line breaks may have been retagged, and in "All text", added or
+// removed.
+pub fn Taken.follow(self, cells: [Cell], position: Size, placed: [Cell], lens: Lens) -> Size {
+  span = @span()
+  start = line_after(cells, span.start, lens) else panic("the first entry has a line in this view")
+  var followed = 0
+  for at in start..position {
+    if not lens.shows(cells[at].nesting) { continue }
+
+    var next = hidden_end(placed, followed, lens)
+    is_added_cr = placed.get(next)?.char == '\r' and cells[at].char != '\r'
+    if is_added_cr { next = hidden_end(placed, next + 1, lens) }
+    if placed.get(next)?.char == cells[at].char { followed = next + 1 }
+  }
+
+  is_before_tick = span.start <= position < span.end and not lens.shows(cells[position].nesting)
+  if is_before_tick { followed } else { hidden_end(placed, followed, lens) }
 }

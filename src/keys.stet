@@ -31,6 +31,8 @@ pub fn handle(edit app: App, event: Event, area: Area) -> Bool {
     :paste(text) => app.paste_text(text)
     :key(:backspace, _) | :key(:char('h'), :ctrl) => app.delete(:backward)
     :key(:delete, _) => app.delete(:forward)
+    :key(:up, :alt) => app.move_entries(:up)
+    :key(:down, :alt) => app.move_entries(:down)
     :key(key, mods) if motion_of(key, mods.has_ctrl, area.rows, goal_column) is some(motion) =>
       app.move(motion, area, selects: mods.has_shift)
     :key(:char('a'), :ctrl) => app.editor.select_all()
@@ -84,6 +86,7 @@ pub const help: List<(Text, Text)> = [
   ("^E", "Export all six variants"),
   ("Shift-arrows ^A", "Select, or select all"),
   ("^X ^C ^V", "Cut, copy and paste"),
+  ("Alt-Up Alt-Down", "Move whole lines up or down"),
   ("^K", "Delete whole lines"),
   ("^Z ^Y", "Undo and redo"),
   ("^S ^Q", "Save, and quit"),

@@ -79,6 +79,16 @@ pub fn taken(cells: [Cell], viewer: Audience?, anchor: Int, cursor: Int) -> (Int
   (numbers[line.positions()[0]], numbers[line.positions()[0]])
 }
 
+// Returns the first and the last of the entries that a move passes.
+pub fn passed(cells: [Cell], viewer: Audience?, first: Int, last: Int, is_up: Bool) -> (Int, Int)? {
+  in_view = exported(cells, viewer).map(line => line.entry)
+  if is_up {
+    return (try in_view.last_where(entry => entry < first), first - 1)
+  }
+
+  (last + 1, try in_view.first_where(entry => entry > last))
+}
+
 // Returns whether the audience receives hidden text in an entry, before the line break that ends
 // it.
 pub fn has_hidden_text(cells: [Cell], entry: Int, viewer: Audience?, audience: Audience) -> Bool {

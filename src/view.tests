@@ -400,6 +400,8 @@ test "the question about quitting names its keys" {
 // Whole entries
 
 const delete_entries = "\x0b"
+const move_up = "\x1b[1;3A"
+const move_down = "\x1b[1;3B"
 const first_key = "\x1b[1;5H"
 const last_key = "\x1b[1;5F"
 const home = "\x1b[H"
@@ -478,10 +480,65 @@ test "a restricted Ctrl-K takes an entry from one audience" {
   expect writer.after("") == `{not mac beta|a⏎}b⏎`
 }
 
+test "a move takes hidden text and the cursor along, and passes hidden entries" {
+  var writer = in_press()
+  lowest = `{windows|- Taskbar⏎}- Other⏎- Press {mac|Cmd}{not mac|Ctrl}+G.⏎`
+  expect writer.after(move_down) == lowest
+  expect writer.frame().cursor == (5, 2)
+  expect writer.after(move_down) == lowest
+  expect writer.after(move_up) == `{windows|- Taskbar⏎}- Press {mac|Cmd}{not mac|Ctrl}+G.⏎- Other⏎`
+  expect writer.after(undo) == lowest and writer.after(undo) == bullets
+}
+
+test "a move parts two bullets that share their line breaks" {
+  writer = writer_of(added_bullet, as_mac_stable + down + move_up)
+  expect writer.exports() == by_platform("- A⏎- C⏎", "- B⏎- A⏎- C⏎", "- A⏎- C⏎")
+}
+
+test "a last line gets a line break when it's moved or passed" {
+  line_break = each("\n", "\r\n")
+  notes = `a{mac|⏎}b⏎c`.replace("⏎", line_break)
+  var writer = Writer.new(notes)
+  _ = writer.press(as_mac_stable + each(last_key + move_up, Text(move_down)))
+  expect writer.notes() == `c⏎a{mac|⏎}b⏎`.replace("⏎", line_break)
+  moved = writer.notes()
+  expect writer.press(last_key + delete_entries).contains("no line") and writer.notes() == moved
+}
+
+test "only a last line that's moved or passed gets a line break, whoever receives it" {
+  expect writer_of("a⏎b⏎c", move_down).after("") == "b⏎a⏎c"
+  expect writer_of(`a⏎{mac|b}`, move_down).after("") == `{mac|b⏎}a⏎`
+  expect writer_of(`a⏎{nobody|b}`, move_down).after("") == `{nobody|b⏎}a⏎`
+  expect writer_of(`a{mac|⏎b⏎}`, as_mac_stable + move_down).after("") == `{mac|b⏎}a⏎`
+  expect writer_of("a⏎b\r", move_down).after("") == "b\r\r⏎a⏎"
+}
+
+test "the selection goes along with its entries, and each move is one step of undo" {
+  var writer = writer_of(`1⏎{linux|2⏎}3⏎4⏎5⏎`, as_mac_stable + first_key + shift_down.repeat(2))
+  expect writer.after(move_down.repeat(2)) == `4⏎5⏎1⏎{linux|2⏎}3⏎`
+  expect markup.format(writer.app.editor.selected_cells()) == "1\n3\n"
+  expect writer.after(undo) == `4⏎1⏎{linux|2⏎}3⏎5⏎`
+}
+
+test "a selection that ends between a CR and its LF goes along exactly" {
+  var writer = writer_of("a\{mac|\r}⏎b⏎", as_mac_beta + shift_right.repeat(2) + move_down)
+  expect markup.format(writer.app.editor.selected_cells()) == "a\{mac|\r}"
+}
+
+test "a move that changes nothing makes no step of undo" {
+  var writer = writer_of("a⏎a⏎", move_up + move_down)
+  expect writer.frame().cursor == (1, 2) and writer.press(undo).contains("nothing to undo")
+}
+
+test "a cursor that has stepped out of a passage stays out when it's moved" {
+  expect writer_of(`{mac|a}⏎b⏎`, as_mac_beta + home + right + in_or_out + move_down).after("x")
+    == `b⏎{mac|a}x⏎`
+}
+
 test "where there's no line, the commands on entries say so and change nothing" {
   notes = each("", "a⏎", `a⏎{linux|b}`)
   var writer = writer_of(notes, as_mac_stable + last_key)
-  expect writer.press(delete_entries).contains("There's no line here.")
+  expect writer.press(each(delete_entries, move_up, move_down)).contains("There's no line here.")
   expect writer.press(undo).contains("nothing to undo") and writer.after("") == notes
 }
 
