@@ -502,8 +502,6 @@ pub fn Editor.move_entries(edit self, way: Way, line_break: Str) {
   claim if fails { identical(self, old self) }
 
   (taken, lens) = (@taken_entries(), @lens())
-  if lens is :restricted(_) { fail Refusal.affects_others }
-
   moved = entry_edits.moved(@cells, taken, way, lens, line_break) else return
   placed = moved.cells[moved.span.start..moved.span.end]
   anchor = @anchor.map(at => moved.span.start + taken.follow(@cells, at, placed, lens))

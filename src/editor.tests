@@ -172,7 +172,7 @@ fn ended(line: Str) -> Text {
 }
 
 test "moving entries puts each line where the model does" (scene: Scene, way: Way) {
-  before = Scene { ..scene, is_restricted: false }.editor()
+  before = scene.editor()
   var editor = copy before
   (first, last) = before.taken_by_model() else {
     expect editor.move_entries(way, "\n") fails :no_line
@@ -222,7 +222,7 @@ test "after a move, the same lines are ready to move again, with the same text s
   viewer: Audience,
   way: Way,
 ) {
-  var editor = Scene { ..scene, viewer, is_restricted: false }.editor()
+  var editor = Scene { ..scene, viewer }.editor()
   in_hand = editor.in_hand() else return
   editor.move_entries(way, "\n")
   expect editor.in_hand() == in_hand

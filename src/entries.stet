@@ -11,7 +11,7 @@ fn is_text(cells: [Cell], at: Size, lens: Lens) -> Bool {
   cells[at].char != '\r' or cells.get(hidden_end(cells, at + 1, lens))?.char != '\n'
 }
 
-fn is_lf(cell: Cell, lens: Lens) -> Bool { cell.char == '\n' and lens.shows(cell.nesting) }
+pub fn is_lf(cell: Cell, lens: Lens) -> Bool { cell.char == '\n' and lens.shows(cell.nesting) }
 
 // Returns the edges of the entries, from the start of the notes to their end.
 pub fn edges(cells: [Cell]) -> List<Size> {

@@ -61,9 +61,10 @@ pub fn deleted(cells: [Cell], taken: Taken, lens: Lens) -> Deletion {
 
 // Returns the notes with a line break after each export's last line, if that has none and belongs
 // in `span`.
-fn with_last_lines_ended(cells: [Cell], span: Span, line_break: Str) -> List<Cell> {
+fn with_last_lines_ended(cells: [Cell], span: Span, lens: Lens, line_break: Str) -> List<Cell> {
   unended = Audiences.matching(audience => {
-    entries.line_start(cells, cells.size, :shared(audience)) is some(start)
+    (lens is not :restricted(_) or lens.viewer() == audience)
+      and entries.line_start(cells, cells.size, :shared(audience)) is some(start)
       and span.start <= start < span.end
   })
 
@@ -82,8 +83,8 @@ fn with_last_lines_ended(cells: [Cell], span: Span, line_break: Str) -> List<Cel
   ended
 }
 
-fn settled_for_move(cells: [Cell], region: Taken, line_break: Str) -> Settled {
-  ended = with_last_lines_ended(cells, region.span(), line_break)
+fn settled_for_move(cells: [Cell], region: Taken, lens: Lens, line_break: Str) -> Settled {
+  ended = with_last_lines_ended(cells, region.span(), lens, line_break)
 
   // If the last entry had no line break, the new one is a part of it.
   var edges = copy region.own_edges()
@@ -94,18 +95,84 @@ fn settled_for_move(cells: [Cell], region: Taken, line_break: Str) -> Settled {
 // The notes, and where the entries now are.
 pub data Placed { cells: List<Cell>, span: Span }
 
+// Adds these cells for the audiences that the lens may not affect.
+fn add_for_others(edit edited: List<Cell>, cells: [Cell], lens: Lens) {
+  if lens is :restricted(viewer) {
+    add_remains(edit edited, cells, Audiences.only(viewer).opposite(), lens)
+  }
+}
+
+// Adds these cells for the audiences that the lens may affect, and returns where they are.
+fn add_for_affected(edit edited: List<Cell>, cells: [Cell], lens: Lens) -> Span {
+  start = edited.size
+  for cell in cells {
+    if lens is not :restricted(_) or lens.shows(cell.nesting) {
+      edited.push(Cell { ..cell, nesting: lens.confine(cell.nesting) })
+    }
+  }
+
+  Span { start, end: edited.size }
+}
+
+// Adds these entries for everyone, and returns where they are. If they end in the middle of another
+// audience's last line, the view's last line break goes after that, so that the next entry is
+// apart.
+fn add_for_all(edit edited: List<Cell>, cells: [Cell], lens: Lens) -> Span {
+  start = edited.size
+  cut = match cells.find_last_where(cell => entries.is_lf(cell, lens)) {
+    some(lf) if cells.last()?.char != '\n' => text_end(cells, Span { start: 0, end: lf + 1 })
+    else => cells.size
+  }
+
+  edited.extend(cells[..cut])
+  add_for_others(edit edited, cells[cut..], lens)
+  Span { start, end: add_for_affected(edit edited, cells[cut..], lens).end }
+}
+
+// Adds `lower` and then `upper`, and returns where each is. Under a restriction, one of them is
+// copied, and also stays on its old side for the other audiences.
+fn add_swapped(
+  edit edited: List<Cell>,
+  upper: [Cell],
+  lower: [Cell],
+  copies_upper: Bool,
+  lens: Lens,
+) -> (Span, Span) {
+  if copies_upper {
+    add_for_others(edit edited, upper, lens)
+    risen = add_for_all(edit edited, lower, lens)
+    return (risen, add_for_affected(edit edited, upper, lens))
+  }
+
+  risen = add_for_affected(edit edited, lower, lens)
+  sunk = add_for_all(edit edited, upper, lens)
+  add_for_others(edit edited, lower, lens)
+  (risen, sunk)
+}
+
+// A copy for one audience has an entry for each of its lines.
+fn would_fall_apart(cells: [Cell], edges: [Size], lens: Lens) -> Bool {
+  for i in 1..edges.size {
+    if cells[edges[i - 1]..edges[i]].count(cell => entries.is_lf(cell, lens)) > 1 { return true }
+  }
+
+  false
+}
+
 // Returns none if there's no entry to pass.
 pub fn moved(cells: [Cell], taken: Taken, way: Way, lens: Lens, line_break: Str) -> Placed? {
   region = try taken.with_passed(cells, way, lens)
-  settled = settled_for_move(cells, region, line_break)
+  settled = settled_for_move(cells, region, lens, line_break)
+  own_edges = settled.edges[taken.first - region.first..taken.end - region.first + 1]
   (start, end) = (settled.edges[0], settled.edges[region.count()])
-  middle = settled.edges[(if way is :up { taken.first } else { taken.end }) - region.first]
+  middle = own_edges[if way is :up { 0 } else { taken.count() }]
 
+  // It's the moved entries that are copied, unless the next press would then take only a part of
+  // them.
+  copies_upper = (way is :down) != would_fall_apart(settled.cells, own_edges, lens)
+  (upper, lower) = (settled.cells[start..middle], settled.cells[middle..end])
   var edited = copy settled.cells[..start]
-  edited.extend(settled.cells[middle..end])
-  rising = Span { start, end: edited.size }
-  edited.extend(settled.cells[start..middle])
-  sinking = Span { start: rising.end, end: edited.size }
+  (risen, sunk) = add_swapped(edit edited, upper, lower, copies_upper, lens)
   edited.extend(settled.cells[end..])
-  Placed { cells: edited, span: if way is :up { rising } else { sinking } }
+  Placed { cells: edited, span: if way is :up { risen } else { sunk } }
 }

@@ -535,6 +535,38 @@ test "a cursor that has stepped out of a passage stays out when it's moved" {
     == `b⏎{mac|a}x⏎`
 }
 
+test "under Ctrl-O, a move and Ctrl-K change one export" {
+  var writer = in_press()
+  var expected = writer.exports()
+  for (keys, for_mac_beta) in [
+    (restrict + move_down, "- Other⏎- Press Cmd+G.⏎"),
+    (Text(delete_entries), "- Other⏎"),
+  ] {
+    _ = writer.press(keys)
+    expected[Int(Audience.mac_beta)] = for_mac_beta
+    expect writer.exports() == expected
+  }
+
+  expect writer.after(undo + undo) == bullets
+}
+
+test "a restricted move copies the entry once, and ends a last line for one audience" {
+  expect writer_of("a⏎b⏎c", as_mac_beta + restrict + move_down.repeat(2)).after("")
+    == `{not mac beta|a⏎}b⏎c{mac beta|⏎a⏎}`
+}
+
+test "a restricted move keeps an entry of several lines together for the next press" {
+  writer = writer_of(`a{mac|⏎}b⏎c⏎d⏎`, as_mac_beta + restrict + move_down.repeat(2))
+  expect writer.exports()[Int(Audience.mac_beta)] == "c⏎d⏎a⏎b⏎"
+}
+
+test "a restricted move doesn't join an entry to another audience's last line" {
+  var writer = writer_of(`x⏎a{mac|⏎}{not mac|b}`, as_mac_beta + restrict + move_down + move_up)
+  expect writer.exports() == by_platform("x⏎ab", "x⏎a⏎", "x⏎ab")
+  _ = writer.after(delete_entries)
+  expect writer.exports()[Int(Audience.mac_beta)] == "a⏎"
+}
+
 test "where there's no line, the commands on entries say so and change nothing" {
   notes = each("", "a⏎", `a⏎{linux|b}`)
   var writer = writer_of(notes, as_mac_stable + last_key)
