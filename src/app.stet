@@ -150,7 +150,18 @@ pub fn App.ask_to_quit(edit self) {
 
 pub fn App.start_tag(edit self) {
   if @editor.tag_refusal() is some(refusal) { return @notice.add(refusal.message) }
-  @dialog = :pick(Picker { is_new: true, outer: @editor.typing_nesting(), chosen: nobody })
+  @dialog = :pick(Picker { target: :new_passage, outer: @editor.typing_nesting(), chosen: nobody })
+}
+
+pub fn App.start_tag_entries(edit self) {
+  found = @editor.readership() catch refusal { return @notice.add(refusal.message) }
+  @dialog = :pick(Picker {
+    target: :entries,
+    outer: found.outer,
+    chosen: nobody,
+    readers: found.readers,
+    hidden: found.hidden,
+  })
 }
 
 pub fn App.start_retag(edit self) {
@@ -159,7 +170,7 @@ pub fn App.start_retag(edit self) {
   nesting = @editor.typing_nesting()
   depth = nesting.depth() - 1
   @dialog = :pick(Picker {
-    is_new: false,
+    target: :current_passage,
     outer: nesting.outer(depth),
     chosen: nesting.conditions[depth],
     hidden: @editor.hidden_reach(),
@@ -168,7 +179,11 @@ pub fn App.start_retag(edit self) {
 
 pub fn App.finish_tag(edit self, picked: Picker) {
   {
-    if picked.is_new { @editor.tag(picked.chosen) } else { @editor.retag(picked.chosen) }
+    match picked.target {
+      :new_passage => @editor.tag(picked.chosen)
+      :entries => @editor.tag_entries(picked.chosen)
+      :current_passage => @editor.retag(picked.chosen)
+    }
   } catch refusal {
     @notice = refusal.message
   }

@@ -60,10 +60,11 @@ fn confirm_overwrite(edit app: App, then_quit: Bool) {
 }
 
 fn pick_condition(edit app: App, take choice: Picker) {
-  title = if choice.is_new { "Who is this passage for?" } else { "Change who this passage is for" }
+  is_new = choice.target is not :current_passage
+  title = if is_new { "Who is this passage for?" } else { "Change who this passage is for" }
 
   // A line about hidden text mustn't wrap, or "linux beta" could be read as "linux".
-  box(edit app, title, is_wide: not choice.is_new, (edit current) => {
+  box(edit app, title, is_wide: choice.target is not :new_passage, (edit current) => {
     is_accepted = picker.show(edit choice)
     current.dialog = :pick(choice)
     if is_accepted {

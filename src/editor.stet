@@ -1,13 +1,13 @@
 // The notes that are being edited, and what the writer can do to them. This module knows nothing
 // about keys or the screen.
-import ./audience { Audience, Audiences }
+import ./audience { Audience, Audiences, everyone }
 import ./caret { Caret, caret_past_tick, hidden_end, nestings_at, shown_caret, usual_caret }
 import ./document {
   Cell, Span, appears, cells_of, changed_span, differs_only_within, is_passage, moved_into, variant,
 }
 import ./edits { is_hidden, keeps_hidden, replaces, reworded, spares_others }
 import ./entries { Taken, Way }
-import ./entry_edits
+import ./entry_edits { Readership }
 import ./glyphs
 import ./history { Change, History, Travel }
 import ./lens { Lens }
@@ -42,7 +42,7 @@ pub type Editor {
   // inside the one that's changed, and undo goes to another view, so those may change hidden text.
   // The commands on whole entries have claims of their own about it.
   claim every pub method { spares_others(old @cells, @cells, old @lens()) }
-  claim every pub method except [retag, travel, delete_entries, move_entries] {
+  claim every pub method except [retag, travel, delete_entries, move_entries, tag_entries] {
     keeps_hidden(old @cells, @cells, old @lens())
   }
   claim every pub method except [travel] { @history.has_recorded(old @history, old @lens()) }
@@ -503,7 +503,7 @@ pub fn Editor.move_entries(edit self, way: Way, line_break: Str) {
 
   (taken, lens) = (@taken_entries(), @lens())
   moved = entry_edits.moved(@cells, taken, way, lens, line_break) else return
-  placed = moved.cells[moved.span.start..moved.span.end]
+  placed = moved.entries()
   anchor = @anchor.map(at => moved.span.start + taken.follow(@cells, at, placed, lens))
   at = moved.span.start + taken.follow(@cells, @caret.at, placed, lens)
 
@@ -515,6 +515,28 @@ pub fn Editor.move_entries(edit self, way: Way, line_break: Str) {
 
   @commit(moved.cells, changed_span(@cells, moved.cells), caret)
   @anchor = anchor
+}
+
+fn Editor.entries_to_tag(self) -> Taken {
+  if @tag_refusal() is some(refusal) { fail refusal }
+  @taken_entries()
+}
+
+// Returns whom tagging the entries could affect, or fails if that would be refused.
+pub fn Editor.readership(self) -> Readership {
+  entry_edits.readership(@cells, @entries_to_tag(), @lens())
+}
+
+pub fn Editor.tag_entries(edit self, condition: Audiences) {
+  claim if fails { identical(self, old self) }
+
+  (taken, lens) = (@entries_to_tag(), @lens())
+  if condition == everyone { return }
+
+  whole = entry_edits.whole(@cells, taken)
+  at = whole.span.start + taken.follow(@cells, @caret.at, whole.entries(), lens)
+  edited = whole.tagged(condition)
+  @commit(edited, changed_span(@cells, edited), caret_past_tick(edited, at, lens))
 }
 
 // Goes into the next passage that nobody would see, and returns its index, or none if there are

@@ -227,3 +227,39 @@ test "after a move, the same lines are ready to move again, with the same text s
   editor.move_entries(way, "\n")
   expect editor.in_hand() == in_hand
 }
+
+test "tagging entries takes the lines that the model takes, from those who were named" (
+  scene: Scene,
+  chosen: Audiences,
+) {
+  before = scene.editor()
+  var editor = copy before
+  if before.lens() is :restricted(_) {
+    expect editor.tag_entries(chosen) fails :affects_others
+    return
+  }
+
+  (first, last) = before.taken_by_model() else {
+    expect editor.tag_entries(chosen) fails :no_line
+    return
+  }
+
+  named = before.readership()
+  editor.tag_entries(chosen)
+  for audience in Audience.all {
+    lines = model.exported(before.cells, audience)
+    kept = lines.filter(line => chosen.has(audience) or not (first <= line.entry <= last))
+    expect export(editor.cells, audience) == kept.map(line => line.text).join("")
+
+    has_lines = lines.any(line => first <= line.entry <= last)
+    has_hidden = List
+      .filled_by(last + 1 - first, i => first + i)
+      .any(entry => model.has_hidden_text(before.cells, entry, before.viewer, audience))
+    expect named.readers.has(audience) == has_lines
+    expect named.outer.reaches(audience) or not has_lines
+    expect named.hidden.losing(chosen).has(audience)
+      == (has_hidden and has_lines and not chosen.has(audience))
+  }
+
+  expect named.hidden.gaining(chosen) == nobody
+}

@@ -2,8 +2,11 @@
 import ./audience { Audiences, nobody }
 import ./breaks { Settled, add_break, is_break, text_end }
 import ./document { Cell, Span }
+import ./edits
 import ./entries { Taken, Way }
 import ./lens { Lens }
+import ./nesting { Nesting }
+import ./passages { HiddenReach }
 
 // Returns who receives any of these cells.
 fn readers(cells: [Cell]) -> Audiences {
@@ -175,4 +178,37 @@ pub fn moved(cells: [Cell], taken: Taken, way: Way, lens: Lens, line_break: Str)
   (risen, sunk) = add_swapped(edit edited, upper, lower, copies_upper, lens)
   edited.extend(settled.cells[end..])
   Placed { cells: edited, span: if way is :up { risen } else { sunk } }
+}
+
+// Returns the notes with these entries settled, and where they are then.
+pub fn whole(cells: [Cell], taken: Taken) -> Placed {
+  Settled { cells: settled, edges } = breaks.settled(cells, taken.own_edges())
+  Placed { cells: settled, span: Span { start: edges[0], end: edges[taken.count()] } }
+}
+
+pub fn Placed.entries(self) -> [Cell] { @cells[@span.start..@span.end] }
+
+// Returns the passages that enclose all of the entries.
+fn Placed.outer(self) -> Nesting {
+  edits.enclosing(@entries(), :everything) else Nesting.outermost()
+}
+
+// Returns the notes with a new passage around all of the entries, even what's hidden in them.
+pub fn Placed.tagged(self, condition: Audiences) -> List<Cell> {
+  passages.tagged(@cells, @span, @outer().depth(), condition, :everything)
+}
+
+// The passages around some entries, who has a line in them, and who has hidden text on such a line.
+pub data Readership { outer: Nesting, readers: Audiences, hidden: HiddenReach }
+
+pub fn readership(cells: [Cell], taken: Taken, lens: Lens) -> Readership {
+  var with_hidden = nobody
+  for i in 0..taken.count() {
+    with_hidden = with_hidden.union(hidden_readers(cells, taken.entry(i), lens))
+  }
+
+  placed = whole(cells, taken)
+  with_lines = readers(placed.entries())
+  hidden = HiddenReach { now: with_hidden.intersection(with_lines) }
+  Readership { outer: placed.outer(), readers: with_lines, hidden }
 }

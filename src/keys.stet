@@ -46,6 +46,7 @@ pub fn handle(edit app: App, event: Event, area: Area) -> Bool {
     :key(:char('v'), :ctrl) => app.paste()
     :key(:char('k'), :ctrl) => app.delete_entries()
     :key(:char('t'), :ctrl) => app.start_tag()
+    :key(:char('l'), :ctrl) => app.start_tag_entries()
     :key(:char('p'), :ctrl) => app.start_retag()
     :key(:char('n'), :ctrl) => app.go_to_unseen()
     :key(:char('z'), :ctrl) => app.travel(:undo)
@@ -80,6 +81,7 @@ pub const help: List<(Text, Text)> = [
   ("Tab Shift-Tab", "View the next or the previous audience"),
   ("^O", "Edit for only this audience, or share again"),
   ("^T", "Tag the selection, or the next words"),
+  ("^L", "Tag whole lines, with their hidden text"),
   ("^P", "Change or remove this passage's condition"),
   ("^R", "Step out of this passage, or into its neighbor"),
   ("^N", "Go to the next passage that nobody would see"),

@@ -5,11 +5,16 @@ import ./audience { Audience, Audiences, Channel, Platform, everyone, nobody }
 import ./nesting { Nesting }
 import ./passages { HiddenReach }
 
+// What the condition is for.
+pub type Target = new_passage | entries | current_passage
+
 pub data Picker {
-  is_new: Bool,
+  target: Target,
   // The passages around the one whose condition is being chosen.
   outer: Nesting,
   chosen: Audiences,
+  // Those whom the text could reach, whatever is chosen.
+  readers: Audiences = everyone,
   // A new passage has no hidden text in it.
   hidden: HiddenReach = HiddenReach {},
 }
@@ -77,7 +82,7 @@ fn outcome(picker: Picker) {
   condition = if is_untagged { "none, so there's no tag" } else { picker.chosen.spelling() }
   ui.text("Condition: {condition}")
 
-  reach = picker.outer.narrowed(picker.chosen).reach()
+  reach = picker.outer.narrowed(picker.chosen).reach().intersection(picker.readers)
   within = if picker.outer.depth() == 0 { "" } else { " (it's inside {picker.outer.spelling()})" }
   style = Style { color: if reach == nobody { :red } else { :green } }
   ui.text("Reaches:   {reach.spelling()}{within}", style: style)

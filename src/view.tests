@@ -400,6 +400,7 @@ test "the question about quitting names its keys" {
 // Whole entries
 
 const delete_entries = "\x0b"
+const tag_entries = "\x0c"
 const move_up = "\x1b[1;3A"
 const move_down = "\x1b[1;3B"
 const first_key = "\x1b[1;5H"
@@ -567,10 +568,67 @@ test "a restricted move doesn't join an entry to another audience's last line" {
   expect writer.exports()[Int(Audience.mac_beta)] == "a⏎"
 }
 
+test "Ctrl-L tags an entry whole, and says who will lose its hidden text" {
+  var writer = in_press()
+  screen = writer.press(tag_entries + "b")
+  expect rest_of_row(screen, "Reaches:") == "beta"
+  expect hidden_text_warnings(screen) == (none, "windows stable, linux stable")
+  expect writer.after("\r")
+    == `{beta|- Press {mac|Cmd}{not mac|Ctrl}+G.⏎}{windows|- Taskbar⏎}- Other⏎`
+  expect writer.frame().cursor == (5, 1) and writer.after(undo) == bullets
+}
+
+test "Ctrl-L tags the hidden entries in a selection too" {
+  var writer = in_press()
+  before = writer.exports()
+  _ = writer.press(select_all + tag_entries + "b\r")
+  expect writer.exports() == ["", before[1], "", before[3], "", before[5]]
+}
+
+test "Ctrl-L's box counts neither a line break as hidden text, nor its receivers as readers" {
+  var on_a = writer_of(added_bullet, as_windows_stable)
+  expect hidden_text_warnings(on_a.press(tag_entries + "w")) == (none, none)
+  expect on_a.after("\r") == `{windows|- A⏎}{mac|- B⏎}- C⏎`
+
+  var on_b = writer_of(added_bullet, as_mac_stable + down)
+  expect rest_of_row(on_b.press(tag_entries + "b"), "Reaches:") == "mac beta (it's inside mac)"
+  expect on_b.after("\r") == `- A⏎{mac|{beta|- B⏎}}- C⏎`
+}
+
+test "Ctrl-L's longest line about hidden text can be read whole" {
+  var writer = writer_of(`a{not windows beta|b}`, "\t\t")
+  expect hidden_text_warnings(writer.press(tag_entries + "45"))
+    == (none, "windows stable, mac stable, linux beta")
+}
+
+test "if Ctrl-L hides the cursor's line, the cursor goes to the next" {
+  expect writer_of("a⏎b⏎", as_mac_stable + tag_entries + "w\r").after("x") == `{windows|a⏎}xb⏎`
+}
+
+test "Ctrl-L changes nothing if it's canceled, or if everyone is chosen" {
+  var writer = writer_of(added_bullet, tag_entries + each("m\x03", "a\r"))
+  expect writer.press(undo).contains("nothing to undo") and writer.after("") == added_bullet
+}
+
+test "Ctrl-L is refused under Ctrl-O" {
+  var writer = in_press()
+  expect writer.press(restrict + tag_entries).contains("lifts the restriction")
+  expect writer.app.dialog is none and writer.after("") == bullets
+}
+
+test "all of the help fits a screen of 80 by 24" {
+  screen = writer_of("", "").press("\x07")
+  for (key, meaning) in keys.help { expect rest_of_row(screen, "│ {key} ") == meaning }
+  expect ["Alt-Up Alt-Down", "^K", "^L", "red to nobody", "escape back"].all(
+    s => screen.contains(s)
+  )
+}
+
 test "where there's no line, the commands on entries say so and change nothing" {
   notes = each("", "a⏎", `a⏎{linux|b}`)
   var writer = writer_of(notes, as_mac_stable + last_key)
-  expect writer.press(each(delete_entries, move_up, move_down)).contains("There's no line here.")
+  expect writer.press(each(delete_entries, tag_entries, move_up, move_down))
+    .contains("There's no line here.")
   expect writer.press(undo).contains("nothing to undo") and writer.after("") == notes
 }
 
