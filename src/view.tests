@@ -664,6 +664,10 @@ table Press        | typed: Str {
   tag_beta         | "\x14b\r"
   retag_inverted   | "\x10i\r"
   retag_everyone   | "\x10a\r"
+  move_up          | "\x1b[1;3A"
+  move_down        | "\x1b[1;3B"
+  delete_entries   | "\x0b"
+  tag_entries      | "\x0cb\r"
   next_unseen      | "\x0e"
   copy_text        | "\x03"
   cut              | "\x18"
@@ -672,9 +676,10 @@ table Press        | typed: Str {
   redo             | "\x19"
 }
 
-// These are the only keys that may change text while it's hidden.
+// These are the only keys that may change or move text while it's hidden. Ctrl-K may only retag
+// line breaks.
 fn Press.may_change_hidden(self) -> Bool {
-  self is :retag_inverted | :retag_everyone | :undo | :redo
+  self is :retag_inverted | :retag_everyone | :undo | :redo | :move_up | :move_down | :tag_entries
 }
 
 type Start = Int where 0 <= it <= 6
@@ -691,7 +696,7 @@ fn writer_for(
   writer
 }
 
-fn is_subsequence(wanted: [Cell], cells: [Cell]) -> Bool {
+fn is_subsequence<T: Equal>(wanted: [T], cells: [T]) -> Bool {
   var found = 0
   for cell in cells {
     if found < wanted.size and wanted[found] == cell { found += 1 }
@@ -715,7 +720,10 @@ test "no key harms hidden text, or escapes a restriction" (
     expect markup.parse(writer.notes()) == after.value
 
     viewer = before.viewer else continue
-    hidden = before.cells.filter(cell => not cell.nesting.reaches(viewer))
+    hidden = before.cells.filter(cell => {
+      not cell.nesting.reaches(viewer) and not (press is :delete_entries and cell.char == '\n')
+    })
+
     expect press.may_change_hidden() or is_subsequence(hidden, after)
     for other in Audience.all {
       if was_restricted and other != viewer {
@@ -771,6 +779,38 @@ test "one undo takes back a word, with the space before it or the selection that
   expect writer.notes() == before
   _ = writer.press(redo)
   expect writer.notes() == after
+}
+
+test "after any keys, a command on entries keeps every line whole, and is one step of undo" (
+  parts: List<Part>,
+  view: Start,
+  is_restricted: Bool,
+  presses: List<Press>,
+) {
+  var writer = writer_for(parts, view, is_restricted)
+  _ = writer.press(presses.first_items(15).map(press => press.typed).join("") + "go")
+  _ = writer.press(each("", "\x1b[1;2A"))
+  before = copy writer.app.editor
+  command = each(move_up, move_down, delete_entries, tag_entries)
+  _ = writer.press(command)
+  if writer.app.dialog is not none { _ = writer.press("b\r") }
+
+  after = copy writer.app.editor
+  for audience in Audience.all {
+    (was, now) = (export(before.cells, audience), export(after.cells, audience))
+    if command == move_up or command == move_down {
+      expect now.lines().sorted() == was.lines().sorted()
+    } else {
+      expect is_subsequence(now.lines(), was.lines())
+    }
+  }
+
+  if after.cells == before.cells { return }
+
+  _ = writer.press("on" + undo)
+  expect writer.app.editor.cells == after.cells
+  _ = writer.press(undo)
+  expect writer.app.editor.cells == before.cells
 }
 
 test "a paste is undone and redone by itself, whatever comes before it and after it" (
