@@ -30,6 +30,15 @@ pub fn cells_of(text: Str, nesting: Nesting) -> List<Cell> {
   cells
 }
 
+// Adds a cell. If the one before has the same conditions, the two share them, which saves hundreds
+// of megabytes when one megabyte is retagged.
+pub fn add_cell(edit cells: List<Cell>, char: Char, take nesting: Nesting) {
+  claim cells == old cells + [Cell { char, nesting: old nesting }]
+
+  if cells.last() is some(last) and last.nesting == nesting { nesting = last.nesting }
+  cells.push(Cell { char, nesting })
+}
+
 // Returns the cells as they are once they've been moved to a place with this nesting.
 pub fn moved_into(cells: [Cell], nesting: Nesting) -> List<Cell> {
   claim result.map(cell => cell.char) == cells.map(cell => cell.char), result.size == cells.size

@@ -1,7 +1,7 @@
 // Changing whole entries. Each edit settles their line breaks first, so that no line is cut.
 import ./audience { Audiences, nobody }
 import ./breaks { Settled, add_break, is_break, text_end }
-import ./document { Cell, Span }
+import ./document { Cell, Span, add_cell }
 import ./edits
 import ./entries { Taken, Way }
 import ./lens { Lens }
@@ -28,7 +28,7 @@ fn add_remains(edit edited: List<Cell>, entry: [Cell], keepers: Audiences, lens:
     if not lens.shows(cell.nesting) and (not is_break(cell.char) or keepers.has_all(reach)) {
       edited.push(cell)
     } else if reach.intersection(keepers) != nobody {
-      edited.push(Cell { ..cell, nesting: cell.nesting.narrowed(keepers) })
+      add_cell(edit edited, cell.char, cell.nesting.narrowed(keepers))
     } else if is_break(cell.char) {
       add_break(edit edited, cell.char, nobody)
     }
@@ -110,7 +110,7 @@ fn add_for_affected(edit edited: List<Cell>, cells: [Cell], lens: Lens) -> Span 
   start = edited.size
   for cell in cells {
     if lens is not :restricted(_) or lens.shows(cell.nesting) {
-      edited.push(Cell { ..cell, nesting: lens.confine(cell.nesting) })
+      add_cell(edit edited, cell.char, lens.confine(cell.nesting))
     }
   }
 

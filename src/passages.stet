@@ -1,6 +1,6 @@
 // Finding passages, making them and changing their conditions.
 import ./audience { Audience, Audiences, everyone, nobody }
-import ./document { Cell, Span, appears, is_passage }
+import ./document { Cell, Span, add_cell, appears, is_passage }
 import ./edits { is_hidden }
 import ./lens { Lens }
 import ./nesting { Nesting }
@@ -44,14 +44,16 @@ pub fn tagged(
 ) -> List<Cell> {
   claim is_tagging(cells, result, span, condition, lens)
 
-  List.filled_by(cells.size, at => {
-    cell = cells[at]
+  var edited = List<Cell>()
+  for at, cell in cells {
     if span.start <= at < span.end and lens.shows(cell.nesting) {
-      Cell { ..cell, nesting: cell.nesting.with_inserted(depth, condition) }
+      add_cell(edit edited, cell.char, cell.nesting.with_inserted(depth, condition))
     } else {
-      cell
+      edited.push(cell)
     }
-  })
+  }
+
+  edited
 }
 
 // In `span`, the condition at this depth is now `condition`, or is gone if that's for everyone. The
