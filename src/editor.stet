@@ -1,13 +1,14 @@
 // The notes that are being edited, and what the writer can do to them. This module knows nothing
 // about keys or the screen.
 import ./audience { Audience, Audiences, everyone }
+import ./breaks
 import ./caret { Caret, caret_past_tick, hidden_end, nestings_at, shown_caret, usual_caret }
 import ./document {
   Cell, Span, appears, cells_of, changed_span, differs_only_within, is_passage, moved_into, variant,
 }
 import ./edits { is_hidden, keeps_hidden, replaces, reworded, spares_others }
 import ./entries { Taken, Way }
-import ./entry_edits { Readership }
+import ./entry_edits { Readership, keeps_hidden_words, spelled }
 import ./glyphs
 import ./history { Change, History, Travel }
 import ./lens { Lens }
@@ -490,6 +491,7 @@ fn Editor.taken_entries(self) -> Taken {
 // Returns who keeps an entry that this view has lost.
 pub fn Editor.delete_entries(edit self) -> Audiences {
   claim if fails { identical(self, old self) }
+  claim keeps_hidden_words(old @cells, @cells, old @lens())
 
   deletion = entry_edits.deleted(@cells, @taken_entries(), @lens())
   caret = caret_past_tick(deletion.cells, deletion.end, @lens())
@@ -500,6 +502,10 @@ pub fn Editor.delete_entries(edit self) -> Audiences {
 // `line_break` is for a last line that has none.
 pub fn Editor.move_entries(edit self, way: Way, line_break: Str) {
   claim if fails { identical(self, old self) }
+
+  // No text is lost or added, and all of it keeps its conditions. A restricted move makes a copy.
+  claim old @lens() is :restricted(_)
+    or is_permutation(breaks.words(@cells), breaks.words(old @cells))
 
   (taken, lens) = (@taken_entries(), @lens())
   moved = entry_edits.moved(@cells, taken, way, lens, line_break) else return
@@ -528,7 +534,13 @@ pub fn Editor.readership(self) -> Readership {
 }
 
 pub fn Editor.tag_entries(edit self, condition: Audiences) {
-  claim if fails { identical(self, old self) }
+  claim if fails { identical(self, old self) } else { old @lens() is not :restricted(_) }
+
+  // No text leaves the notes, and the chosen audiences receive just what they did.
+  claim spelled(breaks.words(@cells)) == spelled(breaks.words(old @cells))
+  claim every audience: Audience {
+    if condition.has(audience) { variant(@cells, audience) == variant(old @cells, audience) }
+  }
 
   (taken, lens) = (@entries_to_tag(), @lens())
   if condition == everyone { return }

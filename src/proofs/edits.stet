@@ -8,7 +8,7 @@ pub proof fn no_change_keeps_hidden(before: [Cell], after: [Cell], lens: Lens) {
   subsequence_filter(before, cell => is_hidden(cell, lens))
 }
 
-proof fn keeps_hidden_join(a: [Cell], new_a: [Cell], b: [Cell], new_b: [Cell], lens: Lens) {
+pub proof fn keeps_hidden_join(a: [Cell], new_a: [Cell], b: [Cell], new_b: [Cell], lens: Lens) {
   require keeps_hidden(a, new_a, lens), keeps_hidden(b, new_b, lens)
   claim keeps_hidden(a + b, new_a + new_b, lens)
 
