@@ -99,11 +99,7 @@ fn Draft.copy_up_to(edit self, notes: [Cell], end: Size) {
   proved require @is_copy_of(notes)
   claim @is_copy_of(notes), @at == end
 
-  while @at < end {
-    invariant @is_copy_of(notes), @at <= end
-
-    @copy_next(notes, is_spent: false)
-  }
+  while @at < end { @copy_next(notes, is_spent: false) }
 }
 
 // Skips to the next character that the audience receives, and past it if it's this one.
@@ -119,7 +115,6 @@ fn advanced(notes: [Cell], from: Size, char: Char, audience: Audience) -> (Size,
   // The audience receives nothing of what's skipped.
   prove notes[..next] == notes[..from] + notes[from..next]
   prove variant(notes[from..next], audience) == []
-  prove if is_next { notes[..next + 1] == notes[..next] + [notes[next]] }
   (if is_next { next + 1 } else { next }, is_next)
 }
 
@@ -166,11 +161,7 @@ fn Draft.copy_entry(edit self, notes: [Cell], end: Size) {
   @bring_forward(notes, '\r', ending)
   @bring_forward(notes, '\n', ending)
   is_spent = @cells.size > size_before
-  while @at < end {
-    invariant @is_copy_of(notes), @at <= end, every i in @at..end { is_break(notes[i].char) }
-
-    @copy_next(notes, is_spent)
-  }
+  while @at < end { @copy_next(notes, is_spent) }
 }
 
 // The notes, and where some edges of their entries now are.
@@ -183,6 +174,7 @@ pub fn settled(notes: [Cell], edges: [Size]) -> Settled {
 
   var draft = Draft {}, new_edges = List<Size>()
   for edge in edges {
+    // No step changes what any audience receives.
     invariant draft.is_copy_of(notes)
 
     draft.copy_entry(notes, edge)

@@ -91,6 +91,7 @@ pub fn deleted(cells: [Cell], taken: Taken, lens: Lens) -> Deletion {
   settled = breaks.settled(cells, taken.own_edges())
   var edited = copy settled.cells[..settled.edges[0]], kept_for = nobody
   for i in 0..taken.count() {
+    // `edited` stands for the notes up to this entry.
     invariant keeps_hidden_words(settled.cells[..settled.edges[i]], edited, lens)
     invariant spares_others(settled.cells[..settled.edges[i]], edited, lens)
 
@@ -179,7 +180,6 @@ fn add_for_affected(edit edited: List<Cell>, cells: [Cell], lens: Lens) -> Span 
   start = edited.size
   for at, cell in cells {
     invariant if lens is not :restricted(_) { edited == old edited + cells[..at] }
-    invariant spares_others(old edited, edited, lens)
 
     if lens is not :restricted(_) or lens.shows(cell.nesting) {
       add_cell(edit edited, cell.char, lens.confine(cell.nesting))
@@ -202,7 +202,6 @@ fn add_for_all(edit edited: List<Cell>, cells: [Cell], lens: Lens) -> Span {
     else => cells.size
   }
 
-  prove cells == cells[..cut] + cells[cut..]
   edited.extend(cells[..cut])
   add_for_others(edit edited, cells[cut..], lens)
   Span { start, end: add_for_affected(edit edited, cells[cut..], lens).end }
