@@ -19,12 +19,19 @@ and the strip at the bottom lights the audiences that will receive what you type
 | Tab, Shift-Tab | Views the next or the previous audience, or all of the text |
 | Ctrl-O | Restricts edits to the audience in view, or shares them again |
 | Ctrl-T | Tags the selection with a condition, or with no selection, the next words |
+| Alt-Up, Alt-Down | Moves the cursor's entry, or the selected ones, past the next that has a line in this view |
+| Ctrl-K | Deletes those entries. An audience that receives hidden text in one keeps it whole, and is named |
+| Ctrl-L | Tags those entries whole, with their hidden text. The box says who would lose some of that |
 | Ctrl-P | Changes the condition of the passage at the cursor. Choosing everyone removes it. The box says who would gain or lose text that's hidden in this view |
 | Ctrl-R | Steps out of a passage, or into the one beside it |
 | Ctrl-N | Goes to the next passage that nobody would see. The title bar counts them |
 | Ctrl-E | Exports the variants, as exports/sample-mac-beta.md and so on. `--out FOLDER` chooses another folder |
 | Ctrl-S, Ctrl-Q | Saves, and quits. If there are unsaved changes, Ctrl-Q asks: Ctrl-S saves and quits, and Ctrl-D discards them |
 | F1 or Ctrl-G | Lists the keys, with those for selecting, cutting, pasting and undoing |
+
+An entry is a line of "All text", or several if some export has text from them on one line. The
+commands on entries keep every audience's lines whole, which cutting and pasting in one view may not.
+To do that, they may retag line breaks. Under Ctrl-O, a move or Ctrl-K changes only that export.
 
 The notes are a UTF-8 text file, which is made at the first save if it's new. A passage is written
 `{condition|text}`, and passages nest:
@@ -50,7 +57,11 @@ The proofs are about the editor's commands, for any notes and any view. They sto
 the screen and the files, and they say nothing about a command that panics.
 
 - **Hidden text.** No command removes or reorders text that's hidden in the current view, or changes
-  its conditions, except undo, redo and changing a passage's condition.
+  its conditions, except undo, redo, changing a passage's condition and the commands on entries.
+- **The commands on entries,** leaving line breaks aside. Ctrl-K keeps all hidden text, in order and
+  with its conditions. A shared move neither loses nor adds any text, and changes the conditions of
+  none. Ctrl-L leaves all text in the notes, in order. It also leaves the chosen audiences' exports
+  identical, line breaks included. That lines stay whole is only tested.
 - **Typing, pasting and deleting** take the shown text in the selection out of the view. What's
   hidden in the selection stays there, after any new text, and the notes on either side are as they
   were.
@@ -64,8 +75,8 @@ the screen and the files, and they say nothing about a command that panics.
 - **The audience in view** always receives what's typed. That the cursor isn't put in a hidden
   passage is proved for edits, undo, redo and a change of view, and is checked on every other move.
 - **A restriction.** While edits are restricted, every command leaves the text of every other
-  audience identical. That includes undo and redo.
-- **Tagging** narrows the selected text that's shown to the audiences of the new condition, and
+  audience identical. That includes undo, redo, moving entries and deleting them.
+- **Tagging** with Ctrl-T narrows the selected text that's shown to the audiences of the new condition, and
   changes nothing else. Changing a passage's condition changes that one condition, throughout that
   passage and nowhere else. It's refused if some of the selected text that's shown is outside that
   passage.
@@ -91,6 +102,10 @@ the screen and the files, and they say nothing about a command that panics.
   terminal counts as a paste.
 - Which passages typing continues, how a new tag or a paste nests among the others, and which
   conditions the file's markup gives to each character.
+- Which entries a command takes, where a move puts them, who keeps or loses their lines, and who is
+  named in `Kept for:` and in Ctrl-L's box. Every export is compared with a slow model's, on generated
+  notes whose conditions cut across LF and CR LF. Another test checks that after random keys, these
+  commands only reorder whole lines or take them out.
 - The screen. After each of a run of random keys, an audience's view is compared with its export,
   and the ticks, the selection, the cursor and the count of passages for nobody are checked too.
   Another such test checks that the strip lights those who receive the next word.
@@ -100,3 +115,4 @@ the screen and the files, and they say nothing about a command that panics.
   and that typing can't answer either question.
 
 A script runs a megabyte of notes through the built program, where an edit takes about 50 ms.
+Another moves, deletes and tags all of a megabyte's entries, which takes up to about 400 ms.
