@@ -496,6 +496,11 @@ test "a move parts two bullets that share their line breaks" {
   expect writer.exports() == by_platform("- A⏎- C⏎", "- B⏎- A⏎- C⏎", "- A⏎- C⏎")
 }
 
+test "in All text, the cursor follows an entry whose line breaks are retagged" {
+  var writer = writer_of(added_bullet, right.repeat(2) + move_down.repeat(2))
+  expect writer.after("x") == `{mac|- B⏎}- C⏎- xA⏎`
+}
+
 test "a last line gets a line break when it's moved or passed" {
   line_break = each("\n", "\r\n")
   notes = `a{mac|⏎}b⏎c`.replace("⏎", line_break)
