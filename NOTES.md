@@ -1,8 +1,8 @@
 # Notes
 
 ## Open questions about the spec
-- Should Ctrl-K say `Kept for:` while Ctrl-O is on? The other audiences do keep an entry that I lose,
-  so it names those who have a line in it.
+- Should Ctrl-K say `Kept for:` while Ctrl-O is on? The other audiences do keep an entry that I
+  lose, so it names those who have a line in it.
 - Is a hidden line break inside an entry hidden text, if it ends an earlier entry's line in some
   export? It's taken to be, so Ctrl-K keeps the entry for those who receive it. But it's retagged
   like the line break that ends an entry, since that line couldn't move or leave whole without it.
@@ -43,22 +43,24 @@
 - Home, Up, Down and a click put the cursor after a tick that begins a row. Left goes before it.
 - A restricted deletion of shared text tags it "not" that audience. Text that only that audience
   received is removed.
-- An entry is a line of "All text". If some export has text from two such lines on one line, they and
-  any between are one entry. An export's empty line belongs to the entry that holds its line break.
+- An entry is a line of "All text". If some export has text from two such lines on one line, they
+  and any between are one entry. An export's empty line belongs to the entry that holds its line
+  break.
 - The commands on entries take that of the cursor's line in this view. If shown text is selected,
   they take those from its first character's line to its last's, with any hidden ones between. Where
-  there's no line, they change nothing and say so. Each is one step of undo, unless it changes nothing.
+  there's no line, they change nothing and say so. Each is one step of undo, unless it changes
+  nothing.
 - Those commands may retag the line breaks in and around the entries, so that each line ends in its
-  own entry. A line keeps its LF or CR LF. A line break that nobody needs any more is removed, unless
-  it ends text that's for nobody.
-- A move passes the nearest entry that has a line in this view, and any hidden ones on the way. Hidden
-  text, the cursor and the selection go along. An export's last line that has no line break gets one,
-  as Enter types it, when its entry is moved or passed.
+  own entry. A line keeps its LF or CR LF. A line break that nobody needs any more is removed,
+  unless it ends text that's for nobody.
+- A move passes the nearest entry that has a line in this view, and any hidden ones on the way.
+  Hidden text, the cursor and the selection go along. An export's last line that has no line break
+  gets one, as Enter types it, when its entry is moved or passed.
 - A restricted move tags the moved lines "not" that audience, and gives it a copy at the new place.
   If that would make two entries of one, the entry that's passed is copied instead.
-- After Ctrl-K, an audience that receives hidden text in an entry keeps that entry whole, and an entry
-  with no line in this view stays. Shown text that nobody keeps is removed. `Kept for:` names those
-  who keep an entry that I lose. The cursor goes to the start of the next line, or the end.
+- After Ctrl-K, an audience that receives hidden text in an entry keeps that entry whole, and an
+  entry with no line in this view stays. Shown text that nobody keeps is removed. `Kept for:` names
+  those who keep an entry that I lose. The cursor goes to the start of the next line, or the end.
 - Ctrl-L's tag goes inside the passages that enclose all of the entries, and around any others. Its
   box names who loses hidden text as Ctrl-P's does, and "Reaches" names those who'll still have any
   of the entries. The cursor stays, or goes to the next line if its own is now hidden.
