@@ -1,11 +1,12 @@
 # Notes
 
 ## Open questions about the spec
-- Should Ctrl-K say `Kept for:` while Ctrl-O is on? The other audiences do keep an entry that I
-  lose, so it names those who have a line in it.
-- Is a hidden line break inside an entry hidden text, if it ends an earlier entry's line in some
-  export? It's taken to be, so Ctrl-K keeps the entry for those who receive it. But it's retagged
-  like the line break that ends an entry, since that line couldn't move or leave whole without it.
+- Should Ctrl-F skip a match that has a tick in it? The match's own characters have the same
+  conditions, so it's replaced, and the hidden text stays after the new words, as it does when I
+  type over a selection. Those who receive that text may then read it in an odd place.
+- Are two nestings that reach the same audiences, such as `{mac|{beta|…}}` and `{mac beta|…}`, "the
+  same conditions" for Ctrl-F? They're taken to differ, as they do for passages, so a match that
+  runs from one into the other is skipped.
 
 ## Rules that must always hold
 1. Deleting across a tick never removes the text hidden there, or changes who receives it.
@@ -26,6 +27,10 @@
     the same order.
 13. Ctrl-K never removes hidden text, or changes who receives it. The line break that ends an entry
     doesn't count as hidden text.
+14. If Ctrl-F skips nothing, the view then reads just as a plain editor's "replace all" would leave
+    it.
+15. One undo takes back all of Ctrl-F's replacements, and no other edit. If the notes don't change,
+    there's no step to undo.
 
 ## Other rules
 - The spec's "edition" is the release channel. The systems are Windows, Mac and Linux, and the
@@ -60,10 +65,25 @@
   If that would make two entries of one, the entry that's passed is copied instead.
 - After Ctrl-K, an audience that receives hidden text in an entry keeps that entry whole, and an
   entry with no line in this view stays. Shown text that nobody keeps is removed. `Kept for:` names
-  those who keep an entry that I lose. The cursor goes to the start of the next line, or the end.
+  those who keep an entry that I lose, under Ctrl-O too. The cursor goes to the start of the next
+  line, or the end.
+- A hidden line break inside an entry is hidden text, so Ctrl-K keeps the entry for those who receive
+  it. If it ends an earlier entry's line in some export, it may still be retagged.
 - Ctrl-L's tag goes inside the passages that enclose all of the entries, and around any others. Its
   box names who loses hidden text as Ctrl-P's does, and "Reaches" names those who'll still have any
   of the entries. The cursor stays, or goes to the next line if its own is now hidden.
+- Ctrl-F searches the whole view, whatever is selected, and neither field is read as markup. Matches
+  are exact, go from left to right and never overlap, even if one is skipped. New text isn't searched
+  again. A letter matches even if an accent follows it as a character of its own.
+- Ctrl-F's new text has its match's conditions, and a match whose characters' conditions differ is
+  skipped. Under Ctrl-O only the audience in view gets the new text, and the others keep the old.
+  Replacing words with themselves counts the matches and changes nothing, in any view.
+- Ctrl-F says `Replaced 3.` or `Replaced 3, skipped 1.`, and selects the first match that it skipped.
+  If it skipped none, the cursor goes just after the last replacement, in its passage. With no match,
+  the cursor and the selection stay. It ends the typed word even if it changes nothing.
+- Ctrl-F's box opens with both fields empty, and they're edited at their ends. A paste, by Ctrl-V or
+  from the terminal, loses its CRs, LFs and conditions. Enter does nothing while "Find" is empty. An
+  LF does what Enter does, unless it follows a CR. Escape and Ctrl-C close the box.
 - While edits are restricted, tagging is refused, and so is undoing or redoing an edit that wasn't
   restricted to the same audience.
 - The restriction stays on from one audience's view to the next. In "All text", edits are shared.
