@@ -14,6 +14,7 @@ import ./history { Change, History, Travel }
 import ./lens { Lens }
 import ./nesting { Nesting }
 import ./passages { HiddenReach, gains_hidden, is_retagging, is_tagging, loses_hidden }
+import ./replacing { Tally }
 import ./unseen { Unseen }
 
 // The cells are shared, because the whole state is copied at each key.
@@ -249,6 +250,19 @@ fn Editor.replace(
   proof edits.replacing_keeps_hidden(@cells, edited, span, added.size, lens)
   caret = Caret { at: span.start + added.size, nesting }
   @commit(edited, span, caret, types_a_character)
+}
+
+// Replaces `find` throughout the view, and selects the first match that had to be skipped.
+pub fn Editor.replace_all(edit self, find: Str, words: Str) -> Tally {
+  require not find.is_empty()
+
+  // Like a paste, it comes between the letters on either side of it even if it changes nothing.
+  @history.end_word()
+  done = replacing.replaced(@cells, find, words, @lens())
+  caret = done.caret else return done.tally
+  @commit(done.cells, changed_span(@cells, done.cells), caret)
+  @anchor = done.anchor
+  done.tally
 }
 
 // Every edit comes through here. `edited` is the new notes, which differ only within `span`.

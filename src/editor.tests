@@ -263,3 +263,60 @@ test "tagging entries takes the lines that the model takes, from those who were 
 
   expect named.hidden.gaining(chosen) == nobody
 }
+
+// Replacing everywhere
+
+// The scenes' notes have these letters, and they often meet.
+type Letter = a | b | c
+
+fn spelling(letters: [Letter]) -> Text {
+  letters.first_items(3).map(letter => letter.name).join("")
+}
+
+fn reading(cells: [Cell], viewer: Audience?) -> Text {
+  cells.filter(cell => model.is_shown(cell, viewer)).map(cell => "{cell.char}").join("")
+}
+
+// Returns what should become of the notes up to `end`, for an audience or else in All text.
+fn Editor.replaced_by_model(self, find: Str, words: Str, audience: Audience?, end: Int) -> Text {
+  is_affected = audience is not some(reader) or @may_affect(reader)
+  model.replaced(@cells[..end], @viewer, find, if is_affected { words } else { find }, audience)
+}
+
+test "replacing gives each audience what the model does, and puts the cursor where it does" (
+  scene: Scene,
+  letters: List<Letter>,
+  new_letters: List<Letter>,
+) {
+  find = each("a", "c", "aa", "ab", "bc", "a" + spelling(letters))
+  words = each("", find, "語" + find, spelling(new_letters))
+  before = scene.editor()
+  var editor = copy before
+  tally = editor.replace_all(find, words)
+
+  matches = model.matches(before.cells, before.viewer, find)
+  skipped = matches.filter(found => model.is_mixed(before.cells, found))
+  expect tally == Tally { replaced: matches.size - skipped.size, skipped: skipped.size }
+  if skipped.is_empty() {
+    expect reading(editor.cells, editor.viewer)
+      == reading(before.cells, before.viewer).replace(find, words)
+  }
+
+  for audience in Audience.all {
+    expect export(editor.cells, audience)
+      == before.replaced_by_model(find, words, audience, before.cells.size)
+  }
+
+  last = (skipped.first() else matches.last()) else {
+    expect editor.caret == before.caret and editor.selection() == before.selection()
+    return
+  }
+
+  expect reading(editor.cells[..editor.caret.at], editor.viewer)
+    == before.replaced_by_model(find, words, before.viewer, last[last.size - 1] + 1)
+  if skipped.is_empty() {
+    expect editor.selection() is none and editor.caret.nesting == before.cells[last[0]].nesting
+  } else {
+    expect editor.selected_cells() == last.map(at => before.cells[at])
+  }
+}

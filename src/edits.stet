@@ -126,7 +126,7 @@ fn remains(cell: Cell, lens: Lens) -> Cell? {
   none
 }
 
-fn remains_of_all(cells: [Cell], lens: Lens) -> List<Cell> {
+pub fn remains_of_all(cells: [Cell], lens: Lens) -> List<Cell> {
   claim is_remainder(cells, result, lens)
   claim every audience: Audience {
     variant(result, audience) == spared_text(cells, lens, audience)

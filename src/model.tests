@@ -1,4 +1,5 @@
-// A slow model of entries, written from the ticket's words, and notes to try it on.
+// Slow models of entries and of replacing, written from the tickets' words, and notes to try them
+// on.
 import ./audience { Audience }
 import ./document { Cell }
 import ./samples { Condition }
@@ -117,4 +118,43 @@ pub fn entry_numbers(cells: [Cell]) -> List<Int> {
   }
 
   numbers
+}
+
+// Returns the positions of each match's characters.
+pub fn matches(cells: [Cell], viewer: Audience?, find: Str) -> List<List<Int>> {
+  shown = List.filled_by(cells.size, at => Int(at)).filter(at => is_shown(cells[at], viewer))
+  var found = List<List<Int>>(), next = 0
+  while next < shown.size {
+    candidate = shown[next..].first_items(find.char_count())
+    is_match = candidate.map(at => cells[at].char) == find.char_list()
+    if is_match { found.push(copy candidate) }
+    next += if is_match { candidate.size } else { 1 }
+  }
+
+  found
+}
+
+pub fn is_mixed(cells: [Cell], found: [Int]) -> Bool {
+  found.any(at => cells[at].nesting != cells[found[0]].nesting)
+}
+
+// Returns what `reader` has once the matches in the viewer's view have been replaced.
+pub fn replaced(
+  cells: [Cell],
+  viewer: Audience?,
+  find: Str,
+  words: Str,
+  reader: Audience?,
+) -> Text {
+  taken_out =
+    matches(cells, viewer, find).filter(found => words != find and not is_mixed(cells, found))
+  var text = ""
+  for at, cell in cells {
+    if not is_shown(cell, reader) { continue }
+
+    if taken_out.any(found => found[0] == at) { text.add(words) }
+    if not taken_out.any(found => found.has(at)) { text.push_char(cell.char) }
+  }
+
+  text
 }
