@@ -3,6 +3,7 @@ import ./audience { nobody }
 import ./document { Cell, cells_of }
 import ./editor { Direction, Editor }
 import ./entries { Way }
+import ./fields { Fields }
 import ./history { Travel }
 import ./layout { Excerpt, Page }
 import ./markup
@@ -13,7 +14,13 @@ import ./picker { Picker }
 // The room that the text has on the screen.
 pub data Area { columns: Size, rows: Size } where rows > 0
 
-pub type Dialog = confirm_quit | confirm_overwrite(then_quit: Bool) | pick(Picker) | help
+pub type Dialog =
+  | confirm_quit
+  | confirm_overwrite(then_quit: Bool)
+  | pick(Picker)
+  // The area is that of the text behind the box, which scrolls to where the cursor ends up.
+  | replace(Fields, Area)
+  | help
 
 // Work that needs files. It's done as soon as the key has been handled.
 pub type Request = save(then_quit: Bool) | overwrite(then_quit: Bool) | export
@@ -187,6 +194,13 @@ pub fn App.finish_tag(edit self, picked: Picker) {
   } catch refusal {
     @notice = refusal.message
   }
+}
+
+pub fn App.replace_all(edit self, find: Str, words: Str, area: Area) {
+  tally = @editor.replace_all(find, words)
+  skipped = if tally.skipped == 0 { "" } else { ", skipped {tally.skipped}" }
+  @notice = "Replaced {tally.replaced}{skipped}."
+  @scroll_to_caret(area)
 }
 
 pub fn App.go_to_unseen(edit self) {

@@ -1,7 +1,8 @@
 // The boxes that ask the writer something. While one is open, it gets all the keys.
 import extra/term_ui as ui
 import extra/tui { Style }
-import ./app { App, Dialog }
+import ./app { App, Area, Dialog }
+import ./fields { Fields }
 import ./glyphs
 import ./keys
 import ./picker { Picker }
@@ -12,6 +13,7 @@ pub fn show(edit app: App, dialog: Dialog) {
     :confirm_overwrite(then_quit) => confirm_overwrite(edit app, then_quit)
     :help => help(edit app)
     :pick(choice) => pick_condition(edit app, choice)
+    :replace(typed, area) => replace_all(edit app, typed, area)
   }
 }
 
@@ -30,11 +32,13 @@ fn box(edit app: App, title: Str, is_wide: Bool = false, content: fn(edit App) -
 // keys that don't type, delete or move in the text.
 fn question(edit app: App, title: Str, content: fn(edit App) -> Bool) {
   box(edit app, title, (edit current) => {
-    // She means to undo, and left alone, this key would suspend the program.
-    _ = ui.is_pressed(:char('z'), mods: :ctrl)
+    drop_undo_key()
     content(edit current)
   })
 }
+
+// She means to undo, and left alone, this key would suspend the program.
+fn drop_undo_key() { _ = ui.is_pressed(:char('z'), mods: :ctrl) }
 
 fn confirm_quit(edit app: App) {
   question(edit app, "Unsaved changes", (edit current) => {
@@ -72,6 +76,17 @@ fn pick_condition(edit app: App, take choice: Picker) {
       current.follows_cr = true
     }
 
+    is_accepted
+  })
+}
+
+fn replace_all(edit app: App, take typed: Fields, area: Area) {
+  box(edit app, "Replace throughout this view", (edit current) => {
+    ui.on_event(event => keys.take_lf_after_cr(edit current, event))
+    drop_undo_key()
+    is_accepted = fields.show(edit typed, current.clipboard)
+    current.dialog = :replace(typed, area)
+    if is_accepted { current.replace_all(typed.find, typed.words, area) }
     is_accepted
   })
 }

@@ -1,6 +1,7 @@
 // What each key and the mouse do in the text.
 import extra/tui { Event, Key, MouseEvent }
 import ./app { App, Area }
+import ./fields { Fields }
 import ./motion { Motion }
 
 fn motion_of(key: Key, has_ctrl: Bool, page_rows: Size, column: Int) -> Motion? {
@@ -17,11 +18,15 @@ fn motion_of(key: Key, has_ctrl: Bool, page_rows: Size, column: Int) -> Motion? 
   }
 }
 
+// Returns true for the LF of a CR LF, whose CR has already counted as Enter.
+pub fn take_lf_after_cr(edit app: App, event: Event) -> Bool {
+  follows_cr = replace(edit app.follows_cr, event is :key(:enter, _))
+  follows_cr and event is :key(:char('j'), :ctrl)
+}
+
 // Returns false if the event means nothing here.
 pub fn handle(edit app: App, event: Event, area: Area) -> Bool {
-  // The CR of a CR LF has already counted as Enter.
-  follows_cr = replace(edit app.follows_cr, event is :key(:enter, _))
-  if follows_cr and event is :key(:char('j'), :ctrl) { return true }
+  if take_lf_after_cr(edit app, event) { return true }
 
   goal_column = app.goal_column.take() else app.window(area).column()
   app.notice.clear()
@@ -44,6 +49,7 @@ pub fn handle(edit app: App, event: Event, area: Area) -> Bool {
     :key(:char('c'), :ctrl) => if app.copy_selection() { app.notice = "Copied." }
     :key(:char('x'), :ctrl) => if app.copy_selection() { app.delete(:forward) }
     :key(:char('v'), :ctrl) => app.paste()
+    :key(:char('f'), :ctrl) => app.dialog = :replace(Fields {}, area)
     :key(:char('k'), :ctrl) => app.delete_entries()
     :key(:char('t'), :ctrl) => app.start_tag()
     :key(:char('l'), :ctrl) => app.start_tag_entries()
@@ -88,6 +94,7 @@ pub const help: List<(Text, Text)> = [
   ("^E", "Export all six variants"),
   ("Shift-arrows ^A", "Select, or select all"),
   ("^X ^C ^V", "Cut, copy and paste"),
+  ("^F", "Find and replace throughout this view"),
   ("Alt-Up Alt-Down", "Move whole lines up or down"),
   ("^K", "Delete whole lines"),
   ("^Z ^Y", "Undo and redo"),

@@ -624,7 +624,7 @@ test "Ctrl-L is refused under Ctrl-O" {
 test "all of the help fits a screen of 80 by 24" {
   screen = writer_of("", "").press("\x07")
   for (key, meaning) in keys.help { expect rest_of_row(screen, "│ {key} ") == meaning }
-  expect ["Alt-Up Alt-Down", "^K", "^L", "red to nobody", "escape back"].all(
+  expect ["Alt-Up Alt-Down", "^K", "^L", "^F", "red to nobody", "escape back"].all(
     s => screen.contains(s)
   )
 }
@@ -635,6 +635,158 @@ test "where there's no line, the commands on entries say so and change nothing" 
   expect writer.press(each(delete_entries, tag_entries, move_up, move_down))
     .contains("There's no line here.")
   expect writer.press(undo).contains("nothing to undo") and writer.after("") == notes
+}
+
+// Replacing everywhere
+
+const find_key = "\x06"
+
+const heron =
+  `# Heron 42{beta| Beta}⏎{mac|- Heron 42 needs macOS 13.⏎}{linux|- Heron 42 uses Wayland.⏎}`
+
+fn replacing(find: Str, words: Str) -> Text { "{find_key}{find}\r{words}\r" }
+
+// Types the keys, and returns the message.
+fn Writer.message(edit self, typed: Str) -> Text {
+  rows = @press(typed).lines()
+  Text(rows[rows.size - 2].trim())
+}
+
+// Types the keys, and returns what the box shows in its two fields.
+fn Writer.fields(edit self, typed: Str) -> (Text?, Text?) {
+  screen = @press(typed)
+  (rest_of_row(screen, "│ Find "), rest_of_row(screen, "│ Replace with "))
+}
+
+test "in All text, Ctrl-F replaces every mention, as one step of undo" {
+  var writer = writer_of(heron, "")
+  renumbered =
+    `# Heron 43{beta| Beta}⏎{mac|- Heron 43 needs macOS 13.⏎}{linux|- Heron 43 uses Wayland.⏎}`
+  expect writer.message(replacing("42", "43")) == "Replaced 3." and writer.after("") == renumbered
+  expect writer.frame().cursor == (1 + `{linux|- Heron 43`.size, 3)
+  expect writer.app.editor.selection() is none
+  expect writer.after(undo) == heron and writer.after(redo) == renumbered
+}
+
+test "in an audience's view, Ctrl-F replaces what it reads, for all who share that" {
+  var writer = writer_of(heron, as_mac_stable)
+  expect writer.message(replacing("42", "43")) == "Replaced 2."
+  expect writer.exports()[Int(Audience.windows_stable)] == "# Heron 43⏎"
+  expect writer.exports()[Int(Audience.linux_stable)] == "# Heron 43⏎- Heron 42 uses Wayland.⏎"
+}
+
+test "a match whose conditions differ is skipped, and selected" {
+  var writer = writer_of(heron, as_mac_beta)
+  expect writer.message(replacing("42 ", "43 ")) == "Replaced 1, skipped 1."
+  expect writer.exports()[Int(Audience.mac_beta)] == "# Heron 42 Beta⏎- Heron 43 needs macOS 13.⏎"
+  expect writer.app.editor.selection() == Span { start: 8, end: 11 }
+}
+
+test "the first skipped match is selected where it is after the replacements" {
+  var writer = writer_of(`ab a{mac|b} ab a{beta|b}`, "")
+  expect writer.message(replacing("ab", "long")) == "Replaced 2, skipped 2."
+  expect writer.after("X") == `long X long a{beta|b}`
+  expect writer.message(replacing("ab", "long")) == "Replaced 0, skipped 1."
+  expect writer.after("Y") == `long X long Y`
+}
+
+test "a replacement that changes nothing makes no step of undo" {
+  var writer = writer_of(heron, "")
+  expect writer.message(replacing("heron", "x")) == "Replaced 0."
+  expect writer.message(replacing("linux", "x")) == "Replaced 0."
+  expect writer.message(replacing("42", "42")) == "Replaced 3."
+  expect not writer.app.editor.is_modified and writer.message(undo) == "There's nothing to undo."
+}
+
+test "Ctrl-F's matches never overlap, and its new text isn't searched" {
+  var writer = writer_of("aaaaa", "")
+  expect writer.message(replacing("aa", "a")) == "Replaced 2." and writer.notes() == "aaa"
+  expect edited("a a", replacing("a", "aa")) == "aa aa"
+}
+
+test "the new text isn't markup, and may be empty" {
+  notes = `Press {mac|Cmd}{not mac|Ctrl}+G.`
+  expect edited(notes, replacing("Cmd", `{Command}`)) == `Press {mac|\{Command\}}{not mac|Ctrl}+G.`
+  expect edited(notes, replacing("Cmd", "")) == `Press {not mac|Ctrl}+G.`
+}
+
+test "a replacement is undone apart from the typing around it" {
+  keys = "x" + replacing("x", "y") + "z"
+  expect [0, 1, 2, 3].map(count => edited("", keys + undo.repeat(count))) == ["yz", "y", "x", ""]
+  expect edited("", "x" + replacing(each("x", "q"), "x") + "z" + undo) == "x"
+}
+
+test "Ctrl-F searches beyond the selection, which stays only if there's no match" {
+  expect edited("aba", shift_right + replacing("a", "c") + "!") == "cbc!"
+  expect edited("aba", shift_right + replacing("q", "c") + "!") == "!ba"
+  expect edited("aba", shift_right + find_key + "a\rc\x03" + "!") == "!ba"
+}
+
+test "under Ctrl-O, Ctrl-F changes one export, and can be undone" {
+  var writer = writer_of(heron, as_mac_stable + restrict)
+  var expected = writer.exports()
+  expected[Int(Audience.mac_stable)] = "# Heron 43⏎- Heron 43 needs macOS 13.⏎"
+  expect writer.message(replacing("42", "43")) == "Replaced 2." and writer.exports() == expected
+  expect writer.after(undo) == heron
+}
+
+test "Ctrl-F's box waits for something to find, and Escape changes nothing" {
+  var writer = writer_of("42", "")
+  expect writer.fields(find_key + "\r") == ("", "")
+  expect writer.fields(bracketed("4\n2")) == ("42", "")
+  expect writer.fields("\r43") == ("42", "43")
+  expect writer.fields("\x1b") == (none, none) and writer.notes() == "42"
+  expect writer.fields(find_key) == ("", "")
+}
+
+test "Tab changes fields, and Enter does nothing in either while Find is empty" {
+  tab = each("\t", back_tab)
+  var writer = writer_of("a", find_key)
+  expect writer.fields(tab + "b\rc") == ("", "bc")
+  expect writer.fields(tab + "a") == ("a", "bc")
+  expect writer.after(tab + "\r") == "bc" and writer.app.editor.viewer is none
+}
+
+test "Backspace takes a whole character from a field, and never reaches the notes" {
+  var writer = writer_of("a", end_key + find_key)
+  expect writer.fields("ae\u{301}👩\u{200d}💻" + backspace + "\x08") == ("a", "")
+  expect writer.fields(backspace.repeat(3)) == ("", "") and writer.notes() == "a"
+}
+
+test "Ctrl-V pastes the copied words into a field, without line breaks or conditions" {
+  var writer = writer_of("\{mac|4}\r⏎2", select_all + copy_key + find_key)
+  expect writer.fields(paste + "\t" + paste + bracketed("\r\n!\r")) == ("42", "42!")
+}
+
+test "in Ctrl-F's box, CR, LF and CR LF are each one Enter" {
+  enter = each("\r", "\n", "\r\n")
+  expect edited("a", "{find_key}a{enter}b{enter}!") == "b!"
+}
+
+test "other keys do nothing while Ctrl-F's box is open" {
+  var writer = writer_of("", "one" + find_key + "o")
+  open = writer.press("")
+  expect writer.press(each(undo, delete, delete_entries, find_key, "\x13", "\x11")) == open
+  expect writer.notes() == "one" and writer.app.request is none
+}
+
+test "the cursor is at the end of its field, which shows the end of a long text" {
+  var writer = writer_of("", find_key)
+  (column, row) = writer.frame().cursor else panic("the cursor is shown")
+  _ = writer.press("語 \tb")
+  expect writer.frame().cursor == (column + 1, row + 1)
+  _ = writer.press("\t")
+  expect writer.frame().cursor == (column + 3, row)
+  (find, _) = writer.fields(bracketed("x".repeat(200) + "end"))
+  expect find == "x".repeat(44) + "end" and writer.frame().cursor == (column + 47, row)
+}
+
+test "the text scrolls to the last replacement, and stays there at the next key" {
+  var writer = writer_of("line⏎".repeat(50) + "old", replacing("old", "new"))
+  shown = text_rows(writer.frame())
+  expect shown.last() == "new"
+  _ = writer.press("\x1b[A")
+  expect text_rows(writer.frame()) == shown
 }
 
 // Any session
