@@ -273,10 +273,6 @@ fn spelling(letters: [Letter]) -> Text {
   letters.first_items(3).map(letter => letter.name).join("")
 }
 
-fn reading(cells: [Cell], viewer: Audience?) -> Text {
-  cells.filter(cell => model.is_shown(cell, viewer)).map(cell => "{cell.char}").join("")
-}
-
 // Returns what should become of the notes up to `end`, for an audience or else in All text.
 fn Editor.replaced_by_model(self, find: Str, words: Str, audience: Audience?, end: Int) -> Text {
   is_affected = audience is not some(reader) or @may_affect(reader)
@@ -298,8 +294,8 @@ test "replacing gives each audience what the model does, and puts the cursor whe
   skipped = matches.filter(found => model.is_mixed(before.cells, found))
   expect tally == Tally { replaced: matches.size - skipped.size, skipped: skipped.size }
   if skipped.is_empty() {
-    expect reading(editor.cells, editor.viewer)
-      == reading(before.cells, before.viewer).replace(find, words)
+    expect model.reading(editor.cells, editor.viewer)
+      == model.reading(before.cells, before.viewer).replace(find, words)
   }
 
   for audience in Audience.all {
@@ -312,7 +308,7 @@ test "replacing gives each audience what the model does, and puts the cursor whe
     return
   }
 
-  expect reading(editor.cells[..editor.caret.at], editor.viewer)
+  expect model.reading(editor.cells[..editor.caret.at], editor.viewer)
     == before.replaced_by_model(find, words, before.viewer, last[last.size - 1] + 1)
   if skipped.is_empty() {
     expect editor.selection() is none and editor.caret.nesting == before.cells[last[0]].nesting

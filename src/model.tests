@@ -120,6 +120,10 @@ pub fn entry_numbers(cells: [Cell]) -> List<Int> {
   numbers
 }
 
+pub fn reading(cells: [Cell], viewer: Audience?) -> Text {
+  cells.filter(cell => is_shown(cell, viewer)).map(cell => "{cell.char}").join("")
+}
+
 // Returns the positions of each match's characters.
 pub fn matches(cells: [Cell], viewer: Audience?, find: Str) -> List<List<Int>> {
   shown = List.filled_by(cells.size, at => Int(at)).filter(at => is_shown(cells[at], viewer))

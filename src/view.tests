@@ -4,6 +4,7 @@ import ./audience { Audience, Audiences }
 import ./document { Cell, export }
 import ./editor { Editor }
 import ./markup
+import ./model
 import ./samples { Part, written }
 import ./unseen
 
@@ -825,6 +826,8 @@ table Press        | typed: Str {
   move_down        | "\x1b[1;3B"
   delete_entries   | "\x0b"
   tag_entries      | "\x0cb\r"
+  replace_letter   | "\x06a\rbc\r"
+  remove_letters   | "\x06bc\r\r"
   next_unseen      | "\x0e"
   copy_text        | "\x03"
   cut              | "\x18"
@@ -970,6 +973,40 @@ test "after any keys, a command on entries keeps every line whole, and is one st
   expect writer.app.editor.cells == before.cells
 }
 
+fn reading(editor: Editor) -> Text { model.reading(editor.cells, editor.viewer) }
+
+test "after any keys, Ctrl-F reads as a plain editor's would, and is one step of undo or none" (
+  parts: List<Part>,
+  view: Start,
+  is_restricted: Bool,
+  presses: List<Press>,
+) {
+  (find, words) = each(("o", "oo"), ("cd", ""), ("語", "e"), ("go", "go"))
+  var writer = writer_for(parts, view, is_restricted)
+  _ = writer.press(presses.first_items(15).map(press => press.typed).join(""))
+  _ = writer.press(bracketed("!"))
+  untyped = copy writer.app.editor
+  _ = writer.press("go")
+  before = copy writer.app.editor
+  message = writer.message(replacing(find, words))
+  after = copy writer.app.editor
+  if not message.contains("skipped") {
+    expect message == "Replaced {reading(before).count(find)}."
+    expect reading(after) == reading(before).replace(find, words)
+  }
+
+  _ = writer.press("on" + undo)
+  expect writer.app.editor.cells == after.cells
+  _ = writer.press(undo)
+  if after.cells == before.cells {
+    expect writer.app.editor.cells == untyped.cells
+  } else {
+    expect writer.app.editor.cells == before.cells
+    _ = writer.press(redo)
+    expect writer.app.editor.cells == after.cells
+  }
+}
+
 test "a paste is undone and redone by itself, whatever comes before it and after it" (
   parts: List<Part>,
   view: Start,
@@ -1011,13 +1048,22 @@ test "after any keys, an LF does what Enter does, unless it follows a CR" (
   presses: List<Press>,
 ) {
   // A CR may go to the text or to a box, and something may come between it and the LF.
-  last = each("", "\r", tag + "m\r", "\x07\r", "\r\x07\x03", "\r\x04", "\r" + Press.drag.typed)
+  last = each(
+    "",
+    "\r",
+    tag + "m\r",
+    "\x07\r",
+    "\r\x07\x03",
+    "\r\x04",
+    "\r" + Press.drag.typed,
+    find_key + "a\r\x03",
+  )
   keys = presses.first_items(10).map(press => press.typed).join("") + last
   var sent_lf = writer_for(parts, view, is_restricted)
-  var model = writer_for(parts, view, is_restricted)
+  var sent_cr = writer_for(parts, view, is_restricted)
   _ = sent_lf.press(keys + "\n")
-  _ = model.press(if keys.ends_with("\r") { keys } else { keys + "\r" })
-  expect sent_lf.notes() == model.notes() and sent_lf.app.editor.caret == model.app.editor.caret
+  _ = sent_cr.press(if keys.ends_with("\r") { keys } else { keys + "\r" })
+  expect sent_lf.notes() == sent_cr.notes() and sent_lf.app.editor.caret == sent_cr.app.editor.caret
 }
 
 test "cutting and pasting straight back takes nothing from any audience, and gives it nothing" (
