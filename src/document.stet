@@ -12,7 +12,7 @@ pub data Cell { char: Char, nesting: Nesting }
 pub data Span { start: Size, end: Size } where start <= end
 
 pub fn cells_of(text: Str, nesting: Nesting) -> List<Cell> {
-  claim result.size == text.char_list().size
+  claim result.size == text.char_list().size, result.map(cell => cell.char) == text.char_list()
   claim every audience: Audience {
     variant(result, audience) == if nesting.reaches(audience) { text.char_list() } else { [] }
   }

@@ -255,6 +255,10 @@ fn Editor.replace(
 // Replaces `find` throughout the view, and selects the first match that had to be skipped.
 pub fn Editor.replace_all(edit self, find: Str, words: Str) -> Tally {
   require not find.is_empty()
+  claim not @history.is_typing
+  claim if result.skipped == 0 and replacing.view_text(old @cells, old @lens()) returns text {
+    replacing.reads_as_replaced(old @cells, @cells, text, find, words, old @lens())
+  }
 
   // Like a paste, it comes between the letters on either side of it even if it changes nothing.
   @history.end_word()
