@@ -64,15 +64,11 @@ fn past_shown(cells: [Cell], start: Size, count: Size, lens: Lens) -> Size {
   for passed in 0..count {
     invariant start + passed <= at <= cells.size, shown(cells[start..at], lens).size == passed
 
-    proof shown_split(cells, start, at, cells.size, lens)
     next = hidden_end(cells, at, lens)
     proof only_hidden_is_passed(cells, at, next, lens)
-    proof shown_split(cells, start, at, next, lens)
-    proof shown_split(cells, start, next, next + 1, lens)
     at = next + 1
   }
 
-  proof shown_split(cells, start, at, cells.size, lens)
   at
 }
 
@@ -162,10 +158,13 @@ pub fn replaced(cells: [Cell], find: Str, words: Str, lens: Lens) -> Replacement
   text = view_text(cells, lens)
   var done = Replacement { cells: [] }, at = 0, rest = text[..]
   while rest.find_bytes(find) is some(offset) {
-    // `done` stands for the notes before `at`, and `rest` is what the view says from there on.
-    invariant at <= cells.size, shown(cells[at..], lens) == utf8_chars(rest)
-    invariant keeps_hidden(cells[..at], done.cells, lens),
+    // `done` stands for the notes before `at`.
+    invariant at <= cells.size,
+      keeps_hidden(cells[..at], done.cells, lens),
       spares_others(cells[..at], done.cells, lens)
+
+    // `rest` is what the view says from there on.
+    invariant shown(cells[at..], lens) == utf8_chars(rest)
     invariant done.has_shown_caret(lens), done.tally.skipped >= 0
     invariant if done.caret is none { at == 0 and done.cells.size == 0 and done.anchor is none }
     invariant if done.tally.skipped == 0 {
@@ -184,7 +183,6 @@ pub fn replaced(cells: [Cell], find: Str, words: Str, lens: Lens) -> Replacement
     spec middle = done.cells
     proof goes_on(cells, at, start, before, cells[at..start], lens)
     done.add_match(cells[start..end], find, words, lens)
-    prove done.cells == middle + done.cells[middle.size..]
     proof goes_on(cells, start, end, middle, done.cells[middle.size..], lens)
     (at, rest) = (end, rest[offset + find.size..])
   }

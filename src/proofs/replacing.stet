@@ -5,8 +5,6 @@ proof fn shown_split(cells: [Cell], start: Int, middle: Int, end: Int, lens: Len
   require 0 <= start <= middle <= end <= cells.size
   claim shown(cells[start..end], lens)
     == shown(cells[start..middle], lens) + shown(cells[middle..end], lens)
-
-  prove cells[start..end] == cells[start..middle] + cells[middle..end]
 }
 
 proof fn only_hidden_is_passed(cells: [Cell], start: Int, end: Int, lens: Lens) {
@@ -14,10 +12,6 @@ proof fn only_hidden_is_passed(cells: [Cell], start: Int, end: Int, lens: Lens) 
   require every at in start..end { is_hidden(cells[at], lens) }
   claim shown(cells[start..end], lens) == []
   claim shown(cells[start..], lens) == shown(cells[end..], lens)
-
-  prove cells[start..end].filter(cell => not is_hidden(cell, lens)) == []
-
-  shown_split(cells, start, end, cells.size, lens)
 }
 
 // The new words and what's left of a match read as those words alone.
@@ -69,15 +63,8 @@ proof fn first_match_splits(text: Str, find: Str, words: Str, at: Int) {
   claim utf8_chars(find).size == find.char_count() > 0
 
   (head, tail) = (text.bytes[..at], text.bytes[at + find.size..])
-  utf8_match(text, find, at)
   utf8_chars_cut(text, at)
   prove text.bytes[at..] == find.bytes + tail
-  utf8_chars_join(find, tail)
-  utf8_chars_size(head)
-  utf8_chars_size(find)
-  prove text.bytes.replace(find, words) == head + (words.bytes + tail.replace(find, words))
-  utf8_chars_join(head, words.bytes + tail.replace(find, words))
-  utf8_chars_join(words, tail.replace(find, words))
 }
 
 // If `done` stands for the notes up to `start`, and `more` for the next stretch, together they
