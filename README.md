@@ -23,6 +23,7 @@ and the strip at the bottom lights the audiences that will receive what you type
 | Ctrl-K | Deletes those entries. An audience that receives hidden text in one keeps it whole, and is named |
 | Ctrl-L | Tags those entries whole, with their hidden text. The box says who would lose some of that |
 | Ctrl-P | Changes the condition of the passage at the cursor. Choosing everyone removes it. The box says who would gain or lose text that's hidden in this view |
+| Ctrl-F | Replaces some words throughout this view. Tab changes fields, and Enter in the second one replaces |
 | Ctrl-R | Steps out of a passage, or into the one beside it |
 | Ctrl-N | Goes to the next passage that nobody would see. The title bar counts them |
 | Ctrl-E | Exports the variants, as exports/sample-mac-beta.md and so on. `--out FOLDER` chooses another folder |
@@ -32,6 +33,11 @@ and the strip at the bottom lights the audiences that will receive what you type
 An entry is a line of "All text", or several if some export has text from them on one line. The
 commands on entries keep every audience's lines whole, which cutting and pasting in one view may not.
 To do that, they may retag line breaks. Under Ctrl-O, a move or Ctrl-K changes only that export.
+
+Ctrl-F matches exactly, and gives the new words the conditions of the old, so everyone who had those
+gets the new ones. Under Ctrl-O, only the audience in view does. A match whose characters don't all
+have the same conditions is skipped, and the first of those is selected for you to mend. Mentions
+that are hidden in this view stay, so use "All text" to replace them all.
 
 The notes are a UTF-8 text file, which is made at the first save if it's new. A passage is written
 `{condition|text}`, and passages nest:
@@ -65,6 +71,12 @@ the screen and the files, and they say nothing about a command that panics.
 - **Typing, pasting and deleting** take the shown text in the selection out of the view. What's
   hidden in the selection stays there, after any new text, and the notes on either side are as they
   were.
+- **Replacing with Ctrl-F.** If nothing is skipped, the view then reads as the standard library's
+  plain `replace` would leave its text. A match is skipped exactly when its characters' conditions
+  differ, and is then left as it was. Any other match's new words go to just those who had the old
+  ones, as far as a restriction allows. It's one step of undo by itself, or none if the notes don't
+  change. Which matches are found once some are skipped, and that the other audiences' text between
+  the matches is untouched, are only tested.
 - **Backspace and Delete,** with nothing selected, do the same to a stretch that starts at the cursor
   and has a shown character in it. They do nothing only if nothing is shown on that side. That the
   layout has a place for that character is checked on every call.
@@ -75,7 +87,7 @@ the screen and the files, and they say nothing about a command that panics.
 - **The audience in view** always receives what's typed. That the cursor isn't put in a hidden
   passage is proved for edits, undo, redo and a change of view, and is checked on every other move.
 - **A restriction.** While edits are restricted, every command leaves the text of every other
-  audience identical. That includes undo, redo, moving entries and deleting them.
+  audience identical. That includes undo, redo, replacing, moving entries and deleting them.
 - **Tagging** with Ctrl-T narrows the selected text that's shown to the audiences of the new condition, and
   changes nothing else. Changing a passage's condition changes that one condition, throughout that
   passage and nowhere else. It's refused if some of the selected text that's shown is outside that
@@ -106,6 +118,8 @@ the screen and the files, and they say nothing about a command that panics.
   named in `Kept for:` and in Ctrl-L's box. Every export is compared with a slow model's, on generated
   notes whose conditions cut across LF and CR LF. Another test checks that after random keys, these
   commands only reorder whole lines or take them out.
+- Ctrl-F's box and its message, and that the new words nest as the old ones did. Every export, the
+  counts, the cursor and the selection are compared with a slow model's on generated notes.
 - The screen. After each of a run of random keys, an audience's view is compared with its export,
   and the ticks, the selection, the cursor and the count of passages for nobody are checked too.
   Another such test checks that the strip lights those who receive the next word.
@@ -115,4 +129,5 @@ the screen and the files, and they say nothing about a command that panics.
   and that typing can't answer either question.
 
 A script runs a megabyte of notes through the built program, where an edit takes about 50 ms.
-Another moves, deletes and tags all of a megabyte's entries, which takes up to about 400 ms.
+Another moves, deletes and tags all of a megabyte's entries, which takes up to about 400 ms. A third
+replaces ten thousand matches in a megabyte, in about 130 ms, and a million in about a second.
