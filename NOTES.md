@@ -67,20 +67,20 @@
   entry with no line in this view stays. Shown text that nobody keeps is removed. `Kept for:` names
   those who keep an entry that I lose, under Ctrl-O too. The cursor goes to the start of the next
   line, or the end.
-- A hidden line break inside an entry is hidden text, so Ctrl-K keeps the entry for those who receive
-  it. If it ends an earlier entry's line in some export, it may still be retagged.
+- A hidden line break inside an entry is hidden text, so Ctrl-K keeps the entry for those who
+  receive it. If it ends an earlier entry's line in some export, it may still be retagged.
 - Ctrl-L's tag goes inside the passages that enclose all of the entries, and around any others. Its
   box names who loses hidden text as Ctrl-P's does, and "Reaches" names those who'll still have any
   of the entries. The cursor stays, or goes to the next line if its own is now hidden.
 - Ctrl-F searches the whole view, whatever is selected, and neither field is read as markup. Matches
-  are exact, go from left to right and never overlap, even if one is skipped. New text isn't searched
-  again. A letter matches even if an accent follows it as a character of its own.
+  are exact, go from left to right and never overlap, even if one is skipped. New text isn't
+  searched again. A letter matches even if an accent follows it as a character of its own.
 - Ctrl-F's new text has its match's conditions, and a match whose characters' conditions differ is
   skipped. Under Ctrl-O only the audience in view gets the new text, and the others keep the old.
   Replacing words with themselves counts the matches and changes nothing, in any view.
-- Ctrl-F says `Replaced 3.` or `Replaced 3, skipped 1.`, and selects the first match that it skipped.
-  If it skipped none, the cursor goes just after the last replacement, in its passage. With no match,
-  the cursor and the selection stay. It ends the typed word even if it changes nothing.
+- Ctrl-F says `Replaced 3.` or `Replaced 3, skipped 1.`, and selects the first match that it
+  skipped. If it skipped none, the cursor goes just after the last replacement, in its passage. With
+  no match, the cursor and the selection stay. It ends the typed word even if it changes nothing.
 - Ctrl-F's box opens with both fields empty, and they're edited at their ends. A paste, by Ctrl-V or
   from the terminal, loses its CRs, LFs and conditions. Enter does nothing while "Find" is empty. An
   LF does what Enter does, unless it follows a CR. Escape and Ctrl-C close the box.
