@@ -37,7 +37,8 @@ To do that, they may retag line breaks. Under Ctrl-O, a move or Ctrl-K changes o
 Ctrl-F matches exactly, and gives the new words the conditions of the old, so everyone who had those
 gets the new ones. Under Ctrl-O, only the audience in view does. A match whose characters don't all
 have the same conditions is skipped, and the first of those is selected for you to mend. Mentions
-that are hidden in this view stay, so use "All text" to replace them all.
+that are hidden in this view stay, so use "All text" to reach every passage. There, a mention with
+another passage in the middle isn't found: `Heron 42` doesn't match `Heron {beta|Beta }42`.
 
 The notes are a UTF-8 text file, which is made at the first save if it's new. A passage is written
 `{condition|text}`, and passages nest:
@@ -71,27 +72,28 @@ the screen and the files, and they say nothing about a command that panics.
 - **Typing, pasting and deleting** take the shown text in the selection out of the view. What's
   hidden in the selection stays there, after any new text, and the notes on either side are as they
   were.
-- **Replacing with Ctrl-F.** If nothing is skipped, the view then reads as the standard library's
-  plain `replace` would leave its text. A match is skipped exactly when its characters' conditions
-  differ, and is then left as it was. Any other match's new words go to just those who had the old
-  ones, as far as a restriction allows. It's one step of undo by itself, or none if the notes don't
-  change. Which matches are found once some are skipped, and that the other audiences' text between
-  the matches is untouched, are only tested.
-- **Backspace and Delete,** with nothing selected, do the same to a stretch that starts at the cursor
-  and has a shown character in it. They do nothing only if nothing is shown on that side. That the
-  layout has a place for that character is checked on every call.
-- **Typed words** go to exactly the audiences that the editor gives to the strip, with or without a
-  selection. A copy takes just the selected text that's shown, and a paste gives each of those
-  audiences what it received of that text. Cutting or deleting a selection doesn't change who gets
-  the next words.
+- **Ctrl-F, as a whole.** If it reports nothing skipped, the view then reads as a plain "replace all"
+  would leave it. It's one step of undo by itself, or none if the notes don't change.
+- **Ctrl-F, for one match.** A match is skipped, and left as it was, exactly when its characters'
+  conditions differ. Otherwise the new words get the same audiences as the old, or under Ctrl-O,
+  just the one in view. Text that's hidden inside the match ends up after the new words, so it may
+  no longer read well for those who receive it. That the whole command treats every match this way,
+  counts them rightly, and leaves the conditions of the text between them alone is only tested.
+- **Backspace and Delete,** with nothing selected, delete some shown text next to the cursor, and
+  keep any hidden text on the way to it. They do nothing only if nothing is shown on that side. That
+  they can find the character to delete is checked on every call.
+- **Typed words** go to exactly the audiences that the strip is told to light, with or without a
+  selection. A copy takes just the selected text that's shown. A paste goes to those same audiences,
+  but each gets only the parts that it received before. Cutting or deleting a selection doesn't
+  change who gets the next words.
 - **The audience in view** always receives what's typed. That the cursor isn't put in a hidden
   passage is proved for edits, undo, redo and a change of view, and is checked on every other move.
-- **A restriction.** While edits are restricted, every command leaves the text of every other
-  audience identical. That includes undo, redo, replacing, moving entries and deleting them.
-- **Tagging** with Ctrl-T narrows the selected text that's shown to the audiences of the new condition, and
-  changes nothing else. Changing a passage's condition changes that one condition, throughout that
-  passage and nowhere else. It's refused if some of the selected text that's shown is outside that
-  passage.
+- **A restriction.** With Ctrl-O on in an audience's view, every command leaves the text of every
+  other audience identical. That includes undo, redo, replacing, moving entries and deleting them.
+  Edits in "All text" are never restricted, even if Ctrl-O was left on.
+- **Tagging.** Ctrl-T adds its condition to the selected text that's shown, and changes nothing
+  else. Ctrl-P changes one condition, throughout its passage and nowhere else. It's refused if some
+  of the selected text that's shown is outside that passage.
 - **Hidden text under Ctrl-P.** The audiences that the editor names beforehand are exactly those that
   then gain a character that's hidden in the view, and those that lose one.
 - **Undo** brings back the notes exactly as they were before the last edit, as far back as the
