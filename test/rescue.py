@@ -10,9 +10,15 @@ from terminal import Program
 LINE = "- Fixed Heron 42 in {mac|the Dock{beta| badge}}{not mac|the taskbar}.\n"
 
 
-def terminate(program):
-    program.process.send_signal(signal.SIGTERM)
-    program.wait()
+def sending(number):
+    def send_signal(program):
+        program.process.send_signal(number)
+        assert program.wait() == -number
+
+    return send_signal
+
+
+terminate = sending(signal.SIGTERM)
 
 
 def close_terminal(program):
@@ -20,14 +26,14 @@ def close_terminal(program):
     program.process.wait()
 
 
-def rescued(notes, waiting_keys, stop):
-    """Types `Mine. `, and stops the program a second after the other keys. Returns the rescue."""
+def rescued(notes, waiting_keys, stop, delay=1):
+    """Types `Mine. ` and then the other keys, and stops the program. Returns the rescued notes."""
     Path("n.md").write_text(notes)
     program = Program("n.md")
     program.press("", until="All text")
     program.press("Mine. \x0e", until="reaches")
     program.press(waiting_keys)
-    time.sleep(1)
+    time.sleep(delay)
 
     started = time.monotonic()
     stop(program)
@@ -47,3 +53,28 @@ for lines, size in (700, 3000), (14_000, 200):
         text = rescued(notes, paste, stop)
         assert text.startswith("Mine. ") and text.endswith(notes)
         assert paste.startswith(text[len("Mine. "):-len(notes)])
+
+# Whatever keys are waiting, the rescue has the notes as some number of those keys left them.
+DOWN_HOME, PRESSES = "\x1b[B\x1b[H", 400
+notes, first, rest = LINE * 14_000, "Mine. " + LINE, LINE * 13_999
+for key, after in [
+    ("\r", lambda count: "\n" * count + rest),
+    ("\x1b[200~a\x1b[201~", lambda count: "a" * count + rest),
+    ("\x1b[1;3B", lambda count: rest),  # Alt-Down
+    ("\x0b", lambda count: rest[len(LINE) * count:]),  # Ctrl-K
+    ("\x06Dock\rDock\r", lambda count: rest),  # Ctrl-F
+    ("\x05", lambda count: rest),  # Ctrl-E
+]:
+    for stop in terminate, close_terminal:
+        text = rescued(notes, DOWN_HOME + key * PRESSES, stop, delay=0.2)
+        assert any(text == first + after(count) for count in range(PRESSES + 1))
+
+for number in signal.SIGHUP, signal.SIGINT:
+    signal.signal(number, signal.SIG_DFL)  # If this script ignored it, so would the program.
+    assert rescued(notes, DOWN_HOME + "\x1b[1;3B" * PRESSES, sending(number), 0.2) == first + rest
+
+# A waiting key that would save or discard the notes doesn't get to do so after the stop.
+for answer in "\x13", "\x04":
+    for stop in terminate, close_terminal:
+        keys = DOWN_HOME + "\x1b[1;3B" * PRESSES + "\x11" + answer
+        assert rescued(notes, keys, stop, delay=0.2) == first + rest
