@@ -31,6 +31,8 @@
     it.
 15. One undo takes back all of Ctrl-F's replacements, and no other edit. If the notes don't change,
     there's no step to undo.
+16. An edit that I've seen on the screen survives a signal or a closed terminal, within README.md's
+    limits.
 
 ## Other rules
 - The spec's "edition" is the release channel. The systems are Windows, Mac and Linux, and the
@@ -115,6 +117,8 @@
 - If another program has changed the file, saving asks before it replaces those changes. Only Ctrl-W
   agrees, and what's typed while it asks is dropped.
 - After a signal or a closed terminal, unsaved notes are written to NAME.rescued-N in the working
-  folder, and their own file is left alone. Only the writer can read the rescue file.
-- The three limits in README.md are meant: a rescue tries no other folder, a link out of the working
-  folder is refused, and exports are named by the file's name alone.
+  folder, and their own file is left alone. Only the writer can read the rescue file. Keys that are
+  still waiting are dropped, even Ctrl-S, so that the program ends within five seconds.
+- The limits in README.md are meant: a rescue tries no other folder and waits for the command that's
+  under way, a link out of the working folder is refused, and exports are named by the file's name
+  alone.

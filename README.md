@@ -54,6 +54,10 @@ The working folder is the one that you start the program in.
 - **Unsaved notes are rescued to the working folder only.** After a signal or a closed terminal they
   go to NAME.rescued-N there, and if that can't be written, they're lost. So start the program in a
   folder that you can write to, and don't remove it while you work.
+- **A rescue waits for the command that's under way.** Keys that are waiting behind it are dropped.
+  But if that command and the rescue together take more than five seconds after the signal, the
+  program is ended and the unsaved changes are lost. That takes something huge, such as a Ctrl-F
+  that puts 20 MB of new text in place of a million matches, so save first.
 - **A link that leads out of the working folder is refused,** with "access is denied". Open such
   notes by their real path, and give such an exports folder to `--out` by its real path.
 - **Exports are named by the file's name alone,** so those of 2/notes.md replace those of
@@ -126,7 +130,8 @@ the screen and the files, and they say nothing about a command that panics.
   and the ticks, the selection, the cursor and the count of passages for nobody are checked too.
   Another such test checks that the strip lights those who receive the next word.
 - That Ctrl-P's box shows who will gain or lose hidden text, and fits that on a screen of 80 by 24.
-- That saved notes open as they were, and writing the notes, the exports and the rescue file.
+- That saved notes open as they were, and writing the notes, the exports and the rescue file. A
+  script stops the built program while hundreds of slow keys are waiting, and reads the rescue file.
 - That quitting asks about unsaved changes, that saving asks before it replaces another program's,
   and that typing can't answer either question.
 
