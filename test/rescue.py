@@ -1,7 +1,8 @@
 #!/usr/bin/env python3
-"""Stops the built program while it's far behind the keys. Prints how long it took to end."""
+"""Stops the built program while it's busy or stuck. Prints how long it took to end."""
 import os
 import signal
+import termios
 import time
 from pathlib import Path
 
@@ -78,3 +79,27 @@ for answer in "\x13", "\x04":
     for stop in terminate, close_terminal:
         keys = DOWN_HOME + "\x1b[1;3B" * PRESSES + "\x11" + answer
         assert rescued(notes, keys, stop, delay=0.2) == first + rest
+
+# A terminal that takes no output can leave the program stuck as it draws a key, or as it puts the
+# terminal back. The rescue mustn't wait for either.
+for keys in "", "\x1b[6~":
+    Path("n.md").write_text(notes)
+    program = Program("n.md")
+    program.press("", until="All text")
+    program.press("Mine. \x0e", until="reaches")
+    terminal = os.open(program.terminal_name, os.O_RDWR | os.O_NOCTTY)
+    termios.tcflow(terminal, termios.TCOOFF)
+    program.press(keys)
+    time.sleep(0.2)
+    program.process.send_signal(signal.SIGTERM)
+
+    rescue = Path("n.md.rescued-1")
+    while not rescue.exists() or rescue.stat().st_size == 0:
+        assert program.process.poll() is None, "it ended with no rescue"
+        time.sleep(0.05)
+
+    termios.tcflow(terminal, termios.TCOON)
+    os.close(terminal)
+    assert program.wait() == -signal.SIGTERM
+    assert rescue.read_text() == first + rest
+    rescue.unlink()

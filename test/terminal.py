@@ -16,6 +16,7 @@ class Program:
         fcntl.ioctl(terminal, termios.TIOCSWINSZ, struct.pack("4H", 24, 80, 0, 0))
         command = [os.environ["PROGRAM"], *arguments]
         self.process = subprocess.Popen(command, stdin=terminal, stdout=terminal)
+        self.terminal_name = os.ttyname(terminal)
         os.close(terminal)
 
     def read(self):
