@@ -131,7 +131,8 @@ the screen and the files, and they say nothing about a command that panics.
   Another such test checks that the strip lights those who receive the next word.
 - That Ctrl-P's box shows who will gain or lose hidden text, and fits that on a screen of 80 by 24.
 - That saved notes open as they were, and writing the notes, the exports and the rescue file. A
-  script stops the built program while hundreds of slow keys are waiting, and reads the rescue file.
+  script stops the built program while hundreds of slow keys are waiting, or while the terminal
+  takes no output, and reads the rescue file.
 - That quitting asks about unsaved changes, that saving asks before it replaces another program's,
   and that typing can't answer either question.
 

@@ -6,11 +6,11 @@ import io
 import scan
 import screen_io { ScreenIo }
 import system { unquoted_line }
-import tasks
 import terminal
 import extra/term_ui as ui
 import ./app { App }
 import ./requests { Places }
+import ./rescue { Rescue }
 import ./storage
 import ./view
 
@@ -30,34 +30,28 @@ fn open(file: cli.File) -> App {
   App.new(after_slash else before_slash, storage.read(file.path()))
 }
 
-// The event loop handles all the keys that it has read before it looks for a signal or a closed
-// terminal, which can take minutes. So the view has to look between one key and the next.
-fn should_stop() -> Bool { not tasks.yield_now() or not Terminal.is_terminal(:output) }
+fn run_view(edit app: App, places: Places) {
+  _ = ui.run(edit app, (edit draft, edit provider) => with ui.View = edit provider {
+    if rescue.should_stop() { return ui.quit() }
+
+    view.show(edit draft)
+    requests.serve(edit draft, places)
+    rescue.keep_up_with(draft)
+    if draft.has_quit { ui.quit() }
+  })
+}
 
 // Takes over the terminal, runs the view until it ends, and then puts the terminal back.
 fn run_on_screen(edit app: App, places: Places) {
-  (_, received) = terminal.full_screen(time_to_stop, screen => with ScreenIo = screen.io() {
-    ui.run(edit app, (edit draft, edit provider) => with ui.View = edit provider {
-      if should_stop() { return ui.quit() }
-
-      view.show(edit draft)
-      requests.serve(edit draft, places)
-      if draft.has_quit { ui.quit() }
-    })
+  file_name = copy app.file_name
+  (_, received) = terminal.full_screen(time_to_stop, screen => {
+    with ScreenIo = screen.io(), Rescue = rescue.State {} {
+      rescue.around(file_name, () => run_view(edit app, places))
+    }
   })
 
   // If a signal stopped the program, it exits by that signal once main has returned.
   if received is some(signal) { Signals.exit_with_signal(signal) }
-}
-
-fn rescue_unsaved(app: App) {
-  if not app.editor.is_modified { return }
-
-  name = storage.rescue(app.file_name, app.editor.cells) catch e {
-    return Log.line("variants: your unsaved changes couldn't be rescued: {e}")
-  }
-
-  Log.line("variants: your unsaved changes are in {name}")
 }
 
 fn main() -> u8 {
@@ -74,12 +68,10 @@ fn main() -> u8 {
 
   exports: Path = if options.out is some(folder) { folder.path() } else { "exports" }
   run_on_screen(edit app, Places { notes: options.file.path(), exports }) catch e {
-    rescue_unsaved(app)
     return io.report(1, "variants: can't use the terminal: {e}")
   }
 
   if app.has_quit { return 0 }
 
-  rescue_unsaved(app)
   130  // as a shell reports an interruption
 }

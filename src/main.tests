@@ -115,6 +115,25 @@ test "after SIGTERM, the terminal is put back and unsaved changes are rescued" {
   expect Fs.files["notes.md.rescued-2"] == "new old"
 }
 
+test "a signal that comes together with more keys, or a save, loses no earlier edit" {
+  run_as_written()
+  write_notes("old")
+  Stdin.after(1s, "new ")
+  Stdin.after(2s, each("more ", "more \x13", "\x13more ", "\x11\x13"))
+  Signals.after(each(1999ms, 2s, 2001ms), :term)
+  _ = main()
+  kept = Fs.files.get("notes.md.rescued-1") else Fs.files["notes.md"]
+  expect kept.starts_with("new ") and kept.ends_with("old") and Terminal.mode is :normal
+}
+
+test "a signal that comes as the program starts ends it at once" {
+  run_as_written()
+  started = Clock.monotonic()
+  Signals.after(0s, :term)
+  _ = main()
+  expect Clock.monotonic() - started < 1s and Fs.files.is_empty() and Terminal.mode is :normal
+}
+
 test "it says so if there's no terminal" {
   run_as_written()
   Terminal.attached = false
