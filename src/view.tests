@@ -691,6 +691,36 @@ test "the first skipped match is selected where it is after the replacements" {
   expect writer.after("Y") == `long X long Y`
 }
 
+const split_heron = `Heron {beta|Beta }42 is out. Get Heron 42 now.`
+
+test "a match with a tick in it is skipped, and selected" {
+  var writer = writer_of(split_heron, as_windows_stable)
+  expect writer.message(replacing("Heron 42", "Heron 43")) == "Replaced 1, skipped 1."
+  expect writer.notes() == `Heron {beta|Beta }42 is out. Get Heron 43 now.`
+  expect writer.app.editor.selection() == Span { start: 0, end: "Heron Beta 42".size }
+}
+
+test "a match that's skipped for its tick leaves nothing to undo" {
+  passkeys = `{mac|- Passkeys unlock with Touch ID{beta|, and now with an Apple Watch too}.⏎}`
+  var writer = writer_of(passkeys, as_mac_stable)
+  expect writer.message(replacing("Touch ID.", "Face ID.")) == "Replaced 0, skipped 1."
+  expect writer.message(undo) == "There's nothing to undo." and writer.after("") == passkeys
+}
+
+test "a tick just before or after a match doesn't matter" {
+  var writer = writer_of(`{beta|New: }Heron 42{beta| Beta} is out.`, as_windows_stable)
+  expect writer.message(replacing("Heron 42", "Heron 43")) == "Replaced 1."
+  expect writer.notes() == `{beta|New: }Heron 43{beta| Beta} is out.`
+}
+
+test "under Ctrl-O, a match with a tick in it is replaced" {
+  var writer = writer_of(split_heron, as_windows_stable + restrict)
+  var expected = writer.exports()
+  expected[Int(Audience.windows_stable)] = "Heron 43 is out. Get Heron 43 now."
+  expect writer.message(replacing("Heron 42", "Heron 43")) == "Replaced 2."
+  expect writer.exports() == expected
+}
+
 test "a replacement that changes nothing makes no step of undo" {
   var writer = writer_of(heron, "")
   expect writer.message(replacing("heron", "x")) == "Replaced 0."
