@@ -316,3 +316,39 @@ test "replacing gives each audience what the model does, and puts the cursor whe
     expect editor.selected_cells() == last.map(at => before.cells[at])
   }
 }
+
+// Returns whether `now` is `was` with `words` in place of some mentions of `find`.
+fn swaps_only_mentions(was: Str, now: Str, find: Str, words: Str) -> Bool {
+  if was.strip_prefix(find) is some(was_rest)
+      and now.strip_prefix(words) is some(now_rest)
+      and swaps_only_mentions(was_rest, now_rest, find, words) {
+    return true
+  }
+
+  if was.is_empty() { return now.is_empty() }
+
+  // The scenes' notes are ASCII.
+  now.starts_with(was[..1]) and swaps_only_mentions(was[1..], now[1..], find, words)
+}
+
+test "in every export, replacing only puts the whole new text in place of a whole mention" (
+  scene: Scene,
+  viewer: Audience,
+) {
+  before = Scene { ..scene, viewer }.editor()
+
+  // Whatever the view says is a match, so that many have a tick in them.
+  text = model.reading(before.cells, viewer)
+  for start in 0..text.size {
+    for find in [2, 3].map(size => Text(text[start..].first_bytes(size))) {
+      for words in ["", "new", find + "!"] {
+        var editor = copy before
+        _ = editor.replace_all(find, words)
+        for audience in Audience.all {
+          (was, now) = (export(before.cells, audience), export(editor.cells, audience))
+          expect swaps_only_mentions(was, now, find, words)
+        }
+      }
+    }
+  }
+}

@@ -116,6 +116,12 @@ fn Replacement.add_match(edit self, matched: [Cell], find: Str, words: Str, lens
     }
   }
 
+  // Nobody's text changes, unless it said just the old words here and now says just the new.
+  claim every audience: Audience {
+    (was, now) = (variant(matched, audience), variant(@cells[old @cells.size..], audience))
+    now == was or (was == find.char_list() and now == words.char_list())
+  }
+
   start = @cells.size
   nesting = common_nesting(matched, lens) else {
     @cells.extend(matched)
