@@ -1,12 +1,7 @@
 # Notes
 
 ## Open questions about the spec
-- Should Ctrl-F skip a match that has a tick in it? The match's own characters have the same
-  conditions, so it's replaced, and the hidden text stays after the new words, as it does when I
-  type over a selection. Those who receive that text may then read it in an odd place.
-- Are two nestings that reach the same audiences, such as `{mac|{beta|…}}` and `{mac beta|…}`, "the
-  same conditions" for Ctrl-F? They're taken to differ, as they do for passages, so a match that
-  runs from one into the other is skipped.
+None.
 
 ## Rules that must always hold
 1. Deleting across a tick never removes the text hidden there, or changes who receives it.
@@ -33,6 +28,8 @@
     there's no step to undo.
 16. An edit that I've seen on the screen survives a signal or a closed terminal, within README.md's
     limits.
+17. In every export, Ctrl-F only ever puts the whole new text in place of a whole, unbroken mention
+    of the old.
 
 ## Other rules
 - The spec's "edition" is the release channel. The systems are Windows, Mac and Linux, and the
@@ -78,8 +75,11 @@
   are exact, go from left to right and never overlap, even if one is skipped. New text isn't
   searched again. A letter matches even if an accent follows it as a character of its own.
 - Ctrl-F's new text has its match's conditions, and a match whose characters' conditions differ is
-  skipped. Under Ctrl-O only the audience in view gets the new text, and the others keep the old.
-  Replacing words with themselves counts the matches and changes nothing, in any view.
+  skipped. Two nestings differ even if they reach the same audiences, as `{mac|{beta|…}}` and
+  `{mac beta|…}` do. Under Ctrl-O only the audience in view gets the new text, and the others keep
+  the old. Replacing words with themselves counts the matches and changes nothing, in any view.
+- Ctrl-F also skips a match that has any tick between its first character and its last, except under
+  Ctrl-O. A tick just before or after a match doesn't matter.
 - Ctrl-F says `Replaced 3.` or `Replaced 3, skipped 1.`, and selects the first match that it
   skipped. If it skipped none, the cursor goes just after the last replacement, in its passage. With
   no match, the cursor and the selection stay. It ends the typed word even if it changes nothing.

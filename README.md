@@ -36,9 +36,10 @@ To do that, they may retag line breaks. Under Ctrl-O, a move or Ctrl-K changes o
 
 Ctrl-F matches exactly, and gives the new words the conditions of the old, so everyone who had those
 gets the new ones. Under Ctrl-O, only the audience in view does. A match whose characters don't all
-have the same conditions is skipped, and the first of those is selected for you to mend. Mentions
-that are hidden in this view stay, so use "All text" to reach every passage. There, a mention with
-another passage in the middle isn't found: `Heron 42` doesn't match `Heron {beta|Beta }42`.
+have the same conditions is skipped, and so is one with a tick in it, unless Ctrl-O is on. The first
+that's skipped is selected for you to mend. Mentions that are hidden in this view stay, so use "All
+text" to reach every passage. There, a mention with another passage in the middle isn't found:
+`Heron 42` doesn't match `Heron {beta|Beta }42`.
 
 The notes are a UTF-8 text file, which is made at the first save if it's new. A passage is written
 `{condition|text}`, and passages nest:
@@ -79,10 +80,11 @@ the screen and the files, and they say nothing about a command that panics.
 - **Ctrl-F, as a whole.** If it reports nothing skipped, the view then reads as a plain "replace all"
   would leave it. It's one step of undo by itself, or none if the notes don't change.
 - **Ctrl-F, for one match.** A match is skipped, and left as it was, exactly when its characters'
-  conditions differ. Otherwise the new words get the same audiences as the old, or under Ctrl-O,
-  just the one in view. Text that's hidden inside the match ends up after the new words, so it may
-  no longer read well for those who receive it. That the whole command treats every match this way,
-  counts them rightly, and leaves the conditions of the text between them alone is only tested.
+  conditions differ, or it has a tick in it and Ctrl-O is off. Otherwise the new words get the same
+  audiences as the old, or under Ctrl-O, just the one in view. No audience's text changes there,
+  unless it said just the old words and now says just the new. That the whole command treats every
+  match this way, counts them rightly, and leaves the conditions of the text between them alone is
+  only tested.
 - **Backspace and Delete,** with nothing selected, delete some shown text next to the cursor, and
   keep any hidden text on the way to it. They do nothing only if nothing is shown on that side. That
   they can find the character to delete is checked on every call.

@@ -276,7 +276,8 @@ fn spelling(letters: [Letter]) -> Text {
 // Returns what should become of the notes up to `end`, for an audience or else in All text.
 fn Editor.replaced_by_model(self, find: Str, words: Str, audience: Audience?, end: Int) -> Text {
   is_affected = audience is not some(reader) or @may_affect(reader)
-  model.replaced(@cells[..end], @viewer, find, if is_affected { words } else { find }, audience)
+  new_words = if is_affected { words } else { find }
+  model.replaced(@cells[..end], @viewer, @is_restricted, find, new_words, audience)
 }
 
 test "replacing gives each audience what the model does, and puts the cursor where it does" (
@@ -291,7 +292,7 @@ test "replacing gives each audience what the model does, and puts the cursor whe
   tally = editor.replace_all(find, words)
 
   matches = model.matches(before.cells, before.viewer, find)
-  skipped = matches.filter(found => model.is_mixed(before.cells, found))
+  skipped = matches.filter(found => model.is_skipped(before.cells, found, before.is_restricted))
   expect tally == Tally { replaced: matches.size - skipped.size, skipped: skipped.size }
   if skipped.is_empty() {
     expect model.reading(editor.cells, editor.viewer)

@@ -138,20 +138,22 @@ pub fn matches(cells: [Cell], viewer: Audience?, find: Str) -> List<List<Int>> {
   found
 }
 
-pub fn is_mixed(cells: [Cell], found: [Int]) -> Bool {
-  found.any(at => cells[at].nesting != cells[found[0]].nesting)
+pub fn is_skipped(cells: [Cell], found: [Int], is_restricted: Bool) -> Bool {
+  has_tick = found[found.size - 1] - found[0] >= found.size
+  (has_tick and not is_restricted) or found.any(at => cells[at].nesting != cells[found[0]].nesting)
 }
 
 // Returns what `reader` has once the matches in the viewer's view have been replaced.
 pub fn replaced(
   cells: [Cell],
   viewer: Audience?,
+  is_restricted: Bool,
   find: Str,
   words: Str,
   reader: Audience?,
 ) -> Text {
-  taken_out =
-    matches(cells, viewer, find).filter(found => words != find and not is_mixed(cells, found))
+  taken_out = matches(cells, viewer, find)
+    .filter(found => words != find and not is_skipped(cells, found, is_restricted))
   var text = ""
   for at, cell in cells {
     if not is_shown(cell, reader) { continue }

@@ -8,7 +8,7 @@ import ./edits { is_hidden, keeps_hidden, keeps_hidden_join, spared_text, spares
 import ./lens { Lens }
 import ./nesting { Nesting }
 
-// How many matches were replaced, and how many were skipped because their conditions differ.
+// How many matches were replaced, and how many were skipped.
 pub data Tally { replaced: Int = 0, skipped: Int = 0 }
 
 pub data Replacement {
@@ -72,19 +72,28 @@ fn past_shown(cells: [Cell], start: Size, count: Size, lens: Lens) -> Size {
   at
 }
 
-spec fn is_mixed(matched: [Cell], lens: Lens) -> Bool {
+// Those who receive text that's hidden in a match don't read it as one mention. That's harmless
+// only under a restriction, where they keep the old words.
+spec fn is_skipped(matched: [Cell], lens: Lens) -> Bool {
   any cell in matched {
-    not is_hidden(cell, lens) and cell.nesting != matched[0].nesting
+    if is_hidden(cell, lens) {
+      lens is not :restricted(_)
+    } else {
+      cell.nesting != matched[0].nesting
+    }
   }
 }
 
-// Returns the conditions of a match's characters, or none if they differ.
+// Returns the conditions of a match's characters, or none if it has to be skipped.
 fn common_nesting(matched: [Cell], lens: Lens) -> Nesting? {
-  claim (result is none) == is_mixed(matched, lens)
+  claim (result is none) == is_skipped(matched, lens)
   claim if result is some(common) { common == matched[0].nesting }
 
   nesting = matched[0].nesting
-  is_uniform = matched.all(cell => cell.nesting == nesting or not lens.shows(cell.nesting))
+  is_uniform = matched.all(cell => {
+    if lens.shows(cell.nesting) { cell.nesting == nesting } else { lens is :restricted(_) }
+  })
+
   if is_uniform { nesting } else { none }
 }
 
@@ -92,8 +101,8 @@ pub spec fn Replacement.has_shown_caret(self, lens: Lens) -> Bool {
   @caret is not some(caret) or lens.shows(caret.nesting)
 }
 
-// Adds what takes the place of a match. What's hidden in it comes after the new words, as it does
-// after those that are typed over a selection.
+// Adds what takes the place of a match. Under a restriction, the other audiences' text comes after
+// the new words, as it does after those that are typed over a selection.
 fn Replacement.add_match(edit self, matched: [Cell], find: Str, words: Str, lens: Lens) {
   proved require matched.size > 0, not is_hidden(matched[0], lens)
   proved require shown(matched, lens) == utf8_chars(find)
@@ -102,11 +111,11 @@ fn Replacement.add_match(edit self, matched: [Cell], find: Str, words: Str, lens
   claim spares_others(matched, @cells[old @cells.size..], lens)
   claim @caret is not none or (old @caret is none and old @anchor is not none)
   claim if old @has_shown_caret(lens) { @has_shown_caret(lens) }
-  claim @tally.skipped == old @tally.skipped + if is_mixed(matched, lens) { 1 } else { 0 }
-  claim is_mixed(matched, lens) or shown(@cells[old @cells.size..], lens) == utf8_chars(words)
+  claim @tally.skipped == old @tally.skipped + if is_skipped(matched, lens) { 1 } else { 0 }
+  claim is_skipped(matched, lens) or shown(@cells[old @cells.size..], lens) == utf8_chars(words)
 
   // The new words go to those who had the old ones, as far as a restriction allows, and no others.
-  claim if is_mixed(matched, lens) or words == find {
+  claim if is_skipped(matched, lens) or words == find {
     @cells[old @cells.size..] == matched
   } else {
     every audience: Audience {

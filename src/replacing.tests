@@ -32,8 +32,11 @@ test "conditions differ if they're nested differently, even for the same audienc
 }
 
 test "hidden text stays, whether it's around a match or inside it" {
-  expect after(`{linux|42}4{linux|x}2{linux|y}`, "42", "new", :shared(:mac_beta))
-    == (`{linux|42}new{linux|xy}`, 1, 0)
+  notes = `{linux|42}4{linux|x}2{linux|y}42{linux|z}`
+  expect after(notes, "42", "new", :shared(:mac_beta))
+    == (`{linux|42}4{linux|x}2{linux|y}new{linux|z}`, 1, 1)
+  expect after(`{mac|4{beta|x}2}`, "42", "new", :restricted(:mac_stable))
+    == (`{mac|{mac stable|new}{not mac stable|4}{beta|x}{not mac stable|2}}`, 1, 0)
 }
 
 test "under a restriction, the others keep the old words" {
@@ -42,7 +45,7 @@ test "under a restriction, the others keep the old words" {
 }
 
 test "replacing words with themselves neither moves hidden text nor forks shared text" {
-  notes = `4{linux|x}2`
-  lens = each(Lens.shared(:mac_beta), Lens.restricted(:mac_beta))
-  expect after(notes, "42", "42", lens) == (notes, 1, 0)
+  notes = `4{linux|x}2 42`
+  expect after(notes, "42", "42", :shared(:mac_beta)) == (notes, 1, 1)
+  expect after(notes, "42", "42", :restricted(:mac_beta)) == (notes, 2, 0)
 }
