@@ -638,6 +638,61 @@ test "where there's no line, the commands on entries say so and change nothing" 
   expect writer.press(undo).contains("nothing to undo") and writer.after("") == notes
 }
 
+// The cursor at a tick
+
+const up = "\x1b[A"
+const page_up = "\x1b[5~"
+const shift_end = "\x1b[1;2F"
+const wheel_up = "\x1b[<64;5;2M"
+const wheel_down = "\x1b[<65;5;2M"
+
+// The column and the row are those of the text, counted from 0.
+fn click(column: Int, row: Int, has_shift: Bool = false) -> Text {
+  place = "{if has_shift { 4 } else { 0 }};{column + 2};{row + 2}"
+  "\x1b[<{place}M\x1b[<{place}m"
+}
+
+const shared_bullet = `- A long first line⏎- Shared{mac|⏎- Mac only}⏎`
+
+test "the end of a line is before a tick that hides a line break" {
+  keys = each(down + end_key, end_key + down, click(60, 1), click(9, 1), last_key + up + end_key)
+  line_break = each("⏎", "\r⏎")
+  var writer = writer_of(shared_bullet.replace("⏎", line_break), as_windows_stable + keys)
+  expect writer.after(" fix")
+    == `- A long first line⏎- Shared fix{mac|⏎- Mac only}⏎`.replace("⏎", line_break)
+}
+
+test "Right still goes after a tick that hides a line break" {
+  expect writer_of(shared_bullet, as_windows_stable + down + end_key + right).after(" fix")
+    == `- A long first line⏎- Shared{mac|⏎- Mac only} fix⏎`
+}
+
+test "a selection to the end of a line stops before such a tick too" {
+  keys = each(Text(shift_end), click(60, 1, has_shift: true))
+  expect writer_of(shared_bullet, as_windows_stable + down + keys + "\x1b").after(" fix")
+    == `- A long first line⏎- Shared fix{mac|⏎- Mac only}⏎`
+}
+
+test "the end of the notes is before a tick that hides a line break" {
+  keys = each(Text(down), Text(page_down), Text(last_key), Text(wheel_down), click(0, 5))
+  expect writer_of(`Fixes{beta|⏎This is a preview.}`, as_mac_stable + keys).after("!")
+    == `Fixes!{beta|⏎This is a preview.}`
+}
+
+test "End passes a tick that hides no line break, or is alone on its line" {
+  expect writer_of(`- Shared{mac|, and Mac}⏎`, as_windows_stable + end_key).after(".")
+    == `- Shared{mac|, and Mac}.⏎`
+  expect writer_of(`{mac|- Mac only⏎}⏎Fixed⏎`, as_windows_stable + end_key).after("x")
+    == `{mac|- Mac only⏎}x⏎Fixed⏎`
+  expect writer_of(`a⏎{mac|b⏎}`, as_windows_stable + last_key).after("x") == `a⏎{mac|b⏎}x`
+}
+
+test "a tick that has wrapped onto a row of its own still ends its line" {
+  var writer = Writer.new("abcdefg\{mac|\nh}\n", size: (10, 12))
+  _ = writer.press(as_windows_stable + down + each("", home, end_key))
+  expect writer.frame().cursor == (1, 2) and writer.after("!") == `abcdefg!{mac|⏎h}⏎`
+}
+
 // Replacing everywhere
 
 const find_key = "\x06"
