@@ -45,6 +45,10 @@ None.
   its own on a `◌`. That includes an accent whose letter is in another passage. At most 15 accents
   are drawn on one letter.
 - Home, Up, Down and a click put the cursor after a tick that begins a row. Left goes before it.
+- Where a tick hides a line break and follows the last shown character of a line, the cursor stops
+  before it, even if it has wrapped onto a row of its own. That goes for Home, End, Ctrl-End, Up,
+  Down, Page Up, Page Down, the wheel, a click and a drag, with or without Shift. Right goes after
+  it. A tick that hides no line break, or is alone on its line, is passed.
 - A restricted deletion of shared text tags it "not" that audience. Text that only that audience
   received is removed.
 - An entry is a line of "All text". If some export has text from two such lines on one line, they

@@ -78,7 +78,7 @@ pub fn App.move(edit self, motion: Motion, area: Area, selects: Bool) {
 pub fn App.point_at(edit self, column: Int, row: Int, area: Area, selects: Bool) {
   window = @window(area)
   if window.rows.get(row) is some(pointed) {
-    @editor.move_to(caret_in_row(pointed, column), selects)
+    @editor.move_to(caret_in_row(@page(area), pointed, column), selects)
   } else {
     @move(:rows(row - window.row, column), area, selects)
   }

@@ -6,7 +6,7 @@ import ./document { Cell, Span }
 import ./lens { Lens }
 
 // Returns whether this cell is shown as a part of a line's text, and not of its line break.
-fn is_text(cells: [Cell], at: Size, lens: Lens) -> Bool {
+pub fn is_text(cells: [Cell], at: Size, lens: Lens) -> Bool {
   if cells[at].char == '\n' or not lens.shows(cells[at].nesting) { return false }
   cells[at].char != '\r' or cells.get(hidden_end(cells, at + 1, lens))?.char != '\n'
 }

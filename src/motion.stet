@@ -1,5 +1,6 @@
 // Where the caret goes when it's moved.
-import ./caret { Caret }
+import ./caret { Caret, hidden_end, usual_caret }
+import ./entries { is_text }
 import ./glyphs { Glyph }
 import ./layout { Page, Row }
 
@@ -15,16 +16,36 @@ pub type Motion =
   // Down by this many rows, or up if it's negative, to the glyph at a column.
   | rows(count: Int, column: Int)
 
+// Brings a caret at either end of a line to the same side of a tick as the line's text, where
+// typing would otherwise join a hidden line. It goes by the cells, since a row can break at a tick.
+fn beside_text(page: Page, caret: Caret) -> Caret {
+  (cells, lens) = (page.cells, page.lens)
+  start = cells[..caret.at].find_last_where(cell => lens.shows(cell.nesting)).map(i => i + 1) else 0
+  end = hidden_end(cells, caret.at, lens)
+  begins_line = start == 0 or cells[start - 1].char == '\n'
+  ends_line = end == cells.size or not is_text(cells, end, lens)
+  if begins_line and not ends_line and caret.at < end { return usual_caret(cells, end, lens) }
+
+  hides_break = cells[start..caret.at].any(cell => cell.char == '\n')
+  if ends_line and not begins_line and hides_break {
+    usual_caret(cells, start, lens)
+  } else {
+    caret
+  }
+}
+
 // At the start of a row, the caret goes after a tick. That tick usually stands for whole lines, and
 // words that were typed before it would be joined to the first of them.
-pub fn caret_in_row(row: Row, column: Int) -> Caret {
+pub fn caret_in_row(page: Page, row: Row, column: Int) -> Caret {
   var right_edge = 0
   for index, glyph in row.glyphs {
     right_edge += glyph.width()
-    if column < right_edge and not (index == 0 and glyph.kind is :tick) { return glyph.caret }
+    if column < right_edge and not (index == 0 and glyph.kind is :tick) {
+      return beside_text(page, glyph.caret)
+    }
   }
 
-  row.last().caret
+  beside_text(page, row.last().caret)
 }
 
 pub fn moved(page: Page, caret: Caret, motion: Motion) -> Caret {
@@ -36,13 +57,13 @@ pub fn moved(page: Page, caret: Caret, motion: Motion) -> Caret {
     :right => glyphs[min(current + 1, glyphs.size - 1)].caret
     :word_left => glyphs[word_start(glyphs[..current])].caret
     :word_right => glyphs[min(current + word_end(glyphs[current..]), glyphs.size - 1)].caret
-    :row_start => caret_in_row(near.rows[near.row], 0)
-    :row_end => near.rows[near.row].last().caret
+    :row_start => caret_in_row(page, near.rows[near.row], 0)
+    :row_end => beside_text(page, near.rows[near.row].last().caret)
     :first => page.first_caret()
-    :last => page.last_caret()
+    :last => beside_text(page, page.last_caret())
     :rows(count, column) => {
-      if near.rows.get(near.row + count) is some(row) { return caret_in_row(row, column) }
-      if count < 0 { page.first_caret() } else { page.last_caret() }
+      if near.rows.get(near.row + count) is some(row) { return caret_in_row(page, row, column) }
+      if count < 0 { page.first_caret() } else { beside_text(page, page.last_caret()) }
     }
   }
 }

@@ -42,6 +42,10 @@ test "the caret moves by words" {
   expect visits("one  two", :everything, motions) == [(3, 0), (8, 0), (8, 0), (5, 0), (0, 0)]
 }
 
+test "a CR that a tick parts from its LF is drawn, so the line ends just after it" {
+  expect visits("\r\{mac|\n}\n", :shared(:linux_beta), [:row_end]) == [(1, 0)]
+}
+
 // Returns whether a letter that's typed at the caret shares a line of All text with some of the
 // text that's shown on its line, if there's any.
 fn joins_shown_text(cells: [Cell], caret: Caret, viewer: Audience) -> Bool {
