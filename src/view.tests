@@ -693,6 +693,19 @@ test "a tick that has wrapped onto a row of its own still ends its line" {
   expect writer.frame().cursor == (1, 2) and writer.after("!") == `abcdefg!{mac|⏎h}⏎`
 }
 
+const preview = `{beta|This is a preview.⏎}Heron 42⏎Fixes⏎`
+
+test "the top of the notes is after a tick that begins the first row" {
+  keys = each(Text(up), up + up, Text(page_up), Text(first_key), Text(wheel_up))
+  expect writer_of(preview, as_mac_stable + down + keys).after("# ")
+    == `{beta|This is a preview.⏎}# Heron 42⏎Fixes⏎`
+}
+
+test "Left and Ctrl-A still go before a tick that begins the first row" {
+  expect writer_of(preview, as_mac_stable + down + first_key + left).after("# ") == "# {preview}"
+  expect writer_of(preview, as_mac_stable + select_all).after("x") == `x{beta|This is a preview.⏎}`
+}
+
 // Replacing everywhere
 
 const find_key = "\x06"
