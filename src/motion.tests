@@ -64,8 +64,8 @@ test "after a move by rows or to an end, no hidden line break parts typing from 
   cells = markup.parse(notes_of(runs))
 
   // A click is a move by no rows.
-  var motions: List<Motion> = [:row_start, :row_end, :last]
-  for count in [0, 1, 3] {
+  var motions: List<Motion> = [:row_start, :row_end, :first, :last]
+  for count in [-3, -1, 0, 1, 3] {
     for column in [0, 1, 2, 80] { motions.push(:rows(count, column)) }
   }
 
