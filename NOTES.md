@@ -30,6 +30,8 @@ None.
     limits.
 17. In every export, Ctrl-F only ever puts the whole new text in place of a whole, unbroken mention
     of the old.
+18. After Home, End, Ctrl-Home, Ctrl-End, a move by rows or a click, on a line that shows any text,
+    no hidden line break parts what I type from all of that text.
 
 ## Other rules
 - The spec's "edition" is the release channel. The systems are Windows, Mac and Linux, and the
@@ -44,7 +46,8 @@ None.
 - A tab is drawn as four spaces, another control character as `?`, and a character with no width of
   its own on a `◌`. That includes an accent whose letter is in another passage. At most 15 accents
   are drawn on one letter.
-- Home, Up, Down and a click put the cursor after a tick that begins a row. Left goes before it.
+- Home, Ctrl-Home, Up, Down, Page Up, Page Down, the wheel and a click put the cursor after a tick
+  that begins a row, even the first. Left goes before it, and Ctrl-A selects from before it.
 - Where a tick hides a line break and follows the last shown character of a line, the cursor stops
   before it, even if it has wrapped onto a row of its own. That goes for Home, End, Ctrl-End, Up,
   Down, Page Up, Page Down, the wheel, a click and a drag, with or without Shift. Right goes after

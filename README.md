@@ -117,6 +117,8 @@ the screen and the files, and they say nothing about a command that panics.
 ## What's only tested
 - Which command a key runs, and where the cursor and the selection go. That CR, LF and CR LF each
   make one line break, whether they come as keys or in a paste.
+- That after Home, End, a move by rows or a click, typing joins the text that's shown on the line,
+  and not a hidden line beside it. That's tried from every position of generated notes.
 - That Backspace and Delete take just one character, that one undo takes back a whole word, and that
   of what's typed, it's only the letters of a word that are undone together. That a paste from the
   terminal counts as a paste.

@@ -45,7 +45,7 @@ fn Page.rows_of_line(self, position: Size) -> List<Row> {
   wrap(glyphs.line_at(@cells, position, @lens), @columns)
 }
 
-pub fn Page.first_caret(self) -> Caret { @rows_of_line(0)[0].glyphs[0].caret }
+pub fn Page.first_row(self) -> Row { @rows_of_line(0)[0] }
 
 pub fn Page.last_caret(self) -> Caret {
   rows = @rows_of_line(@cells.size)

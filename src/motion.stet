@@ -48,6 +48,10 @@ pub fn caret_in_row(page: Page, row: Row, column: Int) -> Caret {
   beside_text(page, row.last().caret)
 }
 
+fn top(page: Page) -> Caret { caret_in_row(page, page.first_row(), 0) }
+
+fn bottom(page: Page) -> Caret { beside_text(page, page.last_caret()) }
+
 pub fn moved(page: Page, caret: Caret, motion: Motion) -> Caret {
   near = page.around(caret, if motion is :rows(count, _) { count.abs() } else { 1 })
   glyphs = near.rows.flat_map(row => row.glyphs)
@@ -59,11 +63,11 @@ pub fn moved(page: Page, caret: Caret, motion: Motion) -> Caret {
     :word_right => glyphs[min(current + word_end(glyphs[current..]), glyphs.size - 1)].caret
     :row_start => caret_in_row(page, near.rows[near.row], 0)
     :row_end => beside_text(page, near.rows[near.row].last().caret)
-    :first => page.first_caret()
-    :last => beside_text(page, page.last_caret())
+    :first => top(page)
+    :last => bottom(page)
     :rows(count, column) => {
       if near.rows.get(near.row + count) is some(row) { return caret_in_row(page, row, column) }
-      if count < 0 { page.first_caret() } else { beside_text(page, page.last_caret()) }
+      if count < 0 { top(page) } else { bottom(page) }
     }
   }
 }
