@@ -611,6 +611,26 @@ test "if Ctrl-L hides the cursor's line, the cursor goes to the next" {
   expect writer_of("a⏎b⏎", as_mac_stable + tag_entries + "w\r").after("x") == `{windows|a⏎}xb⏎`
 }
 
+test "Ctrl-L leaves the cursor on its side of a tick" {
+  (rights, expected) = each(
+    (8, `{mac|Touch ID only{beta|, and Watch}.⏎}`),
+    (9, `{mac|Touch ID{beta|, and Watch} only.⏎}`),
+  )
+  var writer = writer_of(`Touch ID{beta|, and Watch}.⏎`, as_mac_stable + right.repeat(rights))
+  expect writer.after(tag_entries + "m\r only") == expected
+}
+
+test "Ctrl-L leaves the cursor before a tick that begins its line, and tags it with its entry" {
+  keys = as_mac_stable + tag_entries + "m\r"
+  expect writer_of(`{beta|New: }a⏎b⏎`, keys).after("x") == `{mac|x{beta|New: }a⏎}b⏎`
+  expect writer_of(`{beta|New⏎}a⏎b⏎`, keys).after("x") == `x{beta|New⏎}{mac|a⏎}b⏎`
+}
+
+test "Ctrl-L keeps the cursor at the end of a line whose line break it retags" {
+  keys = as_windows_stable + end_key + each("", right) + tag_entries + "w\r"
+  expect writer_of(added_bullet, keys).after("x") == `{windows|- Ax⏎}{mac|- B⏎}- C⏎`
+}
+
 test "Ctrl-L changes nothing if it's canceled, or if everyone is chosen" {
   var writer = writer_of(added_bullet, tag_entries + each("m\x03", "a\r"))
   expect writer.press(undo).contains("nothing to undo") and writer.after("") == added_bullet
