@@ -264,6 +264,36 @@ test "tagging entries takes the lines that the model takes, from those who were 
   expect named.hidden.gaining(chosen) == nobody
 }
 
+// Returns whether the cursor is just before a tick or just before shown text. It's none if a line
+// break is next, since retagging that may bring a tick or take one away.
+fn Editor.is_before_tick(self) -> Bool? {
+  next = try @cells.get(@caret.at)
+  if breaks.is_break(next.char) { none } else { not model.is_shown(next, @viewer) }
+}
+
+test "tagging entries that stay in view doesn't move the cursor, wherever it is" (
+  scene: Scene,
+  viewer: Audience,
+  others: Audiences,
+) {
+  for cursor in 0..=markup.parse(notes_of(scene.runs)).size {
+    before = Scene { ..scene, viewer, is_restricted: false, cursor: u8(cursor) }.editor()
+    taken = before.taken_entries() catch :no_line { continue }
+    var editor = copy before
+    editor.tag_entries(others.union(Audiences.only(viewer)))
+    expect export(editor.cells[..editor.caret.at], viewer) == export(before.cells[..cursor], viewer)
+    if entry_edits.whole(before.cells, taken).cells == before.cells.value {
+      expect editor.caret.at == cursor
+    }
+
+    // Keys stop at either side of a tick, and not in the middle.
+    is_at_side = cursor == 0 or model.is_shown(before.cells[cursor - 1], viewer)
+    if before.is_before_tick() is some(was) and (is_at_side or not was) {
+      expect model.is_shown(editor.cells[editor.caret.at], viewer) == not was
+    }
+  }
+}
+
 // Replacing everywhere
 
 // The scenes' notes have these letters, and they often meet.
