@@ -77,7 +77,8 @@ None.
   receive it. If it ends an earlier entry's line in some export, it may still be retagged.
 - Ctrl-L's tag goes inside the passages that enclose all of the entries, and around any others. Its
   box names who loses hidden text as Ctrl-P's does, and "Reaches" names those who'll still have any
-  of the entries. The cursor stays, or goes to the next line if its own is now hidden.
+  of the entries. The cursor stays, on its side of any tick, or goes to the next line if its own is
+  now hidden.
 - Ctrl-F searches the whole view, whatever is selected, and neither field is read as markup. Matches
   are exact, go from left to right and never overlap, even if one is skipped. New text isn't
   searched again. A letter matches even if an accent follows it as a character of its own.

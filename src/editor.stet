@@ -8,7 +8,7 @@ import ./document {
 }
 import ./edits { is_hidden, keeps_hidden, replaces, reworded, spares_others }
 import ./entries { Taken, Way }
-import ./entry_edits { Readership, keeps_hidden_words, spelled }
+import ./entry_edits { Placed, Readership, keeps_hidden_words, spelled }
 import ./glyphs
 import ./history { Change, History, Travel }
 import ./lens { Lens }
@@ -564,9 +564,30 @@ pub fn Editor.tag_entries(edit self, condition: Audiences) {
   if condition == everyone { return }
 
   whole = entry_edits.whole(@cells, taken)
-  at = whole.span.start + taken.follow(@cells, @caret.at, whole.entries(), lens)
+  at = @position_in(whole, taken)
   edited = whole.tagged(condition)
-  @commit(edited, changed_span(@cells, edited), caret_past_tick(edited, at, lens))
+  passage = whole.outer().narrowed(condition)
+  caret = if not lens.shows(passage) {
+    caret_past_tick(edited, at, lens)
+  } else if at == whole.span.start and hidden_end(edited, at, lens) > at {
+    // A caret before a tick that begins the entries has no shown text to take the new tag from.
+    Caret { at, nesting: passage }
+  } else {
+    usual_caret(edited, at, lens)
+  }
+
+  @commit(edited, changed_span(@cells, edited), caret)
+}
+
+// Returns where the caret is once the entries have their own line breaks. Between two that were
+// retagged, it keeps its place in the view, and its side of a tick.
+fn Editor.position_in(self, whole: Placed, taken: Taken) -> Size {
+  retagged = changed_span(@cells, whole.cells)
+  if @caret.at <= retagged.start { return @caret.at }
+  if @caret.at >= retagged.end { return whole.cells.size - (@cells.size - @caret.at) }
+
+  at = whole.span.start + taken.follow(@cells, @caret.at, whole.entries(), @lens())
+  if @lens().shows(@cells[@caret.at].nesting) { hidden_end(whole.cells, at, @lens()) } else { at }
 }
 
 // Goes into the next passage that nobody would see, and returns its index, or none if there are

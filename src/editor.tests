@@ -286,8 +286,10 @@ test "tagging entries that stay in view doesn't move the cursor, wherever it is"
       expect editor.caret.at == cursor
     }
 
-    // Keys stop at either side of a tick, and not in the middle.
-    is_at_side = cursor == 0 or model.is_shown(before.cells[cursor - 1], viewer)
+    // From inside a tick, or inside a CR LF, the hidden text ahead may go to another line.
+    is_at_side = cursor == 0
+      or (model.is_shown(before.cells[cursor - 1], viewer)
+        and before.cells[cursor - 1].char != '\r')
     if before.is_before_tick() is some(was) and (is_at_side or not was) {
       expect model.is_shown(editor.cells[editor.caret.at], viewer) == not was
     }

@@ -276,7 +276,7 @@ pub fn whole(cells: [Cell], taken: Taken) -> Placed {
 pub fn Placed.entries(self) -> [Cell] { @cells[@span.start..@span.end] }
 
 // Returns the passages that enclose all of the entries.
-fn Placed.outer(self) -> Nesting {
+pub fn Placed.outer(self) -> Nesting {
   edits.enclosing(@entries(), :everything) else Nesting.outermost()
 }
 

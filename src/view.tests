@@ -621,7 +621,7 @@ test "Ctrl-L leaves the cursor on its side of a tick" {
 }
 
 test "Ctrl-L leaves the cursor before a tick that begins its line, and tags it with its entry" {
-  keys = as_mac_stable + tag_entries + "m\r"
+  keys = as_mac_stable + home + left + tag_entries + "m\r"
   expect writer_of(`{beta|New: }a⏎b⏎`, keys).after("x") == `{mac|x{beta|New: }a⏎}b⏎`
   expect writer_of(`{beta|New⏎}a⏎b⏎`, keys).after("x") == `x{beta|New⏎}{mac|a⏎}b⏎`
 }
