@@ -126,8 +126,8 @@ None.
   agrees, and what's typed while it asks is dropped.
 - After a signal or a closed terminal, unsaved notes are written to NAME.rescued-N in the working
   folder, and their own file is left alone. Only the writer can read the rescue file. Keys that are
-  still waiting are dropped, even Ctrl-S, so that the program ends within five seconds. A
-  terminal that takes no output can add a second to that, but doesn't hold up the rescue.
+  still waiting are dropped, even Ctrl-S, so that the program ends within five seconds. A terminal
+  that takes no output can add a second to that, but doesn't hold up the rescue.
 - The limits in README.md are meant: a rescue tries no other folder and waits for the command that's
   under way, a link out of the working folder is refused, and exports are named by the file's name
   alone.

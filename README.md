@@ -129,7 +129,8 @@ the screen and the files, and they say nothing about a command that panics.
   notes whose conditions cut across LF and CR LF. Another test checks that after random keys, these
   commands only reorder whole lines or take them out.
 - Ctrl-F's box and its message, and that the new words nest as the old ones did. Every export, the
-  counts, the cursor and the selection are compared with a slow model's on generated notes.
+  counts, the cursor and the selection are compared with a slow model's on generated notes. Another
+  test checks that the whole command only swaps whole mentions, in every export.
 - The screen. After each of a run of random keys, an audience's view is compared with its export,
   and the ticks, the selection, the cursor and the count of passages for nobody are checked too.
   Another such test checks that the strip lights those who receive the next word.

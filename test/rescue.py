@@ -27,12 +27,18 @@ def close_terminal(program):
     program.process.wait()
 
 
-def rescued(notes, waiting_keys, stop, delay=1):
-    """Types `Mine. ` and then the other keys, and stops the program. Returns the rescued notes."""
+def with_drawn_edit(notes):
+    """Starts the program, types `Mine. `, and waits until that's drawn."""
     Path("n.md").write_text(notes)
     program = Program("n.md")
     program.press("", until="All text")
     program.press("Mine. \x0e", until="reaches")
+    return program
+
+
+def rescued(notes, waiting_keys, stop, delay=1):
+    """Stops the program soon after these keys. Returns the rescued notes."""
+    program = with_drawn_edit(notes)
     program.press(waiting_keys)
     time.sleep(delay)
 
@@ -83,10 +89,7 @@ for answer in "\x13", "\x04":
 # A terminal that takes no output can leave the program stuck as it draws a key, or as it puts the
 # terminal back. The rescue mustn't wait for either.
 for keys in "", "\x1b[6~":
-    Path("n.md").write_text(notes)
-    program = Program("n.md")
-    program.press("", until="All text")
-    program.press("Mine. \x0e", until="reaches")
+    program = with_drawn_edit(notes)
     terminal = os.open(program.terminal_name, os.O_RDWR | os.O_NOCTTY)
     termios.tcflow(terminal, termios.TCOOFF)
     program.press(keys)
