@@ -3,6 +3,10 @@ import sockets { FakeSignals }
 import system { FakeDisk, FakeEnv, FakeLog, FakeStdin, FakeStdout }
 import tasks
 import unix { FakeTerminal }
+import ./ui_tests/keyboard {
+  as_windows_stable, ctrl_c, ctrl_end, discard, enter, escape, export_all, home, overwrite, quit,
+  restrict, save, undo,
+}
 
 with Env = FakeEnv { vars: Map(), arguments: ["notes.md"] },
   Fs, Disk, FileInfo, FileControl = FakeDisk.new(),
@@ -17,7 +21,7 @@ fn write_notes(text: Str) { Fs.files["notes.md"] = copy text.bytes }
 test "the notes are shown, and the terminal is put back after Ctrl-Q" {
   run_as_written()  // If the key were lost, the program would rightly keep running.
   write_notes("Faster")
-  Stdin.after(1s, "\x11")
+  Stdin.after(1s, quit)
   expect main() == 0 and Terminal.mode is :normal
   expect Stdout.out.contains("Faster")
 }
@@ -31,15 +35,16 @@ test "a mistake in the file is reported with its place" {
 
 test "Ctrl-S saves, and makes the file if it's new" {
   run_as_written()
-  Stdin.after(1s, "\t\x0fa\{\x13\x11")
+  Stdin.after(1s, as_windows_stable + restrict + "a\{" + save + quit)
   expect main() == 0 and Fs.files["notes.md"] == `{windows stable|a\{}`
 }
 
 test "quitting asks about unsaved changes" {
   run_as_written()
   write_notes("old")
-  (answer, saved) = each(("\x13", "new old"), ("\x04", "old"), ("\x03!\x11\x13", "new !old"))
-  Stdin.after(1s, "new \x11{answer}")
+  (answer, saved) =
+    each((save, "new old"), (discard, "old"), (ctrl_c + "!" + quit + save, "new !old"))
+  Stdin.after(1s, "new " + quit + answer)
   expect main() == 0 and Fs.files["notes.md"] == saved and Fs.files.size == 1
 }
 
@@ -47,10 +52,10 @@ test "typing on after a slip onto Ctrl-Q neither saves nor quits" {
   run_as_written()
   write_notes("Notes\n")
   started = Clock.monotonic()
-  Stdin.after(1s, "\x1b[1;5F- New\x11{each(" tabs and more", " and more")}\r")
-  Stdin.after(3s, "\x1b")
-  Stdin.after(4s, "\x13")
-  Stdin.after(5s, "\x11")
+  Stdin.after(1s, ctrl_end + "- New" + quit + each(" tabs and more", " and more") + enter)
+  Stdin.after(3s, escape)
+  Stdin.after(4s, save)
+  Stdin.after(5s, quit)
   (status, _) = tasks.all(
     () => main(),
     () => {
@@ -66,8 +71,8 @@ test "typing on after a slip onto Ctrl-Q neither saves nor quits" {
 // A session has no terminal to give up, so only the real event loop can show this.
 test "Ctrl-Z doesn't suspend the program while quitting asks" {
   run_as_written()
-  Stdin.after(1s, "new\x11\x1a")
-  Stdin.after(2s, "\x03\x13\x11")
+  Stdin.after(1s, "new" + quit + undo)
+  Stdin.after(2s, ctrl_c + save + quit)
   leave_full_screen = "\x1b[?1049l"
   expect main() == 0 and Stdout.out.utf8_lossy().count(leave_full_screen) == 1
 }
@@ -76,8 +81,8 @@ test "save and quit still quits after the writer agrees to overwrite" {
   run_as_written()
   write_notes("a")
   Stdin.after(1s, "b")
-  Stdin.after(3s, "\x11\x13")
-  Stdin.after(5s, "\x17")
+  Stdin.after(3s, quit + save)
+  Stdin.after(5s, overwrite)
   Signals.after(6s, :term)  // This only arrives if the program is still running.
   (status, _) = tasks.all(
     () => main(),
@@ -97,8 +102,8 @@ test "a save that fails says so, and doesn't quit" {
   write_notes("old")
   Fs.free_bytes = 0
   started = Clock.monotonic()
-  Stdin.after(1s, "new\x11\x13")
-  Stdin.after(2s, "\x11\x04")
+  Stdin.after(1s, "new" + quit + save)
+  Stdin.after(2s, quit + discard)
   expect main() == 0 and Fs.files["notes.md"] == "old"
   expect Stdout.out.contains("saved:") and Clock.monotonic() - started >= 2s
 }
@@ -119,7 +124,7 @@ test "a signal that comes together with more keys, or a save, loses no earlier e
   run_as_written()
   write_notes("old")
   Stdin.after(1s, "new ")
-  Stdin.after(2s, each("more ", "more \x13", "\x13more ", "\x11\x13"))
+  Stdin.after(2s, each("more ", "more " + save, save + "more ", quit + save))
   Signals.after(each(1999ms, 2s, 2001ms), :term)
   _ = main()
   kept = Fs.files.get("notes.md.rescued-1") else Fs.files["notes.md"]
@@ -143,8 +148,8 @@ test "it says so if there's no terminal" {
 test "Ctrl-E exports every variant, with the edits that aren't saved" {
   run_as_written()
   write_notes(`{mac|M{beta|B}{linux|?}}{not mac|N}{stable|S}`)
-  Stdin.after(1s, "\x1b[H!\x05")
-  Stdin.after(2s, "\x11\x04")
+  Stdin.after(1s, home + "!" + export_all)
+  Stdin.after(2s, quit + discard)
   expect main() == 0
   for (label, text) in [
     ("windows-stable", "!NS"),
@@ -163,7 +168,7 @@ test "Ctrl-E exports every variant, with the edits that aren't saved" {
 test "an export that fails says so" {
   run_as_written()
   Fs.files["exports"] = []
-  Stdin.after(1s, "\x05")
-  Stdin.after(2s, "\x11")
+  Stdin.after(1s, export_all)
+  Stdin.after(2s, quit)
   expect main() == 0 and Stdout.out.contains("incomplete:")
 }

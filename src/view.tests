@@ -6,29 +6,15 @@ import ./editor { Editor }
 import ./markup
 import ./model
 import ./samples { Part, written }
+import ./ui_tests/keyboard {
+  Press, as_mac_beta, as_mac_stable, as_windows_beta, as_windows_stable, back_tab, backspace,
+  bracketed, click, ctrl_c, ctrl_end, ctrl_h, ctrl_home, cut, delete, delete_entries, discard, down,
+  drag, end, enter, escape, export_all, find_and_replace, help, home, in_or_out, keys_of, left,
+  line_feed, move_down, move_up, next_unseen, page_down, page_up, paste, quit, redo, replacing,
+  restrict, retag, right, save, select_all, shift_down, shift_end, shift_left, shift_right,
+  shift_up, tab, tag, tag_entries, undo, up, wheel_down, wheel_up,
+}
 import ./unseen
-
-const back_tab = "\x1b[Z"
-const down = "\x1b[B"
-const left = "\x1b[D"
-const right = "\x1b[C"
-const backspace = "\x7f"
-const delete = "\x1b[3~"
-const select_all = "\x01"
-const restrict = "\x0f"
-const in_or_out = "\x12"
-const undo = "\x1a"
-const redo = "\x19"
-const tag = "\x14"
-const retag = "\x10"
-const next_unseen = "\x0e"
-const copy_key = "\x03"
-const cut = "\x18"
-const paste = "\x16"
-const end_key = "\x1b[F"
-const shift_left = "\x1b[1;2D"
-const shift_right = "\x1b[1;2C"
-const page_down = "\x1b[6~"
 
 type Writer { app: App, session: ui.Session }
 
@@ -62,22 +48,22 @@ fn edited(notes: Str, typed: Str) -> Text {
 test "Tab goes through the views, with ticks where text is hidden" {
   var writer = Writer.new(`New {mac|Dock}{windows|taskbar} icon`)
   expect writer.press("").contains(`New {mac|Dock}{windows|taskbar} icon`)
-  windows = writer.press("\t")
+  windows = writer.press(tab)
   expect windows.contains("‹ Windows stable ›") and windows.contains("New ¦taskbar icon")
-  expect writer.press("\t\t").contains("New Dock¦ icon")
+  expect writer.press(tab.repeat(2)).contains("New Dock¦ icon")
   expect writer.press(back_tab.repeat(4)).contains("New ¦ icon")
-  expect writer.press("\t").contains("‹ All text ›")
+  expect writer.press(tab).contains("‹ All text ›")
 }
 
 test "Shift selects text, and not the ticks in it" {
   var writer = Writer.new(`ab{mac|hidden}cd`)
-  _ = writer.press("\t" + right + shift_right.repeat(3))
+  _ = writer.press(as_windows_stable + right + shift_right.repeat(3))
   expect ui.highlighted_text(writer.frame()).replace(" ", "") == "bc"
 }
 
 test "Down keeps its column through a short row" {
   var writer = Writer.new("long row\nx\nlonger row")
-  _ = writer.press(end_key + down + down)
+  _ = writer.press(end + down + down)
   expect writer.frame().cursor == (9, 3)
 }
 
@@ -88,39 +74,41 @@ test "the text scrolls to follow the caret" {
 }
 
 test "typing continues the passage before it, or at the start of a line, the one after" {
-  expect edited(`a{windows|b}c`, "\t" + right + "1" + right + "2") == `a1{windows|b2}c`
-  expect edited("\{windows|a\n}b", "\t1" + down + "\x1b[H2") == "\{windows|1a\n}2b"
+  expect edited(`a{windows|b}c`, as_windows_stable + right + "1" + right + "2") == `a1{windows|b2}c`
+  expect edited("\{windows|a\n}b", as_windows_stable + "1" + down + home + "2")
+    == "\{windows|1a\n}2b"
 }
 
 test "Backspace and Delete step over a tick, and say so" {
   var writer = Writer.new(`ab{mac|hidden}cd`)
-  expect writer.press("\t" + end_key + backspace.repeat(3)).contains("was kept")
+  expect writer.press(as_windows_stable + end + backspace.repeat(3)).contains("was kept")
   expect writer.notes() == `a{mac|hidden}`
-  expect edited(`{mac|hidden}ab`, "\t" + delete) == `{mac|hidden}b`
-  expect edited(`{mac|hidden}`, "\t" + delete + right + backspace) == `{mac|hidden}`
+  expect edited(`{mac|hidden}ab`, as_windows_stable + delete) == `{mac|hidden}b`
+  expect edited(`{mac|hidden}`, as_windows_stable + delete + right + backspace) == `{mac|hidden}`
 }
 
 test "typing over a selection keeps what's hidden in it" {
-  expect edited(`a{mac|hidden}{windows|b}`, "\t" + select_all + "new") == `new{mac|hidden}`
-  expect edited(`{windows|a{beta|hidden}b}`, "\t" + select_all + "new")
+  expect edited(`a{mac|hidden}{windows|b}`, as_windows_stable + select_all + "new")
+    == `new{mac|hidden}`
+  expect edited(`{windows|a{beta|hidden}b}`, as_windows_stable + select_all + "new")
     == `{windows|new{beta|hidden}}`
 }
 
 test "a correction stays in a passage that Backspace emptied" {
-  expect edited(`a{windows|b}`, "\t" + end_key + backspace + "c") == `a{windows|c}`
+  expect edited(`a{windows|b}`, as_windows_stable + end + backspace + "c") == `a{windows|c}`
 }
 
 test "a caret in text that becomes hidden doesn't split it" {
-  expect edited(`{mac|abc}d`, right.repeat(2) + "\tx") == `{mac|abc}xd`
+  expect edited(`{mac|abc}d`, right.repeat(2) + as_windows_stable + "x") == `{mac|abc}xd`
 }
 
 test "Backspace deletes a whole character" {
-  expect edited("ae\u{301}👩\u{200d}💻", end_key + backspace.repeat(2)) == "a"
+  expect edited("ae\u{301}👩\u{200d}💻", end + backspace.repeat(2)) == "a"
 }
 
 test "new lines end as the file's do" {
-  expect edited("", "a\r\x1b[200~b\r\nc\rd\x1b[201~") == "a\nb\nc\nd"
-  expect edited("a\r\nb", "x\r") == "x\r\na\r\nb"
+  expect edited("", "a" + enter + bracketed("b\r\nc\rd")) == "a\nb\nc\nd"
+  expect edited("a\r\nb", "x" + enter) == "x\r\na\r\nb"
   expect edited("a\r\nb", down + backspace) == "ab"
 }
 
@@ -132,9 +120,9 @@ test "an LF that's sent as a key breaks the line, and CR LF breaks it once" {
 
 test "the strip shows who will receive the next words" {
   var writer = Writer.new(`a{not mac|b{stable|c}}`)
-  expect writer.press("\t")
+  expect writer.press(as_windows_stable)
     .contains("Windows ●stable ●beta  Mac ●stable ●beta  Linux ●stable ●beta")
-  inside = writer.press(end_key)
+  inside = writer.press(end)
   expect inside.contains("Windows ●stable ○beta  Mac ○stable ○beta  Linux ●stable ○beta")
   expect inside.contains("In not mac › stable")
   expect writer.press(restrict)
@@ -148,26 +136,28 @@ test "a narrow strip still has all six lamps" {
 
 test "Ctrl-R goes out of a passage and into its neighbor, but never into a hidden one" {
   notes = `{windows|a}{stable|b}{mac|c}`
-  expect edited(notes, "\t" + right + in_or_out + "x") == `{windows|a}x{stable|b}{mac|c}`
-  expect edited(notes, "\t" + right + in_or_out.repeat(2) + "x") == `{windows|a}{stable|xb}{mac|c}`
-  expect edited(notes, "\t" + right.repeat(2) + in_or_out.repeat(2) + "x")
+  expect edited(notes, as_windows_stable + right + in_or_out + "x")
+    == `{windows|a}x{stable|b}{mac|c}`
+  expect edited(notes, as_windows_stable + right + in_or_out.repeat(2) + "x")
+    == `{windows|a}{stable|xb}{mac|c}`
+  expect edited(notes, as_windows_stable + right.repeat(2) + in_or_out.repeat(2) + "x")
     == `{windows|a}{stable|bx}{mac|c}`
 }
 
 test "the text behind a tick is previewed" {
   var writer = Writer.new("a\{mac|one\ntwo}")
-  expect writer.press("\t" + right).contains("Hidden here: one↵two")
+  expect writer.press(as_windows_stable + right).contains("Hidden here: one↵two")
 }
 
 test "a restricted edit forks shared text, and typing is shared again afterward" {
-  expect edited("ab", "\t" + restrict + end_key + backspace + "x" + restrict + "y")
+  expect edited("ab", as_windows_stable + restrict + end + backspace + "x" + restrict + "y")
     == `a{windows stable|x}y{not windows stable|b}`
 }
 
 test "the restriction needs an audience, and lasts through a tour of the views" {
   var writer = Writer.new("")
   expect writer.press(restrict).contains("first press Tab")
-  expect writer.press("\t" + restrict + "\t".repeat(7)).contains("ONLY THIS VIEW")
+  expect writer.press(as_windows_stable + restrict + tab.repeat(7)).contains("ONLY THIS VIEW")
 }
 
 test "typing is undone a word at a time, and can be redone" {
@@ -186,8 +176,8 @@ test "an undo or a redo ends the word" {
 }
 
 test "undoing a word leaves the edit before it, even if that changed just one character" {
-  expect edited("a", select_all + tag + "m\r" + "bc" + undo) == `{mac|a}`
-  expect edited(`{mac|a}`, right + retag + "6\r" + "bc" + undo) == `{mac, linux beta|a}`
+  expect edited("a", select_all + tag + "m" + enter + "bc" + undo) == `{mac|a}`
+  expect edited(`{mac|a}`, right + retag + "6" + enter + "bc" + undo) == `{mac, linux beta|a}`
 
   // A word that replaces the selection is still one edit.
   expect edited("a", select_all + "bc" + undo) == "a"
@@ -195,11 +185,9 @@ test "undoing a word leaves the edit before it, even if that changed just one ch
 }
 
 test "a word is undone with the selection that it replaced, even if some of that was kept" {
-  expect edited(`a{mac|hidden}b`, "\t" + select_all + "new" + undo) == `a{mac|hidden}b`
-  expect edited("old", "\t" + restrict + select_all + "new" + undo) == "old"
+  expect edited(`a{mac|hidden}b`, as_windows_stable + select_all + "new" + undo) == `a{mac|hidden}b`
+  expect edited("old", as_windows_stable + restrict + select_all + "new" + undo) == "old"
 }
-
-fn bracketed(text: Str) -> Text { "\x1b[200~{text}\x1b[201~" }
 
 test "a paste of one character is undone by itself" {
   (notes, keys) = each(("", "go" + bracketed("→")), ("→", select_all + cut + "go" + paste))
@@ -208,26 +196,26 @@ test "a paste of one character is undone by itself" {
 }
 
 test "a paste that changes nothing still ends the word before it" {
-  pasting = each(bracketed(""), shift_left + bracketed("o"), shift_left + copy_key + paste)
+  pasting = each(bracketed(""), shift_left + bracketed("o"), shift_left + ctrl_c + paste)
   expect edited("", "go" + pasting + "next" + undo) == "go"
 }
 
 test "undo goes back to the view in which the edit was made" {
   var writer = Writer.new(`{windows|a}`)
-  screen = writer.press("\t" + delete + "\t\t" + undo)
+  screen = writer.press(as_windows_stable + delete + tab.repeat(2) + undo)
   expect screen.contains("‹ Windows stable ›") and writer.notes() == `{windows|a}`
 }
 
 test "after a deletion is redone, typing goes to the audience in view" {
   keys = select_all + backspace + undo + redo + "new"
-  expect edited(`{mac|hidden}old`, "\t" + keys) == `new{mac|hidden}`
-  expect edited(`{mac|hidden}old`, "\t" + restrict + keys)
+  expect edited(`{mac|hidden}old`, as_windows_stable + keys) == `new{mac|hidden}`
+  expect edited(`{mac|hidden}old`, as_windows_stable + restrict + keys)
     == `{windows stable|new}{mac|hidden}{not windows stable|old}`
 }
 
 test "while edits are restricted, only that audience's can be undone" {
   var writer = Writer.new("")
-  expect writer.press("\tshared" + restrict + "mine" + undo + undo)
+  expect writer.press(as_windows_stable + "shared" + restrict + "mine" + undo + undo)
     .contains("lifts the restriction")
   expect writer.notes() == "shared"
   _ = writer.press(restrict + undo)
@@ -244,20 +232,20 @@ test "a condition is picked by platform, by channel or one audience at a time" {
     ("mlm", "linux"),
     ("", "nobody"),
   )
-  expect edited("a", select_all + tag + picks + "\r") == "\{{spelling}|a}"
+  expect edited("a", select_all + tag + picks + enter) == "\{{spelling}|a}"
 }
 
 test "the picker says who the passage would reach inside the others" {
   var writer = Writer.new(`{mac|ab}`, size: (80, 24))
   expect writer.press(select_all + tag + "b").contains("Reaches:   mac beta (it's inside mac)")
   expect writer.press("bl").contains("Reaches:   nobody")
-  expect not writer.press("\x1b").contains("Reaches") and writer.notes() == `{mac|ab}`
+  expect not writer.press(escape).contains("Reaches") and writer.notes() == `{mac|ab}`
 }
 
 test "Ctrl-P starts from the passage's condition" {
-  expect edited(`{mac|a}`, retag + "6\r") == `{mac, linux beta|a}`
-  expect edited(`{mac|a}`, retag + "a\r") == "a"
-  expect edited(`{mac|a}`, retag + "a\r" + undo) == `{mac|a}`
+  expect edited(`{mac|a}`, retag + "6" + enter) == `{mac, linux beta|a}`
+  expect edited(`{mac|a}`, retag + "a" + enter) == "a"
+  expect edited(`{mac|a}`, retag + "a" + enter + undo) == `{mac|a}`
 }
 
 // Returns whom the box names on its two lines about hidden text, or none for a line that's left
@@ -279,14 +267,14 @@ fn rest_of_row(screen: Str, start: Str) -> Text? {
 }
 
 const touch_id = `{mac|Touch ID{beta|, and a secret}.}`
-const into_touch_as_mac_stable = "\t\t\t\x1b[H\x1b[C"
+const into_touch_as_mac_stable = as_mac_stable + home + right
 
 test "Ctrl-P says who will also get hidden text" {
   var writer = Writer.new(touch_id, size: (80, 24))
   opened = writer.press(into_touch_as_mac_stable + retag)
   expect opened.contains("Reaches") and not opened.contains("Hidden text")
   expect hidden_text_warnings(writer.press("a")) == ("windows beta, linux beta", none)
-  _ = writer.press("\r")
+  _ = writer.press(enter)
   expect writer.notes() == `Touch ID{beta|, and a secret}.`
 }
 
@@ -294,7 +282,7 @@ test "Ctrl-P says who will lose hidden text, as the writer chooses" {
   var writer = Writer.new(touch_id, size: (80, 24))
   expect hidden_text_warnings(writer.press(into_touch_as_mac_stable + retag + "3")) == (none, none)
   expect hidden_text_warnings(writer.press("4w")) == ("windows beta", "mac beta")
-  expect not writer.press("\x1b").contains("Reaches") and writer.notes() == touch_id
+  expect not writer.press(escape).contains("Reaches") and writer.notes() == touch_id
 }
 
 test "Ctrl-P says nothing about hidden text in All text" {
@@ -305,112 +293,105 @@ test "Ctrl-P says nothing about hidden text in All text" {
 
 test "Ctrl-P doesn't change just a part of the selection" {
   var writer = Writer.new(`a{mac|hidden}c`)
-  screen = writer.press("\t\t" + select_all + tag + "b\r" + select_all + retag)
+  screen = writer.press(as_windows_beta + select_all + tag + "b" + enter + select_all + retag)
   expect screen.contains("one at a time") and writer.app.dialog is none
   expect writer.notes() == `{beta|a}{mac|hidden}{beta|c}`
 
   // A tick that's inside the passage, or at the selection's edge, doesn't split it.
-  expect edited(`{mac|x}{beta|a{mac|y}c}{mac|z}`, "\t\t" + select_all + retag + "bw\r")
-    == `{mac|x}{windows|a{mac|y}c}{mac|z}`
+  expect edited(
+    `{mac|x}{beta|a{mac|y}c}{mac|z}`,
+    as_windows_beta + select_all + retag + "bw" + enter,
+  ) == `{mac|x}{windows|a{mac|y}c}{mac|z}`
 }
 
 test "passages for nobody are counted in every view, and Ctrl-N visits each" {
   var writer = Writer.new(`{nobody|a} {mac|b{linux|c}}`)
-  expect writer.press("\t").contains("2 passages for nobody")
+  expect writer.press(as_windows_stable).contains("2 passages for nobody")
 
   // The caret is now past the first one's tick, so it comes to that by wrapping around.
   expect writer.press(next_unseen.repeat(2)).contains("1 of 2: unseen text, tagged nobody")
   second = writer.press(next_unseen)
   expect second.contains("‹ All text ›")
     and second.contains("2 of 2: unseen text, tagged mac › linux")
-  expect writer.press(retag + "lb\r").contains("1 passage for nobody")
+  expect writer.press(retag + "lb" + enter).contains("1 passage for nobody")
   expect writer.notes() == `{nobody|a} {mac|b{beta|c}}`
   expect not writer.press(next_unseen + delete).contains("for nobody")
   expect writer.press(next_unseen).contains("Every passage reaches someone.")
 }
 
 test "a cut takes only what's shown, and a paste keeps its conditions" {
-  expect edited(`{windows|a}{mac|b}c`, "\t" + select_all + cut + end_key + paste)
+  expect edited(`{windows|a}{mac|b}c`, as_windows_stable + select_all + cut + end + paste)
     == `{mac|b}{windows|a}c`
-  expect edited(`{mac|ab}`, select_all + copy_key + "\t\t\t" + end_key + paste) == `{mac|abab}`
+  expect edited(`{mac|ab}`, select_all + ctrl_c + as_mac_stable + end + paste) == `{mac|abab}`
 }
 
 test "text that's cut or deleted beside a passage doesn't come back inside it" {
   notes = `{mac|Cmd}{not mac|Ctrl}+G`
-  select_last_two = "\t" + end_key + shift_left.repeat(2)
+  select_last_two = as_windows_stable + end + shift_left.repeat(2)
   expect edited(notes, select_last_two + cut + paste) == notes
   expect edited(notes, select_last_two + backspace + "+H") == `{mac|Cmd}{not mac|Ctrl}+H`
 }
 
 test "a restricted paste goes to one audience" {
-  expect edited("a", select_all + copy_key + "\t" + restrict + paste) == `a{windows stable|a}`
+  expect edited("a", select_all + ctrl_c + as_windows_stable + restrict + paste)
+    == `a{windows stable|a}`
 }
 
 test "Ctrl-C with no selection neither quits nor empties the clipboard" {
   var writer = Writer.new("a")
-  expect writer.press(select_all + copy_key + end_key + copy_key).contains("Ctrl-Q quits")
+  expect writer.press(select_all + ctrl_c + end + ctrl_c).contains("Ctrl-Q quits")
   _ = writer.press(paste)
   expect writer.notes() == "aa" and not writer.session.has_quit()
 }
 
 test "a click places the caret, and a drag selects" {
   var writer = Writer.new("one\ntwo three")
-  _ = writer.press("\x1b[<0;3;2M\x1b[<32;5;3M\x1b[<0;5;3m" + "X")
+  _ = writer.press(drag((1, 0), (3, 1)) + "X")
   expect writer.notes() == "oX three"
-  _ = writer.press("\x1b[<0;3;7M\x1b[<0;3;7m" + "!")
+  _ = writer.press(click(1, 5) + "!")
   expect writer.notes() == "oX three!"
 }
 
 test "the help lists the keys, and typing doesn't reach the text behind it" {
   var writer = Writer.new("", size: (80, 24))
-  expect writer.press("\x07abc").contains("Step out of this passage") and writer.notes() == ""
-  expect not writer.press("\r").contains("Step out")
+  expect writer.press(help + "abc").contains("Step out of this passage") and writer.notes() == ""
+  expect not writer.press(enter).contains("Step out")
 }
 
 test "typed braces are plain text, and don't look like a passage" {
   var writer = Writer.new("")
   expect writer.press(`{mac|a}`).contains(`\{mac|a\}`)
-  expect writer.press("\t").contains(` {mac|a}`)
+  expect writer.press(as_windows_stable).contains(` {mac|a}`)
 }
 
 test "an accent that has no letter in its passage is drawn on a dotted circle" {
   var writer = Writer.new("e")
-  expect writer.press("\t" + restrict + end_key + "\u{301}").contains(" e◌\u{301}")
+  expect writer.press(as_windows_stable + restrict + end + "\u{301}").contains(" e◌\u{301}")
 }
 
 test "accents that are too many to draw are still in the notes" {
   var writer = Writer.new("")
   typed = "e" + "\u{301}".repeat(max_accents + 1)
-  expect writer.press("\t" + typed).count("\u{301}") == max_accents and writer.notes() == typed
+  expect writer.press(as_windows_stable + typed).count("\u{301}") == max_accents
+    and writer.notes() == typed
 }
 
 test "a byte order mark isn't part of the text" { expect edited("\u{feff}b", "a") == "ab" }
 
 test "notes that begin with the same character as a byte order mark open as they were saved" {
   var writer = Writer.new("b")
-  _ = writer.press("\x1b[200~\u{feff}\x1b[201~")
+  _ = writer.press(bracketed("\u{feff}"))
   expect writer.app.editor.cells.size == 2
   expect App.new("notes.md", writer.notes()).editor.cells == writer.app.editor.cells
 }
 
 test "the question about quitting names its keys" {
   var writer = Writer.new("", size: (80, 24))
-  expect writer.press("new\x11").contains("ctrl+s save and quit  ctrl+d discard them  escape back")
+  expect writer.press("new" + quit)
+    .contains("ctrl+s save and quit  ctrl+d discard them  escape back")
 }
 
 // Whole entries
-
-const delete_entries = "\x0b"
-const tag_entries = "\x0c"
-const move_up = "\x1b[1;3A"
-const move_down = "\x1b[1;3B"
-const first_key = "\x1b[1;5H"
-const last_key = "\x1b[1;5F"
-const home = "\x1b[H"
-const shift_down = "\x1b[1;2B"
-const as_windows_stable = "\t"
-const as_mac_stable = "\t\t\t"
-const as_mac_beta = "\t\t\t\t"
 
 // These tests write a line break as ⏎.
 fn writer_of(notes: Str, typed: Str) -> Writer {
@@ -458,12 +439,12 @@ test "in All text, Ctrl-K deletes an entry for everyone" {
 
 test "only those who receive the hidden text keep the entry" {
   notes = `{mac|- Touch ID{beta|, and Watch}.⏎}- Other⏎`
-  var stable = writer_of(notes, as_mac_stable + first_key + right.repeat(4) + delete_entries)
+  var stable = writer_of(notes, as_mac_stable + ctrl_home + right.repeat(4) + delete_entries)
   expect stable.app.notice == "Kept for: mac beta"
   rest = "- Other⏎"
   expect stable.exports() == [rest, rest, rest, "- Touch ID, and Watch.⏎" + rest, rest, rest]
 
-  var beta = writer_of(notes, as_mac_beta + first_key + right.repeat(4) + delete_entries)
+  var beta = writer_of(notes, as_mac_beta + ctrl_home + right.repeat(4) + delete_entries)
   expect beta.app.notice == "" and beta.after("") == rest
 }
 
@@ -506,10 +487,10 @@ test "a last line gets a line break when it's moved or passed" {
   line_break = each("\n", "\r\n")
   notes = `a{mac|⏎}b⏎c`.replace("⏎", line_break)
   var writer = Writer.new(notes)
-  _ = writer.press(as_mac_stable + each(last_key + move_up, Text(move_down)))
+  _ = writer.press(as_mac_stable + each(ctrl_end + move_up, move_down))
   expect writer.notes() == `c⏎a{mac|⏎}b⏎`.replace("⏎", line_break)
   moved = writer.notes()
-  expect writer.press(last_key + delete_entries).contains("no line") and writer.notes() == moved
+  expect writer.press(ctrl_end + delete_entries).contains("no line") and writer.notes() == moved
 }
 
 test "only a last line that's moved or passed gets a line break, whoever receives it" {
@@ -521,7 +502,7 @@ test "only a last line that's moved or passed gets a line break, whoever receive
 }
 
 test "the selection goes along with its entries, and each move is one step of undo" {
-  var writer = writer_of(`1⏎{linux|2⏎}3⏎4⏎5⏎`, as_mac_stable + first_key + shift_down.repeat(2))
+  var writer = writer_of(`1⏎{linux|2⏎}3⏎4⏎5⏎`, as_mac_stable + ctrl_home + shift_down.repeat(2))
   expect writer.after(move_down.repeat(2)) == `4⏎5⏎1⏎{linux|2⏎}3⏎`
   expect markup.format(writer.app.editor.selected_cells()) == "1\n3\n"
   expect writer.after(undo) == `4⏎1⏎{linux|2⏎}3⏎5⏎`
@@ -547,7 +528,7 @@ test "under Ctrl-O, a move and Ctrl-K change one export" {
   var expected = writer.exports()
   for (keys, for_mac_beta) in [
     (restrict + move_down, "- Other⏎- Press Cmd+G.⏎"),
-    (Text(delete_entries), "- Other⏎"),
+    (delete_entries, "- Other⏎"),
   ] {
     _ = writer.press(keys)
     expected[Int(Audience.mac_beta)] = for_mac_beta
@@ -579,7 +560,7 @@ test "Ctrl-L tags an entry whole, and says who will lose its hidden text" {
   screen = writer.press(tag_entries + "b")
   expect rest_of_row(screen, "Reaches:") == "beta"
   expect hidden_text_warnings(screen) == (none, "windows stable, linux stable")
-  expect writer.after("\r")
+  expect writer.after(enter)
     == `{beta|- Press {mac|Cmd}{not mac|Ctrl}+G.⏎}{windows|- Taskbar⏎}- Other⏎`
   expect writer.frame().cursor == (5, 1) and writer.after(undo) == bullets
 }
@@ -587,28 +568,29 @@ test "Ctrl-L tags an entry whole, and says who will lose its hidden text" {
 test "Ctrl-L tags the hidden entries in a selection too" {
   var writer = in_press()
   before = writer.exports()
-  _ = writer.press(select_all + tag_entries + "b\r")
+  _ = writer.press(select_all + tag_entries + "b" + enter)
   expect writer.exports() == ["", before[1], "", before[3], "", before[5]]
 }
 
 test "Ctrl-L's box counts neither a line break as hidden text, nor its receivers as readers" {
   var on_a = writer_of(added_bullet, as_windows_stable)
   expect hidden_text_warnings(on_a.press(tag_entries + "w")) == (none, none)
-  expect on_a.after("\r") == `{windows|- A⏎}{mac|- B⏎}- C⏎`
+  expect on_a.after(enter) == `{windows|- A⏎}{mac|- B⏎}- C⏎`
 
   var on_b = writer_of(added_bullet, as_mac_stable + down)
   expect rest_of_row(on_b.press(tag_entries + "b"), "Reaches:") == "mac beta (it's inside mac)"
-  expect on_b.after("\r") == `- A⏎{mac|{beta|- B⏎}}- C⏎`
+  expect on_b.after(enter) == `- A⏎{mac|{beta|- B⏎}}- C⏎`
 }
 
 test "Ctrl-L's longest line about hidden text can be read whole" {
-  var writer = writer_of(`a{not windows beta|b}`, "\t\t")
+  var writer = writer_of(`a{not windows beta|b}`, as_windows_beta)
   expect hidden_text_warnings(writer.press(tag_entries + "45"))
     == (none, "windows stable, mac stable, linux beta")
 }
 
 test "if Ctrl-L hides the cursor's line, the cursor goes to the next" {
-  expect writer_of("a⏎b⏎", as_mac_stable + tag_entries + "w\r").after("x") == `{windows|a⏎}xb⏎`
+  expect writer_of("a⏎b⏎", as_mac_stable + tag_entries + "w" + enter).after("x")
+    == `{windows|a⏎}xb⏎`
 }
 
 test "Ctrl-L leaves the cursor on its side of a tick" {
@@ -617,22 +599,22 @@ test "Ctrl-L leaves the cursor on its side of a tick" {
     (9, `{mac|Touch ID{beta|, and Watch} only.⏎}`),
   )
   var writer = writer_of(`Touch ID{beta|, and Watch}.⏎`, as_mac_stable + right.repeat(rights))
-  expect writer.after(tag_entries + "m\r only") == expected
+  expect writer.after(tag_entries + "m" + enter + " only") == expected
 }
 
 test "Ctrl-L leaves the cursor before a tick that begins its line, and tags it with its entry" {
-  keys = as_mac_stable + home + left + tag_entries + "m\r"
+  keys = as_mac_stable + home + left + tag_entries + "m" + enter
   expect writer_of(`{beta|New: }a⏎b⏎`, keys).after("x") == `{mac|x{beta|New: }a⏎}b⏎`
   expect writer_of(`{beta|New⏎}a⏎b⏎`, keys).after("x") == `x{beta|New⏎}{mac|a⏎}b⏎`
 }
 
 test "Ctrl-L keeps the cursor at the end of a line whose line break it retags" {
-  keys = as_windows_stable + end_key + each("", right) + tag_entries + "w\r"
+  keys = as_windows_stable + end + each("", right) + tag_entries + "w" + enter
   expect writer_of(added_bullet, keys).after("x") == `{windows|- Ax⏎}{mac|- B⏎}- C⏎`
 }
 
 test "Ctrl-L changes nothing if it's canceled, or if everyone is chosen" {
-  var writer = writer_of(added_bullet, tag_entries + each("m\x03", "a\r"))
+  var writer = writer_of(added_bullet, tag_entries + each("m" + ctrl_c, "a" + enter))
   expect writer.press(undo).contains("nothing to undo") and writer.after("") == added_bullet
 }
 
@@ -643,7 +625,7 @@ test "Ctrl-L is refused under Ctrl-O" {
 }
 
 test "all of the help fits a screen of 80 by 24" {
-  screen = writer_of("", "").press("\x07")
+  screen = writer_of("", "").press(help)
   for (key, meaning) in keys.help { expect rest_of_row(screen, "│ {key} ") == meaning }
   expect ["Alt-Up Alt-Down", "^K", "^L", "^F", "red to nobody", "escape back"].all(
     s => screen.contains(s)
@@ -652,7 +634,7 @@ test "all of the help fits a screen of 80 by 24" {
 
 test "where there's no line, the commands on entries say so and change nothing" {
   notes = each("", "a⏎", `a⏎{linux|b}`)
-  var writer = writer_of(notes, as_mac_stable + last_key)
+  var writer = writer_of(notes, as_mac_stable + ctrl_end)
   expect writer.press(each(delete_entries, tag_entries, move_up, move_down))
     .contains("There's no line here.")
   expect writer.press(undo).contains("nothing to undo") and writer.after("") == notes
@@ -660,22 +642,10 @@ test "where there's no line, the commands on entries say so and change nothing" 
 
 // The cursor at a tick
 
-const up = "\x1b[A"
-const page_up = "\x1b[5~"
-const shift_end = "\x1b[1;2F"
-const wheel_up = "\x1b[<64;5;2M"
-const wheel_down = "\x1b[<65;5;2M"
-
-// The column and the row are those of the text, counted from 0.
-fn click(column: Int, row: Int, has_shift: Bool = false) -> Text {
-  place = "{if has_shift { 4 } else { 0 }};{column + 2};{row + 2}"
-  "\x1b[<{place}M\x1b[<{place}m"
-}
-
 const shared_bullet = `- A long first line⏎- Shared{mac|⏎- Mac only}⏎`
 
 test "the end of a line is before a tick that hides a line break" {
-  keys = each(down + end_key, end_key + down, click(60, 1), click(9, 1), last_key + up + end_key)
+  keys = each(down + end, end + down, click(60, 1), click(9, 1), ctrl_end + up + end)
   line_break = each("⏎", "\r⏎")
   var writer = writer_of(shared_bullet.replace("⏎", line_break), as_windows_stable + keys)
   expect writer.after(" fix")
@@ -683,57 +653,53 @@ test "the end of a line is before a tick that hides a line break" {
 }
 
 test "Right still goes after a tick that hides a line break" {
-  expect writer_of(shared_bullet, as_windows_stable + down + end_key + right).after(" fix")
+  expect writer_of(shared_bullet, as_windows_stable + down + end + right).after(" fix")
     == `- A long first line⏎- Shared{mac|⏎- Mac only} fix⏎`
 }
 
 test "a selection to the end of a line stops before such a tick too" {
-  keys = each(Text(shift_end), click(60, 1, has_shift: true))
-  expect writer_of(shared_bullet, as_windows_stable + down + keys + "\x1b").after(" fix")
+  keys = each(shift_end, click(60, 1, has_shift: true))
+  expect writer_of(shared_bullet, as_windows_stable + down + keys + escape).after(" fix")
     == `- A long first line⏎- Shared fix{mac|⏎- Mac only}⏎`
 }
 
 test "the end of the notes is before a tick that hides a line break" {
-  keys = each(Text(down), Text(page_down), Text(last_key), Text(wheel_down), click(0, 5))
+  keys = each(down, page_down, ctrl_end, wheel_down, click(0, 5))
   expect writer_of(`Fixes{beta|⏎This is a preview.}`, as_mac_stable + keys).after("!")
     == `Fixes!{beta|⏎This is a preview.}`
 }
 
 test "End passes a tick that hides no line break, or is alone on its line" {
-  expect writer_of(`- Shared{mac|, and Mac}⏎`, as_windows_stable + end_key).after(".")
+  expect writer_of(`- Shared{mac|, and Mac}⏎`, as_windows_stable + end).after(".")
     == `- Shared{mac|, and Mac}.⏎`
-  expect writer_of(`{mac|- Mac only⏎}⏎Fixed⏎`, as_windows_stable + end_key).after("x")
+  expect writer_of(`{mac|- Mac only⏎}⏎Fixed⏎`, as_windows_stable + end).after("x")
     == `{mac|- Mac only⏎}x⏎Fixed⏎`
-  expect writer_of(`a⏎{mac|b⏎}`, as_windows_stable + last_key).after("x") == `a⏎{mac|b⏎}x`
+  expect writer_of(`a⏎{mac|b⏎}`, as_windows_stable + ctrl_end).after("x") == `a⏎{mac|b⏎}x`
 }
 
 test "a tick that has wrapped onto a row of its own still ends its line" {
   var writer = Writer.new("abcdefg\{mac|\nh}\n", size: (10, 12))
-  _ = writer.press(as_windows_stable + down + each("", home, end_key))
+  _ = writer.press(as_windows_stable + down + each("", home, end))
   expect writer.frame().cursor == (1, 2) and writer.after("!") == `abcdefg!{mac|⏎h}⏎`
 }
 
 const preview = `{beta|This is a preview.⏎}Heron 42⏎Fixes⏎`
 
 test "the top of the notes is after a tick that begins the first row" {
-  keys = each(Text(up), up + up, Text(page_up), Text(first_key), Text(wheel_up))
+  keys = each(up, up + up, page_up, ctrl_home, wheel_up)
   expect writer_of(preview, as_mac_stable + down + keys).after("# ")
     == `{beta|This is a preview.⏎}# Heron 42⏎Fixes⏎`
 }
 
 test "Left and Ctrl-A still go before a tick that begins the first row" {
-  expect writer_of(preview, as_mac_stable + down + first_key + left).after("# ") == "# {preview}"
+  expect writer_of(preview, as_mac_stable + down + ctrl_home + left).after("# ") == "# {preview}"
   expect writer_of(preview, as_mac_stable + select_all).after("x") == `x{beta|This is a preview.⏎}`
 }
 
 // Replacing everywhere
 
-const find_key = "\x06"
-
 const heron =
   `# Heron 42{beta| Beta}⏎{mac|- Heron 42 needs macOS 13.⏎}{linux|- Heron 42 uses Wayland.⏎}`
-
-fn replacing(find: Str, words: Str) -> Text { "{find_key}{find}\r{words}\r" }
 
 // Types the keys, and returns the message.
 fn Writer.message(edit self, typed: Str) -> Text {
@@ -838,7 +804,7 @@ test "a replacement is undone apart from the typing around it" {
 test "Ctrl-F searches beyond the selection, which stays only if there's no match" {
   expect edited("aba", shift_right + replacing("a", "c") + "!") == "cbc!"
   expect edited("aba", shift_right + replacing("q", "c") + "!") == "!ba"
-  expect edited("aba", shift_right + find_key + "a\rc\x03" + "!") == "!ba"
+  expect edited("aba", shift_right + find_and_replace + "a" + enter + "c" + ctrl_c + "!") == "!ba"
 }
 
 test "under Ctrl-O, Ctrl-F changes one export, and can be undone" {
@@ -851,50 +817,50 @@ test "under Ctrl-O, Ctrl-F changes one export, and can be undone" {
 
 test "Ctrl-F's box waits for something to find, and Escape changes nothing" {
   var writer = writer_of("42", "")
-  expect writer.fields(find_key + "\r") == ("", "")
+  expect writer.fields(find_and_replace + enter) == ("", "")
   expect writer.fields(bracketed("4\n2")) == ("42", "")
-  expect writer.fields("\r43") == ("42", "43")
-  expect writer.fields("\x1b") == (none, none) and writer.notes() == "42"
-  expect writer.fields(find_key) == ("", "")
+  expect writer.fields(enter + "43") == ("42", "43")
+  expect writer.fields(escape) == (none, none) and writer.notes() == "42"
+  expect writer.fields(find_and_replace) == ("", "")
 }
 
 test "Tab changes fields, and Enter does nothing in either while Find is empty" {
-  tab = each("\t", back_tab)
-  var writer = writer_of("a", find_key)
-  expect writer.fields(tab + "b\rc") == ("", "bc")
-  expect writer.fields(tab + "a") == ("a", "bc")
-  expect writer.after(tab + "\r") == "bc" and writer.app.editor.viewer is none
+  other_field = each(tab, back_tab)
+  var writer = writer_of("a", find_and_replace)
+  expect writer.fields(other_field + "b" + enter + "c") == ("", "bc")
+  expect writer.fields(other_field + "a") == ("a", "bc")
+  expect writer.after(other_field + enter) == "bc" and writer.app.editor.viewer is none
 }
 
 test "Backspace takes a whole character from a field, and never reaches the notes" {
-  var writer = writer_of("a", end_key + find_key)
-  expect writer.fields("ae\u{301}👩\u{200d}💻" + backspace + "\x08") == ("a", "")
+  var writer = writer_of("a", end + find_and_replace)
+  expect writer.fields("ae\u{301}👩\u{200d}💻" + backspace + ctrl_h) == ("a", "")
   expect writer.fields(backspace.repeat(3)) == ("", "") and writer.notes() == "a"
 }
 
 test "Ctrl-V pastes the copied words into a field, without line breaks or conditions" {
-  var writer = writer_of("\{mac|4}\r⏎2", select_all + copy_key + find_key)
-  expect writer.fields(paste + "\t" + paste + bracketed("\r\n!\r")) == ("42", "42!")
+  var writer = writer_of("\{mac|4}\r⏎2", select_all + ctrl_c + find_and_replace)
+  expect writer.fields(paste + tab + paste + bracketed("\r\n!\r")) == ("42", "42!")
 }
 
 test "in Ctrl-F's box, CR, LF and CR LF are each one Enter" {
-  enter = each("\r", "\n", "\r\n")
-  expect edited("a", "{find_key}a{enter}b{enter}!") == "b!"
+  sent = each(enter, line_feed, enter + line_feed)
+  expect edited("a", "{find_and_replace}a{sent}b{sent}!") == "b!"
 }
 
 test "other keys do nothing while Ctrl-F's box is open" {
-  var writer = writer_of("", "one" + find_key + "o")
+  var writer = writer_of("", "one" + find_and_replace + "o")
   open = writer.press("")
-  expect writer.press(each(undo, delete, delete_entries, find_key, "\x13", "\x11")) == open
+  expect writer.press(each(undo, delete, delete_entries, find_and_replace, save, quit)) == open
   expect writer.notes() == "one" and writer.app.request is none
 }
 
 test "the cursor is at the end of its field, which shows the end of a long text" {
-  var writer = writer_of("", find_key)
+  var writer = writer_of("", find_and_replace)
   (column, row) = writer.frame().cursor else panic("the cursor is shown")
-  _ = writer.press("語 \tb")
+  _ = writer.press("語 " + tab + "b")
   expect writer.frame().cursor == (column + 1, row + 1)
-  _ = writer.press("\t")
+  _ = writer.press(tab)
   expect writer.frame().cursor == (column + 3, row)
   (find, _) = writer.fields(bracketed("x".repeat(200) + "end"))
   expect find == "x".repeat(44) + "end" and writer.frame().cursor == (column + 47, row)
@@ -904,55 +870,11 @@ test "the text scrolls to the last replacement, and stays there at the next key"
   var writer = writer_of("line⏎".repeat(50) + "old", replacing("old", "new"))
   shown = text_rows(writer.frame())
   expect shown.last() == "new"
-  _ = writer.press("\x1b[A")
+  _ = writer.press(up)
   expect text_rows(writer.frame()) == shown
 }
 
 // Any session
-
-table Press        | typed: Str {
-  letter           | "x"
-  space            | " "
-  accent           | "\u{301}"
-  wide             | "語"
-  pasted_lines     | "\x1b[200~one two three\rfour\r\rfive six\x1b[201~"
-  enter            | "\r"
-  line_feed        | "\n"
-  backspace        | "\x7f"
-  delete           | "\x1b[3~"
-  left             | "\x1b[D"
-  right            | "\x1b[C"
-  up               | "\x1b[A"
-  down             | "\x1b[B"
-  home             | "\x1b[H"
-  page_down        | "\x1b[6~"
-  end              | "\x1b[F"
-  select_right     | "\x1b[1;2C\x1b[1;2C"
-  select_word_left | "\x1b[1;6D"
-  select_down      | "\x1b[1;2B"
-  select_all       | "\x01"
-  drag             | "\x1b[<0;3;2M\x1b[<32;6;3M\x1b[<0;6;3m"
-  next_view        | "\t"
-  previous_view    | "\x1b[Z"
-  restrict         | "\x0f"
-  in_or_out        | "\x12"
-  tag_mac          | "\x14m\r"
-  tag_beta         | "\x14b\r"
-  retag_inverted   | "\x10i\r"
-  retag_everyone   | "\x10a\r"
-  move_up          | "\x1b[1;3A"
-  move_down        | "\x1b[1;3B"
-  delete_entries   | "\x0b"
-  tag_entries      | "\x0cb\r"
-  replace_letter   | "\x06a\rbc\r"
-  remove_letters   | "\x06bc\r\r"
-  next_unseen      | "\x0e"
-  copy_text        | "\x03"
-  cut              | "\x18"
-  paste            | "\x16"
-  undo             | "\x1a"
-  redo             | "\x19"
-}
 
 // These are the only keys that may change or move text while it's hidden. Ctrl-K may only retag
 // line breaks.
@@ -970,7 +892,7 @@ fn writer_for(
   size: (Int, Int) = (80, 12),
 ) -> Writer {
   var writer = Writer.new(`a{mac|b{beta|c}}{stable|d}` + written(parts.first_items(6)), size)
-  _ = writer.press("\t".repeat(view) + if is_restricted { restrict } else { "" })
+  _ = writer.press(tab.repeat(view) + if is_restricted { restrict } else { "" })
   writer
 }
 
@@ -1019,7 +941,7 @@ test "after any keys, a typed word goes to the lit audiences, and undo restores 
 ) {
   var writer = writer_for(parts, view, is_restricted)
   original = writer.notes()
-  screen = writer.press(presses.first_items(40).map(press => press.typed).join(""))
+  screen = writer.press(keys_of(presses, at_most: 40))
   strip_row = screen.lines().first_where(line => line.contains("Typing for")) else panic("no strip")
   lit = strip_row.char_list().filter(char => char is '●' | '○').map(lamp => lamp == '●')
   _ = writer.press("Zebra")
@@ -1048,7 +970,7 @@ test "one undo takes back a word, with the space before it or the selection that
   presses: List<Press>,
 ) {
   var writer = writer_for(parts, view, is_restricted)
-  _ = writer.press(presses.first_items(20).map(press => press.typed).join(""))
+  _ = writer.press(keys_of(presses, at_most: 20))
   _ = writer.press(each("", shift_left, shift_right).repeat(3))
   before = writer.notes()
   _ = writer.press(if writer.app.editor.selection() is none { " Zebra" } else { "Zebra" })
@@ -1066,12 +988,12 @@ test "after any keys, a command on entries keeps every line whole, and is one st
   presses: List<Press>,
 ) {
   var writer = writer_for(parts, view, is_restricted)
-  _ = writer.press(presses.first_items(15).map(press => press.typed).join("") + "go")
-  _ = writer.press(each("", "\x1b[1;2A"))
+  _ = writer.press(keys_of(presses, at_most: 15) + "go")
+  _ = writer.press(each("", shift_up))
   before = copy writer.app.editor
   command = each(move_up, move_down, delete_entries, tag_entries)
   _ = writer.press(command)
-  if writer.app.dialog is not none { _ = writer.press("b\r") }
+  if writer.app.dialog is not none { _ = writer.press("b" + enter) }
 
   after = copy writer.app.editor
   for audience in Audience.all {
@@ -1101,7 +1023,7 @@ test "after any keys, Ctrl-F reads as a plain editor's would, and is one step of
 ) {
   (find, words) = each(("o", "oo"), ("cd", ""), ("語", "e"), ("go", "go"))
   var writer = writer_for(parts, view, is_restricted)
-  _ = writer.press(presses.first_items(15).map(press => press.typed).join(""))
+  _ = writer.press(keys_of(presses, at_most: 15))
   _ = writer.press(bracketed("!"))
   untyped = copy writer.app.editor
   _ = writer.press("go")
@@ -1133,10 +1055,10 @@ test "a paste is undone and redone by itself, whatever comes before it and after
   pasted: samples.Word,
 ) {
   var writer = writer_for(parts, view, is_restricted)
-  _ = writer.press(presses.first_items(10).map(press => press.typed).join(""))
-  _ = writer.press(bracketed(pasted.text) + shift_left + copy_key + end_key + "go")
+  _ = writer.press(keys_of(presses, at_most: 10))
+  _ = writer.press(bracketed(pasted.text) + shift_left + ctrl_c + end + "go")
   var versions: List<Text> = [writer.notes()]
-  for keys in [each("", shift_left) + each(bracketed(pasted.text), Text(paste)), "next"] {
+  for keys in [each("", shift_left) + each(bracketed(pasted.text), paste), "next"] {
     _ = writer.press(keys)
     versions.push_unique(writer.notes())
   }
@@ -1168,19 +1090,19 @@ test "after any keys, an LF does what Enter does, unless it follows a CR" (
   // A CR may go to the text or to a box, and something may come between it and the LF.
   last = each(
     "",
-    "\r",
-    tag + "m\r",
-    "\x07\r",
-    "\r\x07\x03",
-    "\r\x04",
-    "\r" + Press.drag.typed,
-    find_key + "a\r\x03",
+    enter,
+    tag + "m" + enter,
+    help + enter,
+    enter + help + ctrl_c,
+    enter + discard,
+    enter + Press.drag.typed,
+    find_and_replace + "a" + enter + ctrl_c,
   )
-  keys = presses.first_items(10).map(press => press.typed).join("") + last
+  keys = keys_of(presses, at_most: 10) + last
   var sent_lf = writer_for(parts, view, is_restricted)
   var sent_cr = writer_for(parts, view, is_restricted)
-  _ = sent_lf.press(keys + "\n")
-  _ = sent_cr.press(if keys.ends_with("\r") { keys } else { keys + "\r" })
+  _ = sent_lf.press(keys + line_feed)
+  _ = sent_cr.press(if keys.ends_with(enter) { keys } else { keys + enter })
   expect sent_lf.notes() == sent_cr.notes() and sent_lf.app.editor.caret == sent_cr.app.editor.caret
 }
 
@@ -1191,7 +1113,7 @@ test "cutting and pasting straight back takes nothing from any audience, and giv
   presses: List<Press>,
 ) {
   var writer = writer_for(parts, view, is_restricted)
-  _ = writer.press(presses.first_items(20).map(press => press.typed).join(""))
+  _ = writer.press(keys_of(presses, at_most: 20))
   _ = writer.press(each(shift_left, shift_right).repeat(3))
   before = copy writer.app.editor
   if before.selected_cells().is_empty() { return }
@@ -1223,8 +1145,8 @@ test "the box names exactly those who then gain hidden text, and those who lose 
   is_new: Bool,
 ) {
   var writer = writer_for(parts, each(0..=6), is_restricted: false, size: (80, 24))
-  _ = writer.press(presses.first_items(10).map(press => press.typed).join(""))
-  _ = writer.press("\x1b[1;5H")
+  _ = writer.press(keys_of(presses, at_most: 10))
+  _ = writer.press(ctrl_home)
   choice = "i" + toggled.first_items(6).map(audience => "{Int(audience) + 1}").join("")
   for _ in 0..8 {
     _ = writer.press(if selects { shift_right } else { right })
@@ -1233,7 +1155,7 @@ test "the box names exactly those who then gain hidden text, and those who lose 
     if not trial.press(if is_new { tag } else { retag }).contains("Reaches") { continue }
 
     warnings = hidden_text_warnings(trial.press(choice))
-    _ = trial.press("\r")
+    _ = trial.press(enter)
     (before, after) = (writer.app.editor.cells, trial.app.editor.cells)
     hidden = List
       .filled_by(before.size, at => Int(at))
@@ -1251,14 +1173,14 @@ test "both lines about hidden text can be read whole, however long the rest of t
   notes = `{not linux stable|`.repeat(depth) + passage + "}".repeat(depth)
   var writer = Writer.new(notes, size: (80, 24))
   gaining = if depth == 0 { "mac beta, linux stable" } else { "mac beta" }
-  expect hidden_text_warnings(writer.press("\t\t" + retag + "i"))
+  expect hidden_text_warnings(writer.press(as_windows_beta + retag + "i"))
     == (gaining, "windows stable, mac stable, linux beta")
 }
 
 test "no key that's meant for the text agrees to replace another program's changes" {
   printable = List.filled_by(95, offset => "{Char(u8(32 + offset))}")
-  save_export_quit: List<Text> = ["\x13", "\x05", "\x11"]
-  keys = printable + save_export_quit + Press.all.map(press => Text(press.typed))
+  save_export_quit: List<Text> = [save, export_all, quit]
+  keys = printable + save_export_quit + Press.all.map(press => press.typed)
   agreeing = keys.filter(typed => {
     var writer = Writer.new("")
     writer.app.dialog = :confirm_overwrite(then_quit: false)
@@ -1282,11 +1204,11 @@ fn keys_and_pastes() -> List<Text> {
 }
 
 test "while quitting asks, whatever isn't one of its four answers is dropped" {
-  answers: List<Text> = ["\x13", "\x04", "\x1b", "\x03"]
-  keys = keys_and_pastes() + Press.all.map(press => Text(press.typed))
+  answers: List<Text> = [save, discard, escape, ctrl_c]
+  keys = keys_and_pastes() + Press.all.map(press => press.typed)
   heeded = keys.filter(typed => {
     var writer = Writer.new("")
-    asking = writer.press("new\x11")
+    asking = writer.press("new" + quit)
     screen = writer.press(typed)
     screen != asking or writer.app.request is not none or writer.app.has_quit
   })
@@ -1296,7 +1218,7 @@ test "while quitting asks, whatever isn't one of its four answers is dropped" {
 
 test "any size of screen works" (presses: List<Press>) {
   var writer = Writer.new(`語{mac|b}`, size: each((0, 0), (1, 1), (3, 6), (12, 7)))
-  _ = writer.press(presses.first_items(20).map(press => press.typed).join(""))
+  _ = writer.press(keys_of(presses, at_most: 20))
 }
 
 // What's drawn
