@@ -14,40 +14,12 @@ import ./ui_tests/keyboard {
   restrict, retag, right, save, select_all, shift_down, shift_end, shift_left, shift_right,
   shift_up, tab, tag, tag_entries, undo, up, wheel_down, wheel_up,
 }
+import ./ui_tests/writer { Writer, edited, hidden_text_warnings, rest_of_row, text_rows }
 import ./unseen
-
-type Writer { app: App, session: ui.Session }
-
-fn Writer.new(notes: Str, size: (Int, Int) = (80, 12)) -> Writer {
-  var writer = Writer { app: App.new("notes.md", notes), session: ui.Session.new(size) }
-
-  _ = writer.frame()
-  writer
-}
-
-fn Writer.frame(edit self) -> Frame {
-  edit app = @app
-  @session.render((edit provider) => with ui.View = edit provider { show(edit app) })
-}
-
-// Types the keys, and returns the text on the screen.
-fn Writer.press(edit self, typed: Str) -> Text {
-  @session.send_keys(typed)
-  @frame().text()
-}
-
-fn Writer.notes(self) -> Text { markup.format(@app.editor.cells) }
-
-// Returns the notes as they'd be saved after these keys.
-fn edited(notes: Str, typed: Str) -> Text {
-  var writer = Writer.new(notes)
-  _ = writer.press(typed)
-  writer.notes()
-}
 
 test "Tab goes through the views, with ticks where text is hidden" {
   var writer = Writer.new(`New {mac|Dock}{windows|taskbar} icon`)
-  expect writer.press("").contains(`New {mac|Dock}{windows|taskbar} icon`)
+  expect writer.screen().contains(`New {mac|Dock}{windows|taskbar} icon`)
   windows = writer.press(tab)
   expect windows.contains("‹ Windows stable ›") and windows.contains("New ¦taskbar icon")
   expect writer.press(tab.repeat(2)).contains("New Dock¦ icon")
@@ -56,27 +28,24 @@ test "Tab goes through the views, with ticks where text is hidden" {
 }
 
 test "Shift selects text, and not the ticks in it" {
-  var writer = Writer.new(`ab{mac|hidden}cd`)
-  _ = writer.press(as_windows_stable + right + shift_right.repeat(3))
+  var writer = Writer.new(`ab{mac|hidden}cd`, as_windows_stable + right + shift_right.repeat(3))
   expect ui.highlighted_text(writer.frame()).replace(" ", "") == "bc"
 }
 
 test "Down keeps its column through a short row" {
-  var writer = Writer.new("long row\nx\nlonger row")
-  _ = writer.press(end + down + down)
+  var writer = Writer.new("long row⏎x⏎longer row", end + down + down)
   expect writer.frame().cursor == (9, 3)
 }
 
 test "the text scrolls to follow the caret" {
-  var writer = Writer.new(List.filled_by(50, line => "line {line};").join("\n"))
+  var writer = Writer.new(List.filled_by(50, line => "line {line};").join("⏎"), size: (80, 12))
   screen = writer.press(page_down + down.repeat(30))
   expect screen.contains("line 35;") and not screen.contains("line 20;")
 }
 
 test "typing continues the passage before it, or at the start of a line, the one after" {
   expect edited(`a{windows|b}c`, as_windows_stable + right + "1" + right + "2") == `a1{windows|b2}c`
-  expect edited("\{windows|a\n}b", as_windows_stable + "1" + down + home + "2")
-    == "\{windows|1a\n}2b"
+  expect edited(`{windows|a⏎}b`, as_windows_stable + "1" + down + home + "2") == `{windows|1a⏎}2b`
 }
 
 test "Backspace and Delete step over a tick, and say so" {
@@ -107,15 +76,15 @@ test "Backspace deletes a whole character" {
 }
 
 test "new lines end as the file's do" {
-  expect edited("", "a" + enter + bracketed("b\r\nc\rd")) == "a\nb\nc\nd"
-  expect edited("a\r\nb", "x" + enter) == "x\r\na\r\nb"
-  expect edited("a\r\nb", down + backspace) == "ab"
+  expect edited("", "a" + enter + bracketed("b\r\nc\rd")) == "a⏎b⏎c⏎d"
+  expect edited("a\r⏎b", "x" + enter) == "x\r⏎a\r⏎b"
+  expect edited("a\r⏎b", down + backspace) == "ab"
 }
 
 test "an LF that's sent as a key breaks the line, and CR LF breaks it once" {
   keys = "a\nb\r\nc\n\nd"
-  expect edited("", keys) == "a\nb\nc\n\nd"
-  expect edited("\r\n", keys) == "a\r\nb\r\nc\r\n\r\nd\r\n"
+  expect edited("", keys) == "a⏎b⏎c⏎⏎d"
+  expect edited("\r⏎", keys) == "a\r⏎b\r⏎c\r⏎\r⏎d\r⏎"
 }
 
 test "the strip shows who will receive the next words" {
@@ -131,7 +100,7 @@ test "the strip shows who will receive the next words" {
 
 test "a narrow strip still has all six lamps" {
   var writer = Writer.new(`{beta|a}`, size: (32, 8))
-  expect writer.press("").contains("Win ○s ●b Mac ○s ●b Lin ○s ●b")
+  expect writer.screen().contains("Win ○s ●b Mac ○s ●b Lin ○s ●b")
 }
 
 test "Ctrl-R goes out of a passage and into its neighbor, but never into a hidden one" {
@@ -145,7 +114,7 @@ test "Ctrl-R goes out of a passage and into its neighbor, but never into a hidde
 }
 
 test "the text behind a tick is previewed" {
-  var writer = Writer.new("a\{mac|one\ntwo}")
+  var writer = Writer.new(`a{mac|one⏎two}`)
   expect writer.press(as_windows_stable + right).contains("Hidden here: one↵two")
 }
 
@@ -218,8 +187,7 @@ test "while edits are restricted, only that audience's can be undone" {
   expect writer.press(as_windows_stable + "shared" + restrict + "mine" + undo + undo)
     .contains("lifts the restriction")
   expect writer.notes() == "shared"
-  _ = writer.press(restrict + undo)
-  expect writer.notes() == ""
+  expect writer.notes_after(restrict + undo) == ""
 }
 
 test "a condition is picked by platform, by channel or one audience at a time" {
@@ -236,7 +204,7 @@ test "a condition is picked by platform, by channel or one audience at a time" {
 }
 
 test "the picker says who the passage would reach inside the others" {
-  var writer = Writer.new(`{mac|ab}`, size: (80, 24))
+  var writer = Writer.new(`{mac|ab}`)
   expect writer.press(select_all + tag + "b").contains("Reaches:   mac beta (it's inside mac)")
   expect writer.press("bl").contains("Reaches:   nobody")
   expect not writer.press(escape).contains("Reaches") and writer.notes() == `{mac|ab}`
@@ -248,45 +216,26 @@ test "Ctrl-P starts from the passage's condition" {
   expect edited(`{mac|a}`, retag + "a" + enter + undo) == `{mac|a}`
 }
 
-// Returns whom the box names on its two lines about hidden text, or none for a line that's left
-// out.
-fn hidden_text_warnings(screen: Str) -> (Text?, Text?) {
-  (
-    rest_of_row(screen, "Hidden text will also go to:"),
-    rest_of_row(screen, "Hidden text will no longer go to:"),
-  )
-}
-
-fn rest_of_row(screen: Str, start: Str) -> Text? {
-  (_, after) = screen.cut_text(start)
-
-  // The box's edge is thick beside its scroll bar.
-  row = (try after).replace("┃", "│")
-  (rest, _) = row.cut_text("│")
-  Text(rest.trim())
-}
-
 const touch_id = `{mac|Touch ID{beta|, and a secret}.}`
 const into_touch_as_mac_stable = as_mac_stable + home + right
 
 test "Ctrl-P says who will also get hidden text" {
-  var writer = Writer.new(touch_id, size: (80, 24))
+  var writer = Writer.new(touch_id)
   opened = writer.press(into_touch_as_mac_stable + retag)
   expect opened.contains("Reaches") and not opened.contains("Hidden text")
   expect hidden_text_warnings(writer.press("a")) == ("windows beta, linux beta", none)
-  _ = writer.press(enter)
-  expect writer.notes() == `Touch ID{beta|, and a secret}.`
+  expect writer.notes_after(enter) == `Touch ID{beta|, and a secret}.`
 }
 
 test "Ctrl-P says who will lose hidden text, as the writer chooses" {
-  var writer = Writer.new(touch_id, size: (80, 24))
+  var writer = Writer.new(touch_id)
   expect hidden_text_warnings(writer.press(into_touch_as_mac_stable + retag + "3")) == (none, none)
   expect hidden_text_warnings(writer.press("4w")) == ("windows beta", "mac beta")
   expect not writer.press(escape).contains("Reaches") and writer.notes() == touch_id
 }
 
 test "Ctrl-P says nothing about hidden text in All text" {
-  var writer = Writer.new(touch_id, size: (80, 24))
+  var writer = Writer.new(touch_id)
   screen = writer.press(right + retag + each("", "a", "3", "34w"))
   expect screen.contains("Reaches") and not screen.contains("Hidden text")
 }
@@ -340,20 +289,17 @@ test "a restricted paste goes to one audience" {
 test "Ctrl-C with no selection neither quits nor empties the clipboard" {
   var writer = Writer.new("a")
   expect writer.press(select_all + ctrl_c + end + ctrl_c).contains("Ctrl-Q quits")
-  _ = writer.press(paste)
-  expect writer.notes() == "aa" and not writer.session.has_quit()
+  expect writer.notes_after(paste) == "aa" and not writer.session.has_quit()
 }
 
 test "a click places the caret, and a drag selects" {
-  var writer = Writer.new("one\ntwo three")
-  _ = writer.press(drag((1, 0), (3, 1)) + "X")
+  var writer = Writer.new("one⏎two three", drag((1, 0), (3, 1)) + "X")
   expect writer.notes() == "oX three"
-  _ = writer.press(click(1, 5) + "!")
-  expect writer.notes() == "oX three!"
+  expect writer.notes_after(click(1, 5) + "!") == "oX three!"
 }
 
 test "the help lists the keys, and typing doesn't reach the text behind it" {
-  var writer = Writer.new("", size: (80, 24))
+  var writer = Writer.new("")
   expect writer.press(help + "abc").contains("Step out of this passage") and writer.notes() == ""
   expect not writer.press(enter).contains("Step out")
 }
@@ -379,36 +325,18 @@ test "accents that are too many to draw are still in the notes" {
 test "a byte order mark isn't part of the text" { expect edited("\u{feff}b", "a") == "ab" }
 
 test "notes that begin with the same character as a byte order mark open as they were saved" {
-  var writer = Writer.new("b")
-  _ = writer.press(bracketed("\u{feff}"))
+  var writer = Writer.new("b", bracketed("\u{feff}"))
   expect writer.app.editor.cells.size == 2
-  expect App.new("notes.md", writer.notes()).editor.cells == writer.app.editor.cells
+  expect Writer.new(writer.notes()).app.editor.cells == writer.app.editor.cells
 }
 
 test "the question about quitting names its keys" {
-  var writer = Writer.new("", size: (80, 24))
+  var writer = Writer.new("")
   expect writer.press("new" + quit)
     .contains("ctrl+s save and quit  ctrl+d discard them  escape back")
 }
 
 // Whole entries
-
-// These tests write a line break as ⏎.
-fn writer_of(notes: Str, typed: Str) -> Writer {
-  var writer = Writer.new(notes.replace("⏎", "\n"), size: (80, 24))
-  _ = writer.press(typed)
-  writer
-}
-
-// Types the keys, and returns the notes.
-fn Writer.after(edit self, typed: Str) -> Text {
-  _ = @press(typed)
-  @notes().replace("\n", "⏎")
-}
-
-fn Writer.exports(self) -> List<Text> {
-  Audience.all.map(audience => export(@app.editor.cells, audience).replace("\n", "⏎"))
-}
 
 fn by_platform(windows: Text, mac: Text, linux: Text) -> List<Text> {
   [windows, windows, mac, mac, linux, linux]
@@ -417,14 +345,14 @@ fn by_platform(windows: Text, mac: Text, linux: Text) -> List<Text> {
 const bullets = `- Press {mac|Cmd}{not mac|Ctrl}+G.⏎{windows|- Taskbar⏎}- Other⏎`
 const added_bullet = `- A{mac|⏎- B}⏎- C⏎`
 
-fn in_press() -> Writer { writer_of(bullets, as_mac_beta + right.repeat(4)) }
+fn in_press() -> Writer { Writer.new(bullets, as_mac_beta + right.repeat(4)) }
 
 test "Ctrl-K leaves an entry to those who have hidden text in it, and names them" {
   var writer = in_press()
   expect writer.press(delete_entries).lines().any(line => line.trim() == "Kept for: not mac")
-  expect writer.after("") == `{not mac|- Press Ctrl+G.⏎}{windows|- Taskbar⏎}- Other⏎`
-  expect writer.after("x") == `{not mac|- Press Ctrl+G.⏎}{windows|- Taskbar⏎}x- Other⏎`
-  expect writer.after(undo + undo) == bullets
+  expect writer.notes() == `{not mac|- Press Ctrl+G.⏎}{windows|- Taskbar⏎}- Other⏎`
+  expect writer.notes_after("x") == `{not mac|- Press Ctrl+G.⏎}{windows|- Taskbar⏎}x- Other⏎`
+  expect writer.notes_after(undo + undo) == bullets
 }
 
 test "Ctrl-K leaves the selected entries that have no line in this view" {
@@ -434,92 +362,93 @@ test "Ctrl-K leaves the selected entries that have no line in this view" {
 }
 
 test "in All text, Ctrl-K deletes an entry for everyone" {
-  expect writer_of(bullets, delete_entries).after("") == `{windows|- Taskbar⏎}- Other⏎`
+  expect edited(bullets, delete_entries) == `{windows|- Taskbar⏎}- Other⏎`
 }
 
 test "only those who receive the hidden text keep the entry" {
   notes = `{mac|- Touch ID{beta|, and Watch}.⏎}- Other⏎`
-  var stable = writer_of(notes, as_mac_stable + ctrl_home + right.repeat(4) + delete_entries)
+  var stable = Writer.new(notes, as_mac_stable + ctrl_home + right.repeat(4) + delete_entries)
   expect stable.app.notice == "Kept for: mac beta"
   rest = "- Other⏎"
   expect stable.exports() == [rest, rest, rest, "- Touch ID, and Watch.⏎" + rest, rest, rest]
 
-  var beta = writer_of(notes, as_mac_beta + ctrl_home + right.repeat(4) + delete_entries)
-  expect beta.app.notice == "" and beta.after("") == rest
+  var beta = Writer.new(notes, as_mac_beta + ctrl_home + right.repeat(4) + delete_entries)
+  expect beta.app.notice == "" and beta.notes() == rest
 }
 
 test "Ctrl-K takes either of two bullets that share their line breaks" {
-  expect writer_of(added_bullet, as_mac_stable + down + delete_entries).after("") == "- A⏎- C⏎"
-  expect writer_of(added_bullet, as_windows_stable + delete_entries).after("") == `{mac|- B⏎}- C⏎`
+  expect edited(added_bullet, as_mac_stable + down + delete_entries) == "- A⏎- C⏎"
+  expect edited(added_bullet, as_windows_stable + delete_entries) == `{mac|- B⏎}- C⏎`
 }
 
 test "Ctrl-K leaves hidden text that's for nobody on a line of its own" {
-  expect writer_of(`a{nobody|b}⏎c⏎`, as_mac_beta + delete_entries).after("") == `{nobody|b⏎}c⏎`
+  expect edited(`a{nobody|b}⏎c⏎`, as_mac_beta + delete_entries) == `{nobody|b⏎}c⏎`
 }
 
 test "a restricted Ctrl-K takes an entry from one audience" {
-  var writer = writer_of("a⏎b⏎", as_mac_beta + restrict + delete_entries)
+  var writer = Writer.new("a⏎b⏎", as_mac_beta + restrict + delete_entries)
   expect writer.app.notice == "Kept for: not mac beta"
-  expect writer.after("") == `{not mac beta|a⏎}b⏎`
+  expect writer.notes() == `{not mac beta|a⏎}b⏎`
 }
 
 test "a move takes hidden text and the cursor along, and passes hidden entries" {
   var writer = in_press()
   lowest = `{windows|- Taskbar⏎}- Other⏎- Press {mac|Cmd}{not mac|Ctrl}+G.⏎`
-  expect writer.after(move_down) == lowest
+  expect writer.notes_after(move_down) == lowest
   expect writer.frame().cursor == (5, 2)
-  expect writer.after(move_down) == lowest
-  expect writer.after(move_up) == `{windows|- Taskbar⏎}- Press {mac|Cmd}{not mac|Ctrl}+G.⏎- Other⏎`
-  expect writer.after(undo) == lowest and writer.after(undo) == bullets
+  expect writer.notes_after(move_down) == lowest
+  expect writer.notes_after(move_up)
+    == `{windows|- Taskbar⏎}- Press {mac|Cmd}{not mac|Ctrl}+G.⏎- Other⏎`
+  expect writer.notes_after(undo) == lowest and writer.notes_after(undo) == bullets
 }
 
 test "a move parts two bullets that share their line breaks" {
-  writer = writer_of(added_bullet, as_mac_stable + down + move_up)
+  writer = Writer.new(added_bullet, as_mac_stable + down + move_up)
   expect writer.exports() == by_platform("- A⏎- C⏎", "- B⏎- A⏎- C⏎", "- A⏎- C⏎")
 }
 
 test "in All text, the cursor follows an entry whose line breaks are retagged" {
-  var writer = writer_of(added_bullet, right.repeat(2) + move_down.repeat(2))
-  expect writer.after("x") == `{mac|- B⏎}- C⏎- xA⏎`
+  var writer = Writer.new(added_bullet, right.repeat(2) + move_down.repeat(2))
+  expect writer.notes_after("x") == `{mac|- B⏎}- C⏎- xA⏎`
 }
 
 test "a last line gets a line break when it's moved or passed" {
-  line_break = each("\n", "\r\n")
+  line_break = each("⏎", "\r⏎")
   notes = `a{mac|⏎}b⏎c`.replace("⏎", line_break)
-  var writer = Writer.new(notes)
-  _ = writer.press(as_mac_stable + each(ctrl_end + move_up, move_down))
+  var writer = Writer.new(notes, as_mac_stable + each(ctrl_end + move_up, move_down))
   expect writer.notes() == `c⏎a{mac|⏎}b⏎`.replace("⏎", line_break)
   moved = writer.notes()
   expect writer.press(ctrl_end + delete_entries).contains("no line") and writer.notes() == moved
 }
 
 test "only a last line that's moved or passed gets a line break, whoever receives it" {
-  expect writer_of("a⏎b⏎c", move_down).after("") == "b⏎a⏎c"
-  expect writer_of(`a⏎{mac|b}`, move_down).after("") == `{mac|b⏎}a⏎`
-  expect writer_of(`a⏎{nobody|b}`, move_down).after("") == `{nobody|b⏎}a⏎`
-  expect writer_of(`a{mac|⏎b⏎}`, as_mac_stable + move_down).after("") == `{mac|b⏎}a⏎`
-  expect writer_of("a⏎b\r", move_down).after("") == "b\r\r⏎a⏎"
+  expect edited("a⏎b⏎c", move_down) == "b⏎a⏎c"
+  expect edited(`a⏎{mac|b}`, move_down) == `{mac|b⏎}a⏎`
+  expect edited(`a⏎{nobody|b}`, move_down) == `{nobody|b⏎}a⏎`
+  expect edited(`a{mac|⏎b⏎}`, as_mac_stable + move_down) == `{mac|b⏎}a⏎`
+  expect edited("a⏎b\r", move_down) == "b\r\r⏎a⏎"
 }
 
 test "the selection goes along with its entries, and each move is one step of undo" {
-  var writer = writer_of(`1⏎{linux|2⏎}3⏎4⏎5⏎`, as_mac_stable + ctrl_home + shift_down.repeat(2))
-  expect writer.after(move_down.repeat(2)) == `4⏎5⏎1⏎{linux|2⏎}3⏎`
+  var writer = Writer.new(`1⏎{linux|2⏎}3⏎4⏎5⏎`, as_mac_stable + ctrl_home + shift_down.repeat(2))
+  expect writer.notes_after(move_down.repeat(2)) == `4⏎5⏎1⏎{linux|2⏎}3⏎`
   expect markup.format(writer.app.editor.selected_cells()) == "1\n3\n"
-  expect writer.after(undo) == `4⏎1⏎{linux|2⏎}3⏎5⏎`
+  expect writer.notes_after(undo) == `4⏎1⏎{linux|2⏎}3⏎5⏎`
 }
 
 test "a selection that ends between a CR and its LF goes along exactly" {
-  var writer = writer_of("a\{mac|\r}⏎b⏎", as_mac_beta + shift_right.repeat(2) + move_down)
+  var writer = Writer.new("a\{mac|\r}⏎b⏎", as_mac_beta + shift_right.repeat(2) + move_down)
   expect markup.format(writer.app.editor.selected_cells()) == "a\{mac|\r}"
 }
 
 test "a move that changes nothing makes no step of undo" {
-  var writer = writer_of("a⏎a⏎", move_up + move_down)
+  var writer = Writer.new("a⏎a⏎", move_up + move_down)
   expect writer.frame().cursor == (1, 2) and writer.press(undo).contains("nothing to undo")
 }
 
 test "a cursor that has stepped out of a passage stays out when it's moved" {
-  expect writer_of(`{mac|a}⏎b⏎`, as_mac_beta + home + right + in_or_out + move_down).after("x")
+  expect Writer.new(`{mac|a}⏎b⏎`, as_mac_beta + home + right + in_or_out + move_down)
+      .notes_after("x")
     == `b⏎{mac|a}x⏎`
 }
 
@@ -535,23 +464,23 @@ test "under Ctrl-O, a move and Ctrl-K change one export" {
     expect writer.exports() == expected
   }
 
-  expect writer.after(undo + undo) == bullets
+  expect writer.notes_after(undo + undo) == bullets
 }
 
 test "a restricted move copies the entry once, and ends a last line for one audience" {
-  expect writer_of("a⏎b⏎c", as_mac_beta + restrict + move_down.repeat(2)).after("")
+  expect edited("a⏎b⏎c", as_mac_beta + restrict + move_down.repeat(2))
     == `{not mac beta|a⏎}b⏎c{mac beta|⏎a⏎}`
 }
 
 test "a restricted move keeps an entry of several lines together for the next press" {
-  writer = writer_of(`a{mac|⏎}b⏎c⏎d⏎`, as_mac_beta + restrict + move_down.repeat(2))
+  writer = Writer.new(`a{mac|⏎}b⏎c⏎d⏎`, as_mac_beta + restrict + move_down.repeat(2))
   expect writer.exports()[Int(Audience.mac_beta)] == "c⏎d⏎a⏎b⏎"
 }
 
 test "a restricted move doesn't join an entry to another audience's last line" {
-  var writer = writer_of(`x⏎a{mac|⏎}{not mac|b}`, as_mac_beta + restrict + move_down + move_up)
+  var writer = Writer.new(`x⏎a{mac|⏎}{not mac|b}`, as_mac_beta + restrict + move_down + move_up)
   expect writer.exports() == by_platform("x⏎ab", "x⏎a⏎", "x⏎ab")
-  _ = writer.after(delete_entries)
+  _ = writer.press(delete_entries)
   expect writer.exports()[Int(Audience.mac_beta)] == "a⏎"
 }
 
@@ -560,9 +489,9 @@ test "Ctrl-L tags an entry whole, and says who will lose its hidden text" {
   screen = writer.press(tag_entries + "b")
   expect rest_of_row(screen, "Reaches:") == "beta"
   expect hidden_text_warnings(screen) == (none, "windows stable, linux stable")
-  expect writer.after(enter)
+  expect writer.notes_after(enter)
     == `{beta|- Press {mac|Cmd}{not mac|Ctrl}+G.⏎}{windows|- Taskbar⏎}- Other⏎`
-  expect writer.frame().cursor == (5, 1) and writer.after(undo) == bullets
+  expect writer.frame().cursor == (5, 1) and writer.notes_after(undo) == bullets
 }
 
 test "Ctrl-L tags the hidden entries in a selection too" {
@@ -573,23 +502,23 @@ test "Ctrl-L tags the hidden entries in a selection too" {
 }
 
 test "Ctrl-L's box counts neither a line break as hidden text, nor its receivers as readers" {
-  var on_a = writer_of(added_bullet, as_windows_stable)
+  var on_a = Writer.new(added_bullet, as_windows_stable)
   expect hidden_text_warnings(on_a.press(tag_entries + "w")) == (none, none)
-  expect on_a.after(enter) == `{windows|- A⏎}{mac|- B⏎}- C⏎`
+  expect on_a.notes_after(enter) == `{windows|- A⏎}{mac|- B⏎}- C⏎`
 
-  var on_b = writer_of(added_bullet, as_mac_stable + down)
+  var on_b = Writer.new(added_bullet, as_mac_stable + down)
   expect rest_of_row(on_b.press(tag_entries + "b"), "Reaches:") == "mac beta (it's inside mac)"
-  expect on_b.after(enter) == `- A⏎{mac|{beta|- B⏎}}- C⏎`
+  expect on_b.notes_after(enter) == `- A⏎{mac|{beta|- B⏎}}- C⏎`
 }
 
 test "Ctrl-L's longest line about hidden text can be read whole" {
-  var writer = writer_of(`a{not windows beta|b}`, as_windows_beta)
+  var writer = Writer.new(`a{not windows beta|b}`, as_windows_beta)
   expect hidden_text_warnings(writer.press(tag_entries + "45"))
     == (none, "windows stable, mac stable, linux beta")
 }
 
 test "if Ctrl-L hides the cursor's line, the cursor goes to the next" {
-  expect writer_of("a⏎b⏎", as_mac_stable + tag_entries + "w" + enter).after("x")
+  expect Writer.new("a⏎b⏎", as_mac_stable + tag_entries + "w" + enter).notes_after("x")
     == `{windows|a⏎}xb⏎`
 }
 
@@ -598,34 +527,34 @@ test "Ctrl-L leaves the cursor on its side of a tick" {
     (8, `{mac|Touch ID only{beta|, and Watch}.⏎}`),
     (9, `{mac|Touch ID{beta|, and Watch} only.⏎}`),
   )
-  var writer = writer_of(`Touch ID{beta|, and Watch}.⏎`, as_mac_stable + right.repeat(rights))
-  expect writer.after(tag_entries + "m" + enter + " only") == expected
+  var writer = Writer.new(`Touch ID{beta|, and Watch}.⏎`, as_mac_stable + right.repeat(rights))
+  expect writer.notes_after(tag_entries + "m" + enter + " only") == expected
 }
 
 test "Ctrl-L leaves the cursor before a tick that begins its line, and tags it with its entry" {
   keys = as_mac_stable + home + left + tag_entries + "m" + enter
-  expect writer_of(`{beta|New: }a⏎b⏎`, keys).after("x") == `{mac|x{beta|New: }a⏎}b⏎`
-  expect writer_of(`{beta|New⏎}a⏎b⏎`, keys).after("x") == `x{beta|New⏎}{mac|a⏎}b⏎`
+  expect Writer.new(`{beta|New: }a⏎b⏎`, keys).notes_after("x") == `{mac|x{beta|New: }a⏎}b⏎`
+  expect Writer.new(`{beta|New⏎}a⏎b⏎`, keys).notes_after("x") == `x{beta|New⏎}{mac|a⏎}b⏎`
 }
 
 test "Ctrl-L keeps the cursor at the end of a line whose line break it retags" {
   keys = as_windows_stable + end + each("", right) + tag_entries + "w" + enter
-  expect writer_of(added_bullet, keys).after("x") == `{windows|- Ax⏎}{mac|- B⏎}- C⏎`
+  expect Writer.new(added_bullet, keys).notes_after("x") == `{windows|- Ax⏎}{mac|- B⏎}- C⏎`
 }
 
 test "Ctrl-L changes nothing if it's canceled, or if everyone is chosen" {
-  var writer = writer_of(added_bullet, tag_entries + each("m" + ctrl_c, "a" + enter))
-  expect writer.press(undo).contains("nothing to undo") and writer.after("") == added_bullet
+  var writer = Writer.new(added_bullet, tag_entries + each("m" + ctrl_c, "a" + enter))
+  expect writer.press(undo).contains("nothing to undo") and writer.notes() == added_bullet
 }
 
 test "Ctrl-L is refused under Ctrl-O" {
   var writer = in_press()
   expect writer.press(restrict + tag_entries).contains("lifts the restriction")
-  expect writer.app.dialog is none and writer.after("") == bullets
+  expect writer.app.dialog is none and writer.notes() == bullets
 }
 
 test "all of the help fits a screen of 80 by 24" {
-  screen = writer_of("", "").press(help)
+  screen = Writer.new("").press(help)
   for (key, meaning) in keys.help { expect rest_of_row(screen, "│ {key} ") == meaning }
   expect ["Alt-Up Alt-Down", "^K", "^L", "^F", "red to nobody", "escape back"].all(
     s => screen.contains(s)
@@ -634,10 +563,10 @@ test "all of the help fits a screen of 80 by 24" {
 
 test "where there's no line, the commands on entries say so and change nothing" {
   notes = each("", "a⏎", `a⏎{linux|b}`)
-  var writer = writer_of(notes, as_mac_stable + ctrl_end)
+  var writer = Writer.new(notes, as_mac_stable + ctrl_end)
   expect writer.press(each(delete_entries, tag_entries, move_up, move_down))
     .contains("There's no line here.")
-  expect writer.press(undo).contains("nothing to undo") and writer.after("") == notes
+  expect writer.press(undo).contains("nothing to undo") and writer.notes() == notes
 }
 
 // The cursor at a tick
@@ -647,53 +576,55 @@ const shared_bullet = `- A long first line⏎- Shared{mac|⏎- Mac only}⏎`
 test "the end of a line is before a tick that hides a line break" {
   keys = each(down + end, end + down, click(60, 1), click(9, 1), ctrl_end + up + end)
   line_break = each("⏎", "\r⏎")
-  var writer = writer_of(shared_bullet.replace("⏎", line_break), as_windows_stable + keys)
-  expect writer.after(" fix")
+  var writer = Writer.new(shared_bullet.replace("⏎", line_break), as_windows_stable + keys)
+  expect writer.notes_after(" fix")
     == `- A long first line⏎- Shared fix{mac|⏎- Mac only}⏎`.replace("⏎", line_break)
 }
 
 test "Right still goes after a tick that hides a line break" {
-  expect writer_of(shared_bullet, as_windows_stable + down + end + right).after(" fix")
+  expect Writer.new(shared_bullet, as_windows_stable + down + end + right).notes_after(" fix")
     == `- A long first line⏎- Shared{mac|⏎- Mac only} fix⏎`
 }
 
 test "a selection to the end of a line stops before such a tick too" {
   keys = each(shift_end, click(60, 1, has_shift: true))
-  expect writer_of(shared_bullet, as_windows_stable + down + keys + escape).after(" fix")
+  expect Writer.new(shared_bullet, as_windows_stable + down + keys + escape).notes_after(" fix")
     == `- A long first line⏎- Shared fix{mac|⏎- Mac only}⏎`
 }
 
 test "the end of the notes is before a tick that hides a line break" {
   keys = each(down, page_down, ctrl_end, wheel_down, click(0, 5))
-  expect writer_of(`Fixes{beta|⏎This is a preview.}`, as_mac_stable + keys).after("!")
+  expect Writer.new(`Fixes{beta|⏎This is a preview.}`, as_mac_stable + keys).notes_after("!")
     == `Fixes!{beta|⏎This is a preview.}`
 }
 
 test "End passes a tick that hides no line break, or is alone on its line" {
-  expect writer_of(`- Shared{mac|, and Mac}⏎`, as_windows_stable + end).after(".")
+  expect Writer.new(`- Shared{mac|, and Mac}⏎`, as_windows_stable + end).notes_after(".")
     == `- Shared{mac|, and Mac}.⏎`
-  expect writer_of(`{mac|- Mac only⏎}⏎Fixed⏎`, as_windows_stable + end).after("x")
+  expect Writer.new(`{mac|- Mac only⏎}⏎Fixed⏎`, as_windows_stable + end).notes_after("x")
     == `{mac|- Mac only⏎}x⏎Fixed⏎`
-  expect writer_of(`a⏎{mac|b⏎}`, as_windows_stable + ctrl_end).after("x") == `a⏎{mac|b⏎}x`
+  expect Writer.new(`a⏎{mac|b⏎}`, as_windows_stable + ctrl_end).notes_after("x") == `a⏎{mac|b⏎}x`
 }
 
 test "a tick that has wrapped onto a row of its own still ends its line" {
-  var writer = Writer.new("abcdefg\{mac|\nh}\n", size: (10, 12))
+  var writer = Writer.new(`abcdefg{mac|⏎h}⏎`, size: (10, 12))
   _ = writer.press(as_windows_stable + down + each("", home, end))
-  expect writer.frame().cursor == (1, 2) and writer.after("!") == `abcdefg!{mac|⏎h}⏎`
+  expect writer.frame().cursor == (1, 2) and writer.notes_after("!") == `abcdefg!{mac|⏎h}⏎`
 }
 
 const preview = `{beta|This is a preview.⏎}Heron 42⏎Fixes⏎`
 
 test "the top of the notes is after a tick that begins the first row" {
   keys = each(up, up + up, page_up, ctrl_home, wheel_up)
-  expect writer_of(preview, as_mac_stable + down + keys).after("# ")
+  expect Writer.new(preview, as_mac_stable + down + keys).notes_after("# ")
     == `{beta|This is a preview.⏎}# Heron 42⏎Fixes⏎`
 }
 
 test "Left and Ctrl-A still go before a tick that begins the first row" {
-  expect writer_of(preview, as_mac_stable + down + ctrl_home + left).after("# ") == "# {preview}"
-  expect writer_of(preview, as_mac_stable + select_all).after("x") == `x{beta|This is a preview.⏎}`
+  expect Writer.new(preview, as_mac_stable + down + ctrl_home + left).notes_after("# ")
+    == "# {preview}"
+  expect Writer.new(preview, as_mac_stable + select_all).notes_after("x")
+    == `x{beta|This is a preview.⏎}`
 }
 
 // Replacing everywhere
@@ -701,91 +632,87 @@ test "Left and Ctrl-A still go before a tick that begins the first row" {
 const heron =
   `# Heron 42{beta| Beta}⏎{mac|- Heron 42 needs macOS 13.⏎}{linux|- Heron 42 uses Wayland.⏎}`
 
-// Types the keys, and returns the message.
-fn Writer.message(edit self, typed: Str) -> Text {
-  rows = @press(typed).lines()
-  Text(rows[rows.size - 2].trim())
-}
-
 // Types the keys, and returns what the box shows in its two fields.
-fn Writer.fields(edit self, typed: Str) -> (Text?, Text?) {
+fn Writer.fields_after(edit self, typed: Str) -> (Text?, Text?) {
   screen = @press(typed)
   (rest_of_row(screen, "│ Find "), rest_of_row(screen, "│ Replace with "))
 }
 
 test "in All text, Ctrl-F replaces every mention, as one step of undo" {
-  var writer = writer_of(heron, "")
+  var writer = Writer.new(heron)
   renumbered =
     `# Heron 43{beta| Beta}⏎{mac|- Heron 43 needs macOS 13.⏎}{linux|- Heron 43 uses Wayland.⏎}`
-  expect writer.message(replacing("42", "43")) == "Replaced 3." and writer.after("") == renumbered
+  expect writer.message_after(replacing("42", "43")) == "Replaced 3."
+    and writer.notes() == renumbered
   expect writer.frame().cursor == (1 + `{linux|- Heron 43`.size, 3)
   expect writer.app.editor.selection() is none
-  expect writer.after(undo) == heron and writer.after(redo) == renumbered
+  expect writer.notes_after(undo) == heron and writer.notes_after(redo) == renumbered
 }
 
 test "in an audience's view, Ctrl-F replaces what it reads, for all who share that" {
-  var writer = writer_of(heron, as_mac_stable)
-  expect writer.message(replacing("42", "43")) == "Replaced 2."
+  var writer = Writer.new(heron, as_mac_stable)
+  expect writer.message_after(replacing("42", "43")) == "Replaced 2."
   expect writer.exports()[Int(Audience.windows_stable)] == "# Heron 43⏎"
   expect writer.exports()[Int(Audience.linux_stable)] == "# Heron 43⏎- Heron 42 uses Wayland.⏎"
 }
 
 test "a match whose conditions differ is skipped, and selected" {
-  var writer = writer_of(heron, as_mac_beta)
-  expect writer.message(replacing("42 ", "43 ")) == "Replaced 1, skipped 1."
+  var writer = Writer.new(heron, as_mac_beta)
+  expect writer.message_after(replacing("42 ", "43 ")) == "Replaced 1, skipped 1."
   expect writer.exports()[Int(Audience.mac_beta)] == "# Heron 42 Beta⏎- Heron 43 needs macOS 13.⏎"
   expect writer.app.editor.selection() == Span { start: 8, end: 11 }
 }
 
 test "the first skipped match is selected where it is after the replacements" {
-  var writer = writer_of(`ab a{mac|b} ab a{beta|b}`, "")
-  expect writer.message(replacing("ab", "long")) == "Replaced 2, skipped 2."
-  expect writer.after("X") == `long X long a{beta|b}`
-  expect writer.message(replacing("ab", "long")) == "Replaced 0, skipped 1."
-  expect writer.after("Y") == `long X long Y`
+  var writer = Writer.new(`ab a{mac|b} ab a{beta|b}`)
+  expect writer.message_after(replacing("ab", "long")) == "Replaced 2, skipped 2."
+  expect writer.notes_after("X") == `long X long a{beta|b}`
+  expect writer.message_after(replacing("ab", "long")) == "Replaced 0, skipped 1."
+  expect writer.notes_after("Y") == `long X long Y`
 }
 
 const split_heron = `Heron {beta|Beta }42 is out. Get Heron 42 now.`
 
 test "a match with a tick in it is skipped, and selected" {
-  var writer = writer_of(split_heron, as_windows_stable)
-  expect writer.message(replacing("Heron 42", "Heron 43")) == "Replaced 1, skipped 1."
+  var writer = Writer.new(split_heron, as_windows_stable)
+  expect writer.message_after(replacing("Heron 42", "Heron 43")) == "Replaced 1, skipped 1."
   expect writer.notes() == `Heron {beta|Beta }42 is out. Get Heron 43 now.`
   expect writer.app.editor.selection() == Span { start: 0, end: "Heron Beta 42".size }
 }
 
 test "a match that's skipped for its tick leaves nothing to undo" {
   passkeys = `{mac|- Passkeys unlock with Touch ID{beta|, and now with an Apple Watch too}.⏎}`
-  var writer = writer_of(passkeys, as_mac_stable)
-  expect writer.message(replacing("Touch ID.", "Face ID.")) == "Replaced 0, skipped 1."
-  expect writer.message(undo) == "There's nothing to undo." and writer.after("") == passkeys
+  var writer = Writer.new(passkeys, as_mac_stable)
+  expect writer.message_after(replacing("Touch ID.", "Face ID.")) == "Replaced 0, skipped 1."
+  expect writer.message_after(undo) == "There's nothing to undo." and writer.notes() == passkeys
 }
 
 test "a tick just before or after a match doesn't matter" {
-  var writer = writer_of(`{beta|New: }Heron 42{beta| Beta} is out.`, as_windows_stable)
-  expect writer.message(replacing("Heron 42", "Heron 43")) == "Replaced 1."
+  var writer = Writer.new(`{beta|New: }Heron 42{beta| Beta} is out.`, as_windows_stable)
+  expect writer.message_after(replacing("Heron 42", "Heron 43")) == "Replaced 1."
   expect writer.notes() == `{beta|New: }Heron 43{beta| Beta} is out.`
 }
 
 test "under Ctrl-O, a match with a tick in it is replaced" {
-  var writer = writer_of(split_heron, as_windows_stable + restrict)
+  var writer = Writer.new(split_heron, as_windows_stable + restrict)
   var expected = writer.exports()
   expected[Int(Audience.windows_stable)] = "Heron 43 is out. Get Heron 43 now."
-  expect writer.message(replacing("Heron 42", "Heron 43")) == "Replaced 2."
+  expect writer.message_after(replacing("Heron 42", "Heron 43")) == "Replaced 2."
   expect writer.exports() == expected
 }
 
 test "a replacement that changes nothing makes no step of undo" {
-  var writer = writer_of(heron, "")
-  expect writer.message(replacing("heron", "x")) == "Replaced 0."
-  expect writer.message(replacing("linux", "x")) == "Replaced 0."
-  expect writer.message(replacing("42", "42")) == "Replaced 3."
-  expect not writer.app.editor.is_modified and writer.message(undo) == "There's nothing to undo."
+  var writer = Writer.new(heron)
+  expect writer.message_after(replacing("heron", "x")) == "Replaced 0."
+  expect writer.message_after(replacing("linux", "x")) == "Replaced 0."
+  expect writer.message_after(replacing("42", "42")) == "Replaced 3."
+  expect not writer.app.editor.is_modified
+    and writer.message_after(undo) == "There's nothing to undo."
 }
 
 test "Ctrl-F's matches never overlap, and its new text isn't searched" {
-  var writer = writer_of("aaaaa", "")
-  expect writer.message(replacing("aa", "a")) == "Replaced 2." and writer.notes() == "aaa"
+  var writer = Writer.new("aaaaa")
+  expect writer.message_after(replacing("aa", "a")) == "Replaced 2." and writer.notes() == "aaa"
   expect edited("a a", replacing("a", "aa")) == "aa aa"
 }
 
@@ -808,39 +735,40 @@ test "Ctrl-F searches beyond the selection, which stays only if there's no match
 }
 
 test "under Ctrl-O, Ctrl-F changes one export, and can be undone" {
-  var writer = writer_of(heron, as_mac_stable + restrict)
+  var writer = Writer.new(heron, as_mac_stable + restrict)
   var expected = writer.exports()
   expected[Int(Audience.mac_stable)] = "# Heron 43⏎- Heron 43 needs macOS 13.⏎"
-  expect writer.message(replacing("42", "43")) == "Replaced 2." and writer.exports() == expected
-  expect writer.after(undo) == heron
+  expect writer.message_after(replacing("42", "43")) == "Replaced 2."
+    and writer.exports() == expected
+  expect writer.notes_after(undo) == heron
 }
 
 test "Ctrl-F's box waits for something to find, and Escape changes nothing" {
-  var writer = writer_of("42", "")
-  expect writer.fields(find_and_replace + enter) == ("", "")
-  expect writer.fields(bracketed("4\n2")) == ("42", "")
-  expect writer.fields(enter + "43") == ("42", "43")
-  expect writer.fields(escape) == (none, none) and writer.notes() == "42"
-  expect writer.fields(find_and_replace) == ("", "")
+  var writer = Writer.new("42")
+  expect writer.fields_after(find_and_replace + enter) == ("", "")
+  expect writer.fields_after(bracketed("4\n2")) == ("42", "")
+  expect writer.fields_after(enter + "43") == ("42", "43")
+  expect writer.fields_after(escape) == (none, none) and writer.notes() == "42"
+  expect writer.fields_after(find_and_replace) == ("", "")
 }
 
 test "Tab changes fields, and Enter does nothing in either while Find is empty" {
   other_field = each(tab, back_tab)
-  var writer = writer_of("a", find_and_replace)
-  expect writer.fields(other_field + "b" + enter + "c") == ("", "bc")
-  expect writer.fields(other_field + "a") == ("a", "bc")
-  expect writer.after(other_field + enter) == "bc" and writer.app.editor.viewer is none
+  var writer = Writer.new("a", find_and_replace)
+  expect writer.fields_after(other_field + "b" + enter + "c") == ("", "bc")
+  expect writer.fields_after(other_field + "a") == ("a", "bc")
+  expect writer.notes_after(other_field + enter) == "bc" and writer.app.editor.viewer is none
 }
 
 test "Backspace takes a whole character from a field, and never reaches the notes" {
-  var writer = writer_of("a", end + find_and_replace)
-  expect writer.fields("ae\u{301}👩\u{200d}💻" + backspace + ctrl_h) == ("a", "")
-  expect writer.fields(backspace.repeat(3)) == ("", "") and writer.notes() == "a"
+  var writer = Writer.new("a", end + find_and_replace)
+  expect writer.fields_after("ae\u{301}👩\u{200d}💻" + backspace + ctrl_h) == ("a", "")
+  expect writer.fields_after(backspace.repeat(3)) == ("", "") and writer.notes() == "a"
 }
 
 test "Ctrl-V pastes the copied words into a field, without line breaks or conditions" {
-  var writer = writer_of("\{mac|4}\r⏎2", select_all + ctrl_c + find_and_replace)
-  expect writer.fields(paste + tab + paste + bracketed("\r\n!\r")) == ("42", "42!")
+  var writer = Writer.new("\{mac|4}\r⏎2", select_all + ctrl_c + find_and_replace)
+  expect writer.fields_after(paste + tab + paste + bracketed("\r\n!\r")) == ("42", "42!")
 }
 
 test "in Ctrl-F's box, CR, LF and CR LF are each one Enter" {
@@ -849,25 +777,25 @@ test "in Ctrl-F's box, CR, LF and CR LF are each one Enter" {
 }
 
 test "other keys do nothing while Ctrl-F's box is open" {
-  var writer = writer_of("", "one" + find_and_replace + "o")
-  open = writer.press("")
+  var writer = Writer.new("", "one" + find_and_replace + "o")
+  open = writer.screen()
   expect writer.press(each(undo, delete, delete_entries, find_and_replace, save, quit)) == open
   expect writer.notes() == "one" and writer.app.request is none
 }
 
 test "the cursor is at the end of its field, which shows the end of a long text" {
-  var writer = writer_of("", find_and_replace)
+  var writer = Writer.new("", find_and_replace)
   (column, row) = writer.frame().cursor else panic("the cursor is shown")
   _ = writer.press("語 " + tab + "b")
   expect writer.frame().cursor == (column + 1, row + 1)
   _ = writer.press(tab)
   expect writer.frame().cursor == (column + 3, row)
-  (find, _) = writer.fields(bracketed("x".repeat(200) + "end"))
+  (find, _) = writer.fields_after(bracketed("x".repeat(200) + "end"))
   expect find == "x".repeat(44) + "end" and writer.frame().cursor == (column + 47, row)
 }
 
 test "the text scrolls to the last replacement, and stays there at the next key" {
-  var writer = writer_of("line⏎".repeat(50) + "old", replacing("old", "new"))
+  var writer = Writer.new("line⏎".repeat(50) + "old", replacing("old", "new"))
   shown = text_rows(writer.frame())
   expect shown.last() == "new"
   _ = writer.press(up)
@@ -891,9 +819,8 @@ fn writer_for(
   is_restricted: Bool,
   size: (Int, Int) = (80, 12),
 ) -> Writer {
-  var writer = Writer.new(`a{mac|b{beta|c}}{stable|d}` + written(parts.first_items(6)), size)
-  _ = writer.press(tab.repeat(view) + if is_restricted { restrict } else { "" })
-  writer
+  notes = `a{mac|b{beta|c}}{stable|d}` + written(parts.first_items(6))
+  Writer.new(notes, tab.repeat(view) + if is_restricted { restrict } else { "" }, size)
 }
 
 fn is_subsequence<T: Equal>(wanted: [T], cells: [T]) -> Bool {
@@ -914,10 +841,10 @@ test "no key harms hidden text, or escapes a restriction" (
   var writer = writer_for(parts, view, is_restricted)
   for press in presses.first_items(40) {
     before = copy writer.app.editor
-    was_restricted = writer.press("").contains("ONLY THIS VIEW")
+    was_restricted = writer.screen().contains("ONLY THIS VIEW")
     _ = writer.press(press.typed)
     after = writer.app.editor.cells
-    expect markup.parse(writer.notes()) == after.value
+    expect markup.parse(markup.format(after)) == after.value
 
     viewer = before.viewer else continue
     hidden = before.cells.filter(cell => {
@@ -975,10 +902,8 @@ test "one undo takes back a word, with the space before it or the selection that
   before = writer.notes()
   _ = writer.press(if writer.app.editor.selection() is none { " Zebra" } else { "Zebra" })
   after = writer.notes()
-  _ = writer.press(undo)
-  expect writer.notes() == before
-  _ = writer.press(redo)
-  expect writer.notes() == after
+  expect writer.notes_after(undo) == before
+  expect writer.notes_after(redo) == after
 }
 
 test "after any keys, a command on entries keeps every line whole, and is one step of undo" (
@@ -1028,7 +953,7 @@ test "after any keys, Ctrl-F reads as a plain editor's would, and is one step of
   untyped = copy writer.app.editor
   _ = writer.press("go")
   before = copy writer.app.editor
-  message = writer.message(replacing(find, words))
+  message = writer.message_after(replacing(find, words))
   after = copy writer.app.editor
   if not message.contains("skipped") {
     expect message == "Replaced {reading(before).count(find)}."
@@ -1063,21 +988,15 @@ test "a paste is undone and redone by itself, whatever comes before it and after
     versions.push_unique(writer.notes())
   }
 
-  for i in reverse 0..versions.size - 1 {
-    _ = writer.press(undo)
-    expect writer.notes() == versions[i]
-  }
+  for i in reverse 0..versions.size - 1 { expect writer.notes_after(undo) == versions[i] }
 
-  for notes in versions[1..] {
-    _ = writer.press(redo)
-    expect writer.notes() == notes
-  }
+  for notes in versions[1..] { expect writer.notes_after(redo) == notes }
 }
 
 test "any text has the same lines whether it's sent as plain keys or as a bracketed paste" {
   pieces = ["a", "\r", "\n"]
   text = "{each(pieces)}{each(pieces)}{each(pieces)}{each(pieces)}"
-  notes = each("", "\r\n")
+  notes = each("", "\r⏎")
   expect edited(notes, text) == edited(notes, bracketed(text))
 }
 
@@ -1150,8 +1069,7 @@ test "the box names exactly those who then gain hidden text, and those who lose 
   choice = "i" + toggled.first_items(6).map(audience => "{Int(audience) + 1}").join("")
   for _ in 0..8 {
     _ = writer.press(if selects { shift_right } else { right })
-    var trial = Writer { app: writer.app, session: ui.Session.new((80, 24)) }
-    _ = trial.press("")
+    var trial = Writer.showing(writer.app)
     if not trial.press(if is_new { tag } else { retag }).contains("Reaches") { continue }
 
     warnings = hidden_text_warnings(trial.press(choice))
@@ -1171,7 +1089,7 @@ test "both lines about hidden text can be read whole, however long the rest of t
   depth = each(0, 100)
   passage = `{windows, mac stable, linux beta|a{not windows beta|b}}`
   notes = `{not linux stable|`.repeat(depth) + passage + "}".repeat(depth)
-  var writer = Writer.new(notes, size: (80, 24))
+  var writer = Writer.new(notes)
   gaining = if depth == 0 { "mac beta, linux stable" } else { "mac beta" }
   expect hidden_text_warnings(writer.press(as_windows_beta + retag + "i"))
     == (gaining, "windows stable, mac stable, linux beta")
@@ -1184,7 +1102,7 @@ test "no key that's meant for the text agrees to replace another program's chang
   agreeing = keys.filter(typed => {
     var writer = Writer.new("")
     writer.app.dialog = :confirm_overwrite(then_quit: false)
-    _ = writer.press("")
+    _ = writer.frame()
     _ = writer.press(typed)
     writer.app.request is some(:overwrite(_))
   })
@@ -1222,13 +1140,6 @@ test "any size of screen works" (presses: List<Press>) {
 }
 
 // What's drawn
-
-// Returns the rows of the text area, without the margin on their left.
-fn text_rows(frame: Frame) -> List<Text> {
-  lines = frame.text().lines()
-  separator = lines.find_where(line => line.starts_with("─")) else panic("a line is below the text")
-  lines[1..separator].map(line => Text(line.trim_prefix(" ")))
-}
 
 // Returns a fresh screen that has room for all of the notes, with no wrapping.
 fn Writer.whole_frame(self, viewer: Audience) -> Frame {
