@@ -164,3 +164,12 @@ pub fn replaced(
 
   text
 }
+
+pub fn is_subsequence<T: Equal>(wanted: [T], items: [T]) -> Bool {
+  var found = 0
+  for item in items {
+    if found < wanted.size and wanted[found] == item { found += 1 }
+  }
+
+  found == wanted.size
+}

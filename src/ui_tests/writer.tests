@@ -6,7 +6,9 @@ import ../app { App }
 import ../audience { Audience }
 import ../document { export }
 import ../markup
+import ../samples { Part, written }
 import ../view
+import ./keyboard { restrict, tab }
 
 pub data Writer { app: App, session: ui.Session }
 
@@ -55,6 +57,19 @@ pub fn Writer.message_after(edit self, keys: Str) -> Text {
 
 // Opens the notes, types the keys, and returns the notes.
 pub fn edited(notes: Str, keys: Str) -> Text { Writer.new(notes, keys).notes() }
+
+pub type Start = Int where 0 <= it <= 6
+
+// Starts in one of the seven views, on notes that have some nesting even if `parts` has none.
+pub fn writer_for(
+  parts: [Part],
+  view: Start,
+  is_restricted: Bool,
+  size: (Int, Int) = (80, 12),
+) -> Writer {
+  notes = `a{mac|b{beta|c}}{stable|d}` + written(parts.first_items(6))
+  Writer.new(notes, tab.repeat(view) + if is_restricted { restrict } else { "" }, size)
+}
 
 // Returns the rows of the text area, without the margin on their left.
 pub fn text_rows(frame: Frame) -> List<Text> {
