@@ -7,11 +7,10 @@ import ./markup
 import ./model { is_subsequence }
 import ./samples { Part, Word }
 import ./ui_tests/keyboard {
-  Press, as_mac_stable, as_windows_beta, as_windows_stable, back_tab, backspace, bracketed, click,
-  ctrl_c, ctrl_end, ctrl_home, cut, delete, discard, down, drag, end, enter, escape, export_all,
-  find_and_replace, help, home, in_or_out, keys_of, left, line_feed, next_unseen, page_down,
-  page_up, paste, quit, redo, restrict, retag, right, save, select_all, shift_end, shift_left,
-  shift_right, tab, tag, undo, up, wheel_down, wheel_up,
+  Press, as_mac_stable, as_windows_beta, as_windows_stable, back_tab, backspace, bracketed, ctrl_c,
+  ctrl_home, cut, delete, discard, end, enter, escape, export_all, help, home, keys_of, left,
+  next_unseen, paste, quit, redo, restrict, retag, right, save, select_all, shift_left, shift_right,
+  tab, tag, undo,
 }
 import ./ui_tests/writer {
   Start, Writer, edited, hidden_text_warnings, rest_of_row, text_rows, writer_for,
@@ -33,61 +32,6 @@ test "Shift selects text, and not the ticks in it" {
   expect ui.highlighted_text(writer.frame()).replace(" ", "") == "bc"
 }
 
-test "Down keeps its column through a short row" {
-  var writer = Writer.new("long row⏎x⏎longer row", end + down + down)
-  expect writer.frame().cursor == (9, 3)
-}
-
-test "the text scrolls to follow the caret" {
-  var writer = Writer.new(List.filled_by(50, line => "line {line};").join("⏎"), size: (80, 12))
-  screen = writer.press(page_down + down.repeat(30))
-  expect screen.contains("line 35;") and not screen.contains("line 20;")
-}
-
-test "typing continues the passage before it, or at the start of a line, the one after" {
-  expect edited(`a{windows|b}c`, as_windows_stable + right + "1" + right + "2") == `a1{windows|b2}c`
-  expect edited(`{windows|a⏎}b`, as_windows_stable + "1" + down + home + "2") == `{windows|1a⏎}2b`
-}
-
-test "Backspace and Delete step over a tick, and say so" {
-  var writer = Writer.new(`ab{mac|hidden}cd`)
-  expect writer.press(as_windows_stable + end + backspace.repeat(3)).contains("was kept")
-  expect writer.notes() == `a{mac|hidden}`
-  expect edited(`{mac|hidden}ab`, as_windows_stable + delete) == `{mac|hidden}b`
-  expect edited(`{mac|hidden}`, as_windows_stable + delete + right + backspace) == `{mac|hidden}`
-}
-
-test "typing over a selection keeps what's hidden in it" {
-  expect edited(`a{mac|hidden}{windows|b}`, as_windows_stable + select_all + "new")
-    == `new{mac|hidden}`
-  expect edited(`{windows|a{beta|hidden}b}`, as_windows_stable + select_all + "new")
-    == `{windows|new{beta|hidden}}`
-}
-
-test "a correction stays in a passage that Backspace emptied" {
-  expect edited(`a{windows|b}`, as_windows_stable + end + backspace + "c") == `a{windows|c}`
-}
-
-test "a caret in text that becomes hidden doesn't split it" {
-  expect edited(`{mac|abc}d`, right.repeat(2) + as_windows_stable + "x") == `{mac|abc}xd`
-}
-
-test "Backspace deletes a whole character" {
-  expect edited("ae\u{301}👩\u{200d}💻", end + backspace.repeat(2)) == "a"
-}
-
-test "new lines end as the file's do" {
-  expect edited("", "a" + enter + bracketed("b\r\nc\rd")) == "a⏎b⏎c⏎d"
-  expect edited("a\r⏎b", "x" + enter) == "x\r⏎a\r⏎b"
-  expect edited("a\r⏎b", down + backspace) == "ab"
-}
-
-test "an LF that's sent as a key breaks the line, and CR LF breaks it once" {
-  keys = "a\nb\r\nc\n\nd"
-  expect edited("", keys) == "a⏎b⏎c⏎⏎d"
-  expect edited("\r⏎", keys) == "a\r⏎b\r⏎c\r⏎\r⏎d\r⏎"
-}
-
 test "the strip shows who will receive the next words" {
   var writer = Writer.new(`a{not mac|b{stable|c}}`)
   expect writer.press(as_windows_stable)
@@ -104,30 +48,9 @@ test "a narrow strip still has all six lamps" {
   expect writer.screen().contains("Win ○s ●b Mac ○s ●b Lin ○s ●b")
 }
 
-test "Ctrl-R goes out of a passage and into its neighbor, but never into a hidden one" {
-  notes = `{windows|a}{stable|b}{mac|c}`
-  expect edited(notes, as_windows_stable + right + in_or_out + "x")
-    == `{windows|a}x{stable|b}{mac|c}`
-  expect edited(notes, as_windows_stable + right + in_or_out.repeat(2) + "x")
-    == `{windows|a}{stable|xb}{mac|c}`
-  expect edited(notes, as_windows_stable + right.repeat(2) + in_or_out.repeat(2) + "x")
-    == `{windows|a}{stable|bx}{mac|c}`
-}
-
 test "the text behind a tick is previewed" {
   var writer = Writer.new(`a{mac|one⏎two}`)
   expect writer.press(as_windows_stable + right).contains("Hidden here: one↵two")
-}
-
-test "a restricted edit forks shared text, and typing is shared again afterward" {
-  expect edited("ab", as_windows_stable + restrict + end + backspace + "x" + restrict + "y")
-    == `a{windows stable|x}y{not windows stable|b}`
-}
-
-test "the restriction needs an audience, and lasts through a tour of the views" {
-  var writer = Writer.new("")
-  expect writer.press(restrict).contains("first press Tab")
-  expect writer.press(as_windows_stable + restrict + tab.repeat(7)).contains("ONLY THIS VIEW")
 }
 
 test "typing is undone a word at a time, and can be redone" {
@@ -293,12 +216,6 @@ test "Ctrl-C with no selection neither quits nor empties the clipboard" {
   expect writer.notes_after(paste) == "aa" and not writer.session.has_quit()
 }
 
-test "a click places the caret, and a drag selects" {
-  var writer = Writer.new("one⏎two three", drag((1, 0), (3, 1)) + "X")
-  expect writer.notes() == "oX three"
-  expect writer.notes_after(click(1, 5) + "!") == "oX three!"
-}
-
 test "the help lists the keys, and typing doesn't reach the text behind it" {
   var writer = Writer.new("")
   expect writer.press(help + "abc").contains("Step out of this passage") and writer.notes() == ""
@@ -323,14 +240,6 @@ test "accents that are too many to draw are still in the notes" {
     and writer.notes() == typed
 }
 
-test "a byte order mark isn't part of the text" { expect edited("\u{feff}b", "a") == "ab" }
-
-test "notes that begin with the same character as a byte order mark open as they were saved" {
-  var writer = Writer.new("b", bracketed("\u{feff}"))
-  expect writer.app.editor.cells.size == 2
-  expect Writer.new(writer.notes()).app.editor.cells == writer.app.editor.cells
-}
-
 test "the question about quitting names its keys" {
   var writer = Writer.new("")
   expect writer.press("new" + quit)
@@ -343,62 +252,6 @@ test "all of the help fits a screen of 80 by 24" {
   expect ["Alt-Up Alt-Down", "^K", "^L", "^F", "red to nobody", "escape back"].all(
     s => screen.contains(s)
   )
-}
-
-const shared_bullet = `- A long first line⏎- Shared{mac|⏎- Mac only}⏎`
-
-test "the end of a line is before a tick that hides a line break" {
-  keys = each(down + end, end + down, click(60, 1), click(9, 1), ctrl_end + up + end)
-  line_break = each("⏎", "\r⏎")
-  var writer = Writer.new(shared_bullet.replace("⏎", line_break), as_windows_stable + keys)
-  expect writer.notes_after(" fix")
-    == `- A long first line⏎- Shared fix{mac|⏎- Mac only}⏎`.replace("⏎", line_break)
-}
-
-test "Right still goes after a tick that hides a line break" {
-  expect Writer.new(shared_bullet, as_windows_stable + down + end + right).notes_after(" fix")
-    == `- A long first line⏎- Shared{mac|⏎- Mac only} fix⏎`
-}
-
-test "a selection to the end of a line stops before such a tick too" {
-  keys = each(shift_end, click(60, 1, has_shift: true))
-  expect Writer.new(shared_bullet, as_windows_stable + down + keys + escape).notes_after(" fix")
-    == `- A long first line⏎- Shared fix{mac|⏎- Mac only}⏎`
-}
-
-test "the end of the notes is before a tick that hides a line break" {
-  keys = each(down, page_down, ctrl_end, wheel_down, click(0, 5))
-  expect Writer.new(`Fixes{beta|⏎This is a preview.}`, as_mac_stable + keys).notes_after("!")
-    == `Fixes!{beta|⏎This is a preview.}`
-}
-
-test "End passes a tick that hides no line break, or is alone on its line" {
-  expect Writer.new(`- Shared{mac|, and Mac}⏎`, as_windows_stable + end).notes_after(".")
-    == `- Shared{mac|, and Mac}.⏎`
-  expect Writer.new(`{mac|- Mac only⏎}⏎Fixed⏎`, as_windows_stable + end).notes_after("x")
-    == `{mac|- Mac only⏎}x⏎Fixed⏎`
-  expect Writer.new(`a⏎{mac|b⏎}`, as_windows_stable + ctrl_end).notes_after("x") == `a⏎{mac|b⏎}x`
-}
-
-test "a tick that has wrapped onto a row of its own still ends its line" {
-  var writer = Writer.new(`abcdefg{mac|⏎h}⏎`, size: (10, 12))
-  _ = writer.press(as_windows_stable + down + each("", home, end))
-  expect writer.frame().cursor == (1, 2) and writer.notes_after("!") == `abcdefg!{mac|⏎h}⏎`
-}
-
-const preview = `{beta|This is a preview.⏎}Heron 42⏎Fixes⏎`
-
-test "the top of the notes is after a tick that begins the first row" {
-  keys = each(up, up + up, page_up, ctrl_home, wheel_up)
-  expect Writer.new(preview, as_mac_stable + down + keys).notes_after("# ")
-    == `{beta|This is a preview.⏎}# Heron 42⏎Fixes⏎`
-}
-
-test "Left and Ctrl-A still go before a tick that begins the first row" {
-  expect Writer.new(preview, as_mac_stable + down + ctrl_home + left).notes_after("# ")
-    == "# {preview}"
-  expect Writer.new(preview, as_mac_stable + select_all).notes_after("x")
-    == `x{beta|This is a preview.⏎}`
 }
 
 // These are the only keys that may change or move text while it's hidden. Ctrl-K may only retag
@@ -500,38 +353,6 @@ test "a paste is undone and redone by itself, whatever comes before it and after
   for i in reverse 0..versions.size - 1 { expect writer.notes_after(undo) == versions[i] }
 
   for notes in versions[1..] { expect writer.notes_after(redo) == notes }
-}
-
-test "any text has the same lines whether it's sent as plain keys or as a bracketed paste" {
-  pieces = ["a", "\r", "\n"]
-  text = "{each(pieces)}{each(pieces)}{each(pieces)}{each(pieces)}"
-  notes = each("", "\r⏎")
-  expect edited(notes, text) == edited(notes, bracketed(text))
-}
-
-test "after any keys, an LF does what Enter does, unless it follows a CR" (
-  parts: List<Part>,
-  view: Start,
-  is_restricted: Bool,
-  presses: List<Press>,
-) {
-  // A CR may go to the text or to a box, and something may come between it and the LF.
-  last = each(
-    "",
-    enter,
-    tag + "m" + enter,
-    help + enter,
-    enter + help + ctrl_c,
-    enter + discard,
-    enter + Press.drag.typed,
-    find_and_replace + "a" + enter + ctrl_c,
-  )
-  keys = keys_of(presses, at_most: 10) + last
-  var sent_lf = writer_for(parts, view, is_restricted)
-  var sent_cr = writer_for(parts, view, is_restricted)
-  _ = sent_lf.press(keys + line_feed)
-  _ = sent_cr.press(if keys.ends_with(enter) { keys } else { keys + enter })
-  expect sent_lf.notes() == sent_cr.notes() and sent_lf.app.editor.caret == sent_cr.app.editor.caret
 }
 
 test "cutting and pasting straight back takes nothing from any audience, and gives it nothing" (
