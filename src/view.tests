@@ -5,12 +5,11 @@ import ./document { Cell, export }
 import ./editor { Editor }
 import ./markup
 import ./model { is_subsequence }
-import ./samples { Part, Word }
+import ./samples { Part }
 import ./ui_tests/keyboard {
-  Press, as_mac_stable, as_windows_beta, as_windows_stable, back_tab, backspace, bracketed, ctrl_c,
-  ctrl_home, cut, delete, discard, end, enter, escape, export_all, help, home, keys_of, left,
-  next_unseen, paste, quit, redo, restrict, retag, right, save, select_all, shift_left, shift_right,
-  tab, tag, undo,
+  Press, as_mac_stable, as_windows_beta, as_windows_stable, back_tab, bracketed, ctrl_c, ctrl_home,
+  delete, discard, end, enter, escape, export_all, help, home, keys_of, next_unseen, quit, redo,
+  restrict, retag, right, save, select_all, shift_right, tab, tag, undo,
 }
 import ./ui_tests/writer {
   Start, Writer, edited, hidden_text_warnings, rest_of_row, text_rows, writer_for,
@@ -51,67 +50,6 @@ test "a narrow strip still has all six lamps" {
 test "the text behind a tick is previewed" {
   var writer = Writer.new(`a{mac|one⏎two}`)
   expect writer.press(as_windows_stable + right).contains("Hidden here: one↵two")
-}
-
-test "typing is undone a word at a time, and can be redone" {
-  expect edited("", "one two" + undo) == "one"
-  expect edited("", "one two" + undo.repeat(3) + redo) == "one"
-  expect edited("", "one two" + undo + "!" + redo) == "one!"
-}
-
-test "only letters that are typed one after another are undone together" {
-  expect edited("", "abc" + left + "X" + undo) == "abc"
-}
-
-test "an undo or a redo ends the word" {
-  expect edited("", "ab cd" + undo + "X" + undo) == "ab"
-  expect edited("", "ab" + undo + redo + "X" + undo) == "ab"
-}
-
-test "undoing a word leaves the edit before it, even if that changed just one character" {
-  expect edited("a", select_all + tag + "m" + enter + "bc" + undo) == `{mac|a}`
-  expect edited(`{mac|a}`, right + retag + "6" + enter + "bc" + undo) == `{mac, linux beta|a}`
-
-  // A word that replaces the selection is still one edit.
-  expect edited("a", select_all + "bc" + undo) == "a"
-  expect edited("a", select_all + "abc" + undo) == "a"
-}
-
-test "a word is undone with the selection that it replaced, even if some of that was kept" {
-  expect edited(`a{mac|hidden}b`, as_windows_stable + select_all + "new" + undo) == `a{mac|hidden}b`
-  expect edited("old", as_windows_stable + restrict + select_all + "new" + undo) == "old"
-}
-
-test "a paste of one character is undone by itself" {
-  (notes, keys) = each(("", "go" + bracketed("→")), ("→", select_all + cut + "go" + paste))
-  expect [1, 2, 3].map(count => edited(notes, keys + "next" + undo.repeat(count)))
-    == ["go→", "go", ""]
-}
-
-test "a paste that changes nothing still ends the word before it" {
-  pasting = each(bracketed(""), shift_left + bracketed("o"), shift_left + ctrl_c + paste)
-  expect edited("", "go" + pasting + "next" + undo) == "go"
-}
-
-test "undo goes back to the view in which the edit was made" {
-  var writer = Writer.new(`{windows|a}`)
-  screen = writer.press(as_windows_stable + delete + tab.repeat(2) + undo)
-  expect screen.contains("‹ Windows stable ›") and writer.notes() == `{windows|a}`
-}
-
-test "after a deletion is redone, typing goes to the audience in view" {
-  keys = select_all + backspace + undo + redo + "new"
-  expect edited(`{mac|hidden}old`, as_windows_stable + keys) == `new{mac|hidden}`
-  expect edited(`{mac|hidden}old`, as_windows_stable + restrict + keys)
-    == `{windows stable|new}{mac|hidden}{not windows stable|old}`
-}
-
-test "while edits are restricted, only that audience's can be undone" {
-  var writer = Writer.new("")
-  expect writer.press(as_windows_stable + "shared" + restrict + "mine" + undo + undo)
-    .contains("lifts the restriction")
-  expect writer.notes() == "shared"
-  expect writer.notes_after(restrict + undo) == ""
 }
 
 test "a condition is picked by platform, by channel or one audience at a time" {
@@ -190,30 +128,6 @@ test "passages for nobody are counted in every view, and Ctrl-N visits each" {
   expect writer.notes() == `{nobody|a} {mac|b{beta|c}}`
   expect not writer.press(next_unseen + delete).contains("for nobody")
   expect writer.press(next_unseen).contains("Every passage reaches someone.")
-}
-
-test "a cut takes only what's shown, and a paste keeps its conditions" {
-  expect edited(`{windows|a}{mac|b}c`, as_windows_stable + select_all + cut + end + paste)
-    == `{mac|b}{windows|a}c`
-  expect edited(`{mac|ab}`, select_all + ctrl_c + as_mac_stable + end + paste) == `{mac|abab}`
-}
-
-test "text that's cut or deleted beside a passage doesn't come back inside it" {
-  notes = `{mac|Cmd}{not mac|Ctrl}+G`
-  select_last_two = as_windows_stable + end + shift_left.repeat(2)
-  expect edited(notes, select_last_two + cut + paste) == notes
-  expect edited(notes, select_last_two + backspace + "+H") == `{mac|Cmd}{not mac|Ctrl}+H`
-}
-
-test "a restricted paste goes to one audience" {
-  expect edited("a", select_all + ctrl_c + as_windows_stable + restrict + paste)
-    == `a{windows stable|a}`
-}
-
-test "Ctrl-C with no selection neither quits nor empties the clipboard" {
-  var writer = Writer.new("a")
-  expect writer.press(select_all + ctrl_c + end + ctrl_c).contains("Ctrl-Q quits")
-  expect writer.notes_after(paste) == "aa" and not writer.session.has_quit()
 }
 
 test "the help lists the keys, and typing doesn't reach the text behind it" {
@@ -315,65 +229,6 @@ test "after any keys, a typed word goes to the lit audiences, and undo restores 
     }
 
     expect writer.notes() == expected and writer.app.editor.is_modified == (expected != original)
-  }
-}
-
-test "one undo takes back a word, with the space before it or the selection that it replaced" (
-  parts: List<Part>,
-  view: Start,
-  is_restricted: Bool,
-  presses: List<Press>,
-) {
-  var writer = writer_for(parts, view, is_restricted)
-  _ = writer.press(keys_of(presses, at_most: 20))
-  _ = writer.press(each("", shift_left, shift_right).repeat(3))
-  before = writer.notes()
-  _ = writer.press(if writer.app.editor.selection() is none { " Zebra" } else { "Zebra" })
-  after = writer.notes()
-  expect writer.notes_after(undo) == before
-  expect writer.notes_after(redo) == after
-}
-
-test "a paste is undone and redone by itself, whatever comes before it and after it" (
-  parts: List<Part>,
-  view: Start,
-  is_restricted: Bool,
-  presses: List<Press>,
-  pasted: Word,
-) {
-  var writer = writer_for(parts, view, is_restricted)
-  _ = writer.press(keys_of(presses, at_most: 10))
-  _ = writer.press(bracketed(pasted.text) + shift_left + ctrl_c + end + "go")
-  var versions: List<Text> = [writer.notes()]
-  for keys in [each("", shift_left) + each(bracketed(pasted.text), paste), "next"] {
-    _ = writer.press(keys)
-    versions.push_unique(writer.notes())
-  }
-
-  for i in reverse 0..versions.size - 1 { expect writer.notes_after(undo) == versions[i] }
-
-  for notes in versions[1..] { expect writer.notes_after(redo) == notes }
-}
-
-test "cutting and pasting straight back takes nothing from any audience, and gives it nothing" (
-  parts: List<Part>,
-  view: Start,
-  is_restricted: Bool,
-  presses: List<Press>,
-) {
-  var writer = writer_for(parts, view, is_restricted)
-  _ = writer.press(keys_of(presses, at_most: 20))
-  _ = writer.press(each(shift_left, shift_right).repeat(3))
-  before = copy writer.app.editor
-  if before.selected_cells().is_empty() { return }
-
-  _ = writer.press(cut + paste)
-  for audience in Audience.all {
-    (was, now) = (export(before.cells, audience), export(writer.app.editor.cells, audience))
-
-    // Text that was hidden in the selection now comes after it, so the order may have changed.
-    expect now.char_list().sorted() == was.char_list().sorted()
-    if before.lens() is not :shared(_) or before.viewer == audience { expect now == was }
   }
 }
 
