@@ -1,16 +1,13 @@
-// These tests type at the whole interface, with no terminal.
+// What the screen shows. The tests of what each key does are in ui_tests/.
 import unicode
 import ./audience { Audience }
 import ./document { Cell, export }
 import ./editor { Editor }
-import ./markup
-import ./model { is_subsequence }
 import ./samples { Part }
 import ./ui_tests/keyboard {
-  Press, as_windows_stable, back_tab, bracketed, ctrl_c, discard, end, enter, escape, export_all,
-  help, keys_of, quit, redo, restrict, right, save, shift_right, tab, undo,
+  Press, as_windows_stable, back_tab, end, keys_of, restrict, right, shift_right, tab,
 }
-import ./ui_tests/writer { Start, Writer, rest_of_row, text_rows, writer_for }
+import ./ui_tests/writer { Writer, text_rows, writer_for }
 import ./unseen
 
 test "Tab goes through the views, with ticks where text is hidden" {
@@ -49,12 +46,6 @@ test "the text behind a tick is previewed" {
   expect writer.press(as_windows_stable + right).contains("Hidden here: one↵two")
 }
 
-test "the help lists the keys, and typing doesn't reach the text behind it" {
-  var writer = Writer.new("")
-  expect writer.press(help + "abc").contains("Step out of this passage") and writer.notes() == ""
-  expect not writer.press(enter).contains("Step out")
-}
-
 test "typed braces are plain text, and don't look like a passage" {
   var writer = Writer.new("")
   expect writer.press(`{mac|a}`).contains(`\{mac|a\}`)
@@ -71,123 +62,6 @@ test "accents that are too many to draw are still in the notes" {
   typed = "e" + "\u{301}".repeat(max_accents + 1)
   expect writer.press(as_windows_stable + typed).count("\u{301}") == max_accents
     and writer.notes() == typed
-}
-
-test "the question about quitting names its keys" {
-  var writer = Writer.new("")
-  expect writer.press("new" + quit)
-    .contains("ctrl+s save and quit  ctrl+d discard them  escape back")
-}
-
-test "all of the help fits a screen of 80 by 24" {
-  screen = Writer.new("").press(help)
-  for (key, meaning) in keys.help { expect rest_of_row(screen, "│ {key} ") == meaning }
-  expect ["Alt-Up Alt-Down", "^K", "^L", "^F", "red to nobody", "escape back"].all(
-    s => screen.contains(s)
-  )
-}
-
-// These are the only keys that may change or move text while it's hidden. Ctrl-K may only retag
-// line breaks.
-fn Press.may_change_hidden(self) -> Bool {
-  self is :retag_inverted | :retag_everyone | :undo | :redo | :move_up | :move_down | :tag_entries
-}
-
-test "no key harms hidden text, or escapes a restriction" (
-  parts: List<Part>,
-  view: Start,
-  is_restricted: Bool,
-  presses: List<Press>,
-) {
-  var writer = writer_for(parts, view, is_restricted)
-  for press in presses.first_items(40) {
-    before = copy writer.app.editor
-    was_restricted = writer.screen().contains("ONLY THIS VIEW")
-    _ = writer.press(press.typed)
-    after = writer.app.editor.cells
-    expect markup.parse(markup.format(after)) == after.value
-
-    viewer = before.viewer else continue
-    hidden = before.cells.filter(cell => {
-      not cell.nesting.reaches(viewer) and not (press is :delete_entries and cell.char == '\n')
-    })
-
-    expect press.may_change_hidden() or is_subsequence(hidden, after)
-    for other in Audience.all {
-      if was_restricted and other != viewer {
-        expect export(after, other) == export(before.cells, other)
-      }
-    }
-  }
-}
-
-test "after any keys, a typed word goes to the lit audiences, and undo restores the notes" (
-  parts: List<Part>,
-  view: Start,
-  is_restricted: Bool,
-  presses: List<Press>,
-) {
-  var writer = writer_for(parts, view, is_restricted)
-  original = writer.notes()
-  screen = writer.press(keys_of(presses, at_most: 40))
-  strip_row = screen.lines().first_where(line => line.contains("Typing for")) else panic("no strip")
-  lit = strip_row.char_list().filter(char => char is '●' | '○').map(lamp => lamp == '●')
-  _ = writer.press("Zebra")
-  expect Audience.all.map(audience => export(writer.app.editor.cells, audience).contains("Zebra"))
-    == lit
-
-  final = writer.notes()
-  for (key, last_word, expected) in [
-    (undo, "nothing to undo", original),
-    (redo, "nothing to redo", final),
-  ] {
-    loop {
-      answer = writer.press(key)
-      if answer.contains(last_word) { break }
-      if answer.contains("lifts the restriction") { _ = writer.press(restrict) }
-    }
-
-    expect writer.notes() == expected and writer.app.editor.is_modified == (expected != original)
-  }
-}
-
-test "no key that's meant for the text agrees to replace another program's changes" {
-  printable = List.filled_by(95, offset => "{Char(u8(32 + offset))}")
-  save_export_quit: List<Text> = [save, export_all, quit]
-  keys = printable + save_export_quit + Press.all.map(press => press.typed)
-  agreeing = keys.filter(typed => {
-    var writer = Writer.new("")
-    writer.app.dialog = :confirm_overwrite(then_quit: false)
-    _ = writer.frame()
-    _ = writer.press(typed)
-    writer.app.request is some(:overwrite(_))
-  })
-
-  expect agreeing == []
-}
-
-// Every ASCII key, the keys that move or delete with any modifiers, and pastes of any of those.
-fn keys_and_pastes() -> List<Text> {
-  var keys = List.filled_by(128, code => "{Char(u8(code))}")
-  for mods in 1..=8 {
-    keys.append(["A", "B", "C", "D", "F", "H"].map(letter => "\x1b[1;{mods}{letter}"))
-    keys.append([3, 5, 6].map(number => "\x1b[{number};{mods}~"))
-  }
-
-  keys + keys.map(key => bracketed(key))
-}
-
-test "while quitting asks, whatever isn't one of its four answers is dropped" {
-  answers: List<Text> = [save, discard, escape, ctrl_c]
-  keys = keys_and_pastes() + Press.all.map(press => press.typed)
-  heeded = keys.filter(typed => {
-    var writer = Writer.new("")
-    asking = writer.press("new" + quit)
-    screen = writer.press(typed)
-    screen != asking or writer.app.request is not none or writer.app.has_quit
-  })
-
-  expect Set.of(heeded) == Set.of(answers)
 }
 
 test "any size of screen works" (presses: List<Press>) {
