@@ -1,7 +1,8 @@
 import ./document { export }
 import ./entries
 import ./markup
-import ./model { Run, notes_of }
+import ./model
+import ./samples { Run, notes_of }
 
 // Returns the notes with all of their entries settled, and ⏎ for each line break.
 fn all_settled(notes: Str, line_break: Str = "\n") -> Text {

@@ -2,8 +2,8 @@ import unicode
 import ./audience { nobody, parse_condition }
 import ./document { export }
 import ./markup
-import ./model { Run, notes_of }
-import ./samples { Part, written }
+import ./model
+import ./samples { Part, Run, notes_of, written }
 
 // Returns an editor in which the cells from `start` to `end` are selected.
 fn selecting(notes: Str, viewer: Audience?, start: Size, end: Size) -> Editor {

@@ -1,5 +1,6 @@
 import ./markup
-import ./model { Run, notes_of }
+import ./model
+import ./samples { Run, notes_of }
 
 fn entries_of(notes: Str) -> List<Text> {
   cells = markup.parse(notes)

@@ -1,28 +1,6 @@
-// Slow models of entries and of replacing, written from the tickets' words, and notes to try them
-// on.
+// Slow models of entries and of replacing, written from the tickets' words.
 import ./audience { Audience }
 import ./document { Cell }
-import ./samples { Condition }
-
-// Line breaks are common here, so that conditions often cut across lines.
-pub table Piece | text: Str {
-  letter        | "a"
-  other_letter  | "b"
-  lf            | "\n"
-  lf_line       | "c\n"
-  cr_lf         | "\r\n"
-  cr            | "\r"
-}
-
-pub data Run { piece: Piece, outer: Condition?, inner: Condition? }
-
-fn inside(condition: Condition?, text: Str) -> Text {
-  if condition is some(known) { "\{{known.spelling}|{text}}" } else { Text(text) }
-}
-
-pub fn notes_of(runs: [Run]) -> Text {
-  runs.first_items(14).map(run => inside(run.outer, inside(run.inner, run.piece.text))).join("")
-}
 
 // A line of a view, as the positions of its cells.
 pub data Line { text: List<Int>, ending: List<Int> }

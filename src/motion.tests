@@ -3,7 +3,8 @@ import ./caret { usual_caret }
 import ./document { Cell }
 import ./lens { Lens }
 import ./markup
-import ./model { Run, notes_of }
+import ./model
+import ./samples { Run, notes_of }
 
 // Returns the position and the depth of the caret after each motion.
 fn visits(notes: Str, lens: Lens, motions: [Motion]) -> List<(Size, Size)> {

@@ -32,3 +32,23 @@ pub fn written(parts: [Part]) -> Text {
     })
     .join("")
 }
+
+// Line breaks are common in these notes, so that conditions often cut across lines.
+pub table Piece | text: Str {
+  letter        | "a"
+  other_letter  | "b"
+  lf            | "\n"
+  lf_line       | "c\n"
+  cr_lf         | "\r\n"
+  cr            | "\r"
+}
+
+pub data Run { piece: Piece, outer: Condition?, inner: Condition? }
+
+fn inside(condition: Condition?, text: Str) -> Text {
+  if condition is some(known) { "\{{known.spelling}|{text}}" } else { Text(text) }
+}
+
+pub fn notes_of(runs: [Run]) -> Text {
+  runs.first_items(14).map(run => inside(run.outer, inside(run.inner, run.piece.text))).join("")
+}
