@@ -3,26 +3,27 @@
 import time
 from pathlib import Path
 
-from terminal import Program
+from keys import (
+    AS_MAC_STABLE, CTRL_C, DELETE_ENTRIES, ENTER, EXPORT_ALL, HELP, MOVE_DOWN, MOVE_UP, QUIT,
+    RESTRICT, SAVE, SELECT_ALL, SHIFT_UP, TAG_ENTRIES, UNDO, UP,
+)
+from terminal import start
 
-UP, DOWN, DELETE, TAG_MAC = "\x1b[1;3A", "\x1b[1;3B", "\x0b", "\x0cm\r"
-ALL, ALL_BUT_LAST_LINE, LAST_LINE = "\x01", "\x01\x1b[1;2A", "\x01\x1b[A"
-RESTRICT = "\x0f"
+TAG_MAC = TAG_ENTRIES + "m" + ENTER
+ALL_BUT_LAST_LINE, LAST_LINE = SELECT_ALL + SHIFT_UP, SELECT_ALL + UP
 
 
 def run(notes, preparation, command, for_mac, for_windows):
     """Gives the command as Mac stable, checks the exports, and undoes it. Returns its time."""
-    Path("entries").write_text(notes)
-    program = Program("entries")
-    program.press("", until="All text")
-    program.press("\t\t\t" + preparation + "\x13", until="Saved.")
+    program = start("entries", notes=notes)
+    program.press(AS_MAC_STABLE + preparation + SAVE, until="Saved.")
 
     # The help opens once the command is done.
     started = time.monotonic()
-    program.press(command + "\x07", until="Keys")
+    program.press(command + HELP, until="Keys")
     elapsed = time.monotonic() - started
 
-    program.press("\x03\x05\x1a\x13\x11")
+    program.press(CTRL_C + EXPORT_ALL + UNDO + SAVE + QUIT)
     assert program.wait() == 0
     assert Path("exports/entries-mac-stable").read_text() == for_mac
     assert Path("exports/entries-windows-stable").read_text() == for_windows
@@ -34,13 +35,14 @@ def exercise(name, entry, mac_line, windows_line):
     """Windows has hidden text in each entry."""
     count = 1_000_000 // len(entry)
     mac, windows, last = mac_line * count, windows_line * count, "last\n"
+    last_but_one = mac_line * (count - 1) + last + mac_line
     cases = [
-        (ALL_BUT_LAST_LINE, DOWN, last + mac, last + windows),
+        (ALL_BUT_LAST_LINE, MOVE_DOWN, last + mac, last + windows),
         (ALL_BUT_LAST_LINE, TAG_MAC, mac + last, last),
-        (ALL, DELETE, "", windows),
-        (RESTRICT + ALL_BUT_LAST_LINE, DOWN, last + mac, windows + last),
-        (RESTRICT + LAST_LINE, UP, mac_line * (count - 1) + last + mac_line, windows + last),
-        (RESTRICT + ALL, DELETE, "", windows + last),
+        (SELECT_ALL, DELETE_ENTRIES, "", windows),
+        (RESTRICT + ALL_BUT_LAST_LINE, MOVE_DOWN, last + mac, windows + last),
+        (RESTRICT + LAST_LINE, MOVE_UP, last_but_one, windows + last),
+        (RESTRICT + SELECT_ALL, DELETE_ENTRIES, "", windows + last),
     ]
     slowest = max(run(entry * count + last, *case) for case in cases)
     print(f"{name}: {slowest * 1000:.0f} ms for the slowest command")

@@ -6,7 +6,11 @@ import termios
 import time
 from pathlib import Path
 
-from terminal import Program
+from keys import (
+    DELETE_ENTRIES, DISCARD, DOWN, ENTER, EXPORT_ALL, FIND_AND_REPLACE, HOME, MOVE_DOWN,
+    NEXT_UNSEEN, PAGE_DOWN, QUIT, SAVE, bracketed,
+)
+from terminal import start
 
 LINE = "- Fixed Heron 42 in {mac|the Dock{beta| badge}}{not mac|the taskbar}.\n"
 
@@ -29,10 +33,8 @@ def close_terminal(program):
 
 def with_drawn_edit(notes):
     """Starts the program, types `Mine. `, and waits until that's drawn."""
-    Path("n.md").write_text(notes)
-    program = Program("n.md")
-    program.press("", until="All text")
-    program.press("Mine. \x0e", until="reaches")
+    program = start("n.md", notes=notes)
+    program.press("Mine. " + NEXT_UNSEEN, until="reaches")
     return program
 
 
@@ -62,15 +64,15 @@ for lines, size in (700, 3000), (14_000, 200):
         assert paste.startswith(text[len("Mine. "):-len(notes)])
 
 # Whatever keys are waiting, the rescue has the notes as some number of those keys left them.
-DOWN_HOME, PRESSES = "\x1b[B\x1b[H", 400
+DOWN_HOME, PRESSES = DOWN + HOME, 400
 notes, first, rest = LINE * 14_000, "Mine. " + LINE, LINE * 13_999
 for key, after in [
-    ("\r", lambda count: "\n" * count + rest),
-    ("\x1b[200~a\x1b[201~", lambda count: "a" * count + rest),
-    ("\x1b[1;3B", lambda count: rest),  # Alt-Down
-    ("\x0b", lambda count: rest[len(LINE) * count:]),  # Ctrl-K
-    ("\x06Dock\rDock\r", lambda count: rest),  # Ctrl-F
-    ("\x05", lambda count: rest),  # Ctrl-E
+    (ENTER, lambda count: "\n" * count + rest),
+    (bracketed("a"), lambda count: "a" * count + rest),
+    (MOVE_DOWN, lambda count: rest),
+    (DELETE_ENTRIES, lambda count: rest[len(LINE) * count:]),
+    (FIND_AND_REPLACE + "Dock" + ENTER + "Dock" + ENTER, lambda count: rest),
+    (EXPORT_ALL, lambda count: rest),
 ]:
     for stop in terminate, close_terminal:
         text = rescued(notes, DOWN_HOME + key * PRESSES, stop, delay=0.2)
@@ -78,17 +80,17 @@ for key, after in [
 
 for number in signal.SIGHUP, signal.SIGINT:
     signal.signal(number, signal.SIG_DFL)  # If this script ignored it, so would the program.
-    assert rescued(notes, DOWN_HOME + "\x1b[1;3B" * PRESSES, sending(number), 0.2) == first + rest
+    assert rescued(notes, DOWN_HOME + MOVE_DOWN * PRESSES, sending(number), 0.2) == first + rest
 
 # A waiting key that would save or discard the notes doesn't get to do so after the stop.
-for answer in "\x13", "\x04":
+for answer in SAVE, DISCARD:
     for stop in terminate, close_terminal:
-        keys = DOWN_HOME + "\x1b[1;3B" * PRESSES + "\x11" + answer
+        keys = DOWN_HOME + MOVE_DOWN * PRESSES + QUIT + answer
         assert rescued(notes, keys, stop, delay=0.2) == first + rest
 
 # A terminal that takes no output can leave the program stuck as it draws a key, or as it puts the
 # terminal back. The rescue mustn't wait for either.
-for keys in "", "\x1b[6~":
+for keys in "", PAGE_DOWN:
     program = with_drawn_edit(notes)
     terminal = os.open(program.terminal_name, os.O_RDWR | os.O_NOCTTY)
     termios.tcflow(terminal, termios.TCOOFF)

@@ -6,6 +6,7 @@ import select
 import struct
 import subprocess
 import termios
+from pathlib import Path
 
 PATIENCE = 60  # seconds
 
@@ -39,3 +40,12 @@ class Program:
         while self.read():
             pass
         return self.process.wait()
+
+
+def start(name, *options, notes=None):
+    """Writes the notes, if there are any, opens them and waits for the first screen."""
+    if notes is not None:
+        Path(name).write_text(notes)
+    program = Program(name, *options)
+    program.press("", until="All text")
+    return program
