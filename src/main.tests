@@ -39,6 +39,14 @@ test "Ctrl-S saves, and makes the file if it's new" {
   expect main() == 0 and Fs.files["notes.md"] == `{windows stable|a\{}`
 }
 
+test "saving keeps a tab and a control character as they were" {
+  run_as_written()
+  write_notes("a\tb\u{7}c")
+  Stdin.after(1s, as_windows_stable + save)
+  Stdin.after(2s, quit)
+  expect main() == 0 and Stdout.out.contains("Saved.") and Fs.files["notes.md"] == "a\tb\u{7}c"
+}
+
 test "quitting asks about unsaved changes" {
   run_as_written()
   write_notes("old")
@@ -163,6 +171,14 @@ test "Ctrl-E exports every variant, with the edits that aren't saved" {
   }
 
   expect Stdout.out.contains("Nobody")
+}
+
+test "an export says where it went, and how many passages nobody gets" {
+  run_as_written()
+  var app = App.new("notes.md", `a{beta|b{mac|c}}{nobody|d}`)
+  app.request = :export
+  requests.serve(edit app, Places { notes: "notes.md", exports: "exports" })
+  expect app.notice == "Exported all six variants to exports. Nobody gets 1 passage (^N)."
 }
 
 test "an export that fails says so" {

@@ -1,11 +1,12 @@
 // What the screen shows. The tests of what each key does are in ui_tests/.
 import unicode
+import extra/tui { Color }
 import ./audience { Audience }
 import ./document { Cell, export }
 import ./editor { Editor }
 import ./samples { Part }
 import ./ui_tests/keyboard {
-  Press, as_windows_stable, back_tab, end, keys_of, restrict, right, shift_right, tab,
+  Press, as_windows_stable, back_tab, ctrl_h, end, keys_of, restrict, right, shift_right, tab, undo,
 }
 import ./ui_tests/writer { Writer, text_rows, writer_for }
 import ./unseen
@@ -44,6 +45,32 @@ test "a narrow strip still has all six lamps" {
 test "the text behind a tick is previewed" {
   var writer = Writer.new(`a{mac|one⏎two}`)
   expect writer.press(as_windows_stable + right).contains("Hidden here: one↵two")
+}
+
+test "the title bar has a star while the notes differ from the file" {
+  var writer = Writer.showing(App.new("n.md", "ab"))
+  expect writer.press(end + ctrl_h).lines()[0].ends_with(" n.md*") and writer.notes() == "a"
+  expect writer.press(undo).lines()[0].ends_with(" n.md")
+}
+
+// Returns the color of the text's first row at this column, and whether it's struck through.
+fn look_at(frame: Frame, column: Size) -> (Color, Bool) {
+  styles = frame.runs()[1].flat_map(run => List.filled(run.text.size, run.style))
+  (styles[column + 1].color, styles[column + 1].strike)
+}
+
+test "the color of text says how many audiences receive it" {
+  var writer = Writer.new(`a{beta|b{mac|c}}{nobody|d}`)
+  frame = writer.frame()
+  expect look_at(frame, 0) == (:usual, false)
+  expect look_at(frame, `a{beta|`.size) == (:cyan, false)
+  expect look_at(frame, `a{beta|b{mac|`.size) == (:magenta, false)
+  expect look_at(frame, `a{beta|b{mac|c}}{nobody|`.size) == (:red, true)
+}
+
+test "a tab is drawn as four spaces, and another control character as a question mark" {
+  var writer = Writer.new("a\tb\u{7}c", as_windows_stable)
+  expect text_rows(writer.frame())[0] == "a    b?c"
 }
 
 test "typed braces are plain text, and don't look like a passage" {

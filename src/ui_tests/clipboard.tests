@@ -4,7 +4,7 @@ import ../document { export }
 import ../samples { Part }
 import ./keyboard {
   Press, as_mac_stable, as_windows_stable, backspace, ctrl_c, cut, end, keys_of, paste, restrict,
-  select_all, shift_left, shift_right,
+  retag, select_all, shift_left, shift_right, undo,
 }
 import ./writer { Start, Writer, edited, writer_for }
 
@@ -30,6 +30,21 @@ test "Ctrl-C with no selection neither quits nor empties the clipboard" {
   var writer = Writer.new("a")
   expect writer.press(select_all + ctrl_c + end + ctrl_c).contains("Ctrl-Q quits")
   expect writer.notes_after(paste) == "aa" and not writer.session.has_quit()
+}
+
+test "Ctrl-V with nothing copied, and Ctrl-P outside a passage, say so and make no step of undo" {
+  var writer = Writer.new("a")
+  expect writer.message_after(paste) == "Nothing has been cut or copied yet."
+  expect writer.message_after(retag) == "The cursor isn't in a passage. Ctrl-T makes one."
+  expect writer.message_after(undo) == "There's nothing to undo."
+}
+
+test "a paste says so if some of it goes to fewer audiences than typing would" {
+  var writer = Writer.new(`{mac|a}b`)
+  expect writer.message_after(select_all + ctrl_c) == "Copied."
+  expect writer.message_after(end + paste)
+    == "The pasted text kept its conditions, so fewer audiences get some of it."
+  expect writer.notes() == `{mac|a}b{mac|a}b`
 }
 
 test "cutting and pasting straight back takes nothing from any audience, and gives it nothing" (

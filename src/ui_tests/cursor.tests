@@ -1,9 +1,10 @@
 // Moving the cursor, by the keys and the mouse.
 import ./keyboard {
-  as_mac_stable, as_windows_stable, click, ctrl_end, ctrl_home, down, drag, end, escape, home, left,
-  page_down, page_up, right, select_all, shift_end, up, wheel_down, wheel_up,
+  as_mac_stable, as_windows_stable, click, ctrl_end, ctrl_home, ctrl_left, ctrl_right, down, drag,
+  end, escape, home, left, page_down, page_up, right, select_all, shift_end, up, wheel_down,
+  wheel_up,
 }
-import ./writer { Writer }
+import ./writer { Writer, edited }
 
 test "Down keeps its column through a short row" {
   var writer = Writer.new("long row⏎x⏎longer row", end + down + down)
@@ -22,7 +23,20 @@ test "a click places the caret, and a drag selects" {
   expect writer.notes_after(click(1, 5) + "!") == "oX three!"
 }
 
+test "the wheel moves the cursor by three rows" {
+  expect edited("1⏎2⏎3⏎4⏎5⏎6⏎7⏎8⏎", wheel_down.repeat(2) + wheel_up + "x") == "1⏎2⏎3⏎x4⏎5⏎6⏎7⏎8⏎"
+}
+
 // At a tick
+
+test "Ctrl-Right and Ctrl-Left pass a tick on their way to the next word" {
+  (keys, expected) = each(
+    (ctrl_right.repeat(2), `one {mac|two} three!`),
+    (end + ctrl_left, `one {mac|two} !three`),
+    (end + ctrl_left.repeat(2), `!one {mac|two} three`),
+  )
+  expect edited(`one {mac|two} three`, as_windows_stable + keys + "!") == expected
+}
 
 const shared_bullet = `- A long first line⏎- Shared{mac|⏎- Mac only}⏎`
 
@@ -43,6 +57,12 @@ test "a selection to the end of a line stops before such a tick too" {
   keys = each(shift_end, click(60, 1, has_shift: true))
   expect Writer.new(shared_bullet, as_windows_stable + down + keys + escape).notes_after(" fix")
     == `- A long first line⏎- Shared fix{mac|⏎- Mac only}⏎`
+}
+
+test "a drag past the end of a line stops before such a tick too" {
+  var writer = Writer.new(`- Shared{mac|⏎- Mac only}⏎`, as_windows_stable)
+  _ = writer.press(drag((2, 0), (60, 0)) + escape)
+  expect writer.notes_after(" fix") == `- Shared fix{mac|⏎- Mac only}⏎`
 }
 
 test "the end of the notes is before a tick that hides a line break" {

@@ -1,6 +1,9 @@
 // The help, and the questions about quitting and saving.
 import ../keys
-import ./keyboard { Press, bracketed, ctrl_c, discard, enter, escape, export_all, help, quit, save }
+import ./keyboard {
+  Press, bracketed, ctrl_c, discard, enter, escape, export_all, help, line_feed, quit, save,
+  tag_entries,
+}
 import ./writer { Writer, rest_of_row }
 
 test "the help lists the keys, and typing doesn't reach the text behind it" {
@@ -15,6 +18,18 @@ test "all of the help fits a screen of 80 by 24" {
   expect ["Alt-Up Alt-Down", "^K", "^L", "^F", "red to nobody", "escape back"].all(
     s => screen.contains(s)
   )
+}
+
+test "an LF doesn't close the box of conditions, and CR LF only closes it" {
+  var writer = Writer.new("a⏎b⏎")
+  expect writer.press(tag_entries + "m" + line_feed).contains("Reaches")
+  expect writer.notes_after(enter + line_feed + "x") == `{mac|xa⏎}b⏎`
+}
+
+test "an LF doesn't close the help, and CR LF only closes it" {
+  var writer = Writer.new("a")
+  expect writer.press(help + line_feed + "x").contains("Step out of this passage")
+  expect writer.notes_after(enter + line_feed + "y") == "ya"
 }
 
 test "the question about quitting names its keys" {

@@ -19,6 +19,8 @@ pub const home: Text = "\x1b[H"
 pub const end: Text = "\x1b[F"
 pub const page_up: Text = "\x1b[5~"
 pub const page_down: Text = "\x1b[6~"
+pub const ctrl_right: Text = "\x1b[1;5C"
+pub const ctrl_left: Text = "\x1b[1;5D"
 pub const ctrl_home: Text = "\x1b[1;5H"
 pub const ctrl_end: Text = "\x1b[1;5F"
 
