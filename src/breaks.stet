@@ -4,8 +4,8 @@
 // settled as `A⏎{mac|B⏎}`, which has the same exports, either entry can be moved or removed by
 // itself.
 import ./audience { Audience, Audiences, nobody }
-import ./caret { hidden_end }
 import ./document { Cell, Span, appears, variant }
+import ./lines { hidden_end }
 import ./nesting { Nesting }
 
 pub fn is_break(char: Char) -> Bool { char is '\r' | '\n' }

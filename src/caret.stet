@@ -1,6 +1,7 @@
 // Where the next words go.
 import ./document { Cell }
 import ./lens { Lens }
+import ./lines { hidden_end }
 import ./nesting { Nesting }
 
 // At the edge of a passage, one position is both inside it and outside it, so a caret also says
@@ -45,11 +46,6 @@ pub fn caret_past_tick(cells: [Cell], at: Size, lens: Lens) -> Caret {
   claim lens.shows(result.nesting)
 
   usual_caret(cells, hidden_end(cells, at, lens), lens)
-}
-
-// Returns the end of the hidden text that starts here, which is `start` if there's none.
-pub fn hidden_end(cells: [Cell], start: Size, lens: Lens) -> Size {
-  start + (cells[start..].find_where(cell => lens.shows(cell.nesting)) else cells.size - start)
 }
 
 // Returns every nesting that words at this position can have, going out through the passages before

@@ -2,7 +2,7 @@
 // about keys or the screen.
 import ./audience { Audience, Audiences, everyone }
 import ./breaks
-import ./caret { Caret, caret_past_tick, hidden_end, nestings_at, shown_caret, usual_caret }
+import ./caret { Caret, caret_past_tick, nestings_at, shown_caret, usual_caret }
 import ./document {
   Cell, Span, appears, cells_of, changed_span, differs_only_within, is_passage, moved_into, variant,
 }
@@ -12,6 +12,7 @@ import ./entry_edits { Placed, Readership, keeps_hidden_words, spelled }
 import ./glyphs
 import ./history { Change, History, Travel }
 import ./lens { Lens }
+import ./lines { hidden_end }
 import ./nesting { Nesting }
 import ./passages { HiddenReach, gains_hidden, is_retagging, is_tagging, loses_hidden }
 import ./replacing { Tally }

@@ -1,17 +1,9 @@
 // Finds the entries: the lines of "All text", joined wherever an export's line has text from
-// several.
+// several. A view's line belongs to the entry that has its first shown character.
 import ./audience { Audience }
-import ./caret { hidden_end }
 import ./document { Cell, Span }
 import ./lens { Lens }
-
-// Returns whether this cell is shown as a part of a line's text, and not of its line break.
-pub fn is_text(cells: [Cell], at: Size, lens: Lens) -> Bool {
-  if cells[at].char == '\n' or not lens.shows(cells[at].nesting) { return false }
-  cells[at].char != '\r' or cells.get(hidden_end(cells, at + 1, lens))?.char != '\n'
-}
-
-pub fn is_lf(cell: Cell, lens: Lens) -> Bool { cell.char == '\n' and lens.shows(cell.nesting) }
+import ./lines { first_on_line, hidden_end, hidden_start, is_shown_lf, is_text }
 
 // Returns the edges of the entries, from the start of the notes to their end.
 pub fn edges(cells: [Cell]) -> List<Size> {
@@ -25,7 +17,7 @@ pub fn edges(cells: [Cell]) -> List<Size> {
       if is_text(cells, at, :shared(audience)) {
         while latest is some(earlier) and found[found.size - 1] > earlier { _ = found.pop() }
         latest = at
-      } else if is_lf(cell, :shared(audience)) {
+      } else if is_shown_lf(cell, :shared(audience)) {
         latest = none
       }
     }
@@ -34,14 +26,6 @@ pub fn edges(cells: [Cell]) -> List<Size> {
   }
 
   found
-}
-
-// Returns the first character of the view's line that has this position. That character says which
-// entry the line belongs to. After the view's last line break, there's no line.
-pub fn line_start(cells: [Cell], at: Size, lens: Lens) -> Size? {
-  previous = cells[..at].find_last_where(cell => is_lf(cell, lens))
-  start = hidden_end(cells, previous.map(i => i + 1) else 0, lens)
-  if start < cells.size { start } else { none }
 }
 
 // Returns the index of the entry that has this cell.
@@ -62,27 +46,34 @@ pub fn Taken.own_edges(self) -> [Size] { @edges[@first..@end + 1] }
 
 // Returns the entries of the lines that have selected text, or else that of the cursor's line.
 pub fn taken(cells: [Cell], selected: Span, cursor: Size, lens: Lens) -> Taken? {
-  last_shown = cells[selected.start..selected.end].find_last_where(cell => lens.shows(cell.nesting))
-  (from, to) = match last_shown {
-    some(offset) => (selected.start, selected.start + offset)
-    none => (cursor, cursor)
+  shown_end = hidden_start(cells, selected.end, lens)
+  (from, to) = if shown_end > selected.start {
+    (selected.start, shown_end - 1)
+  } else {
+    (cursor, cursor)
   }
 
-  (first_line, last_line) = (try line_start(cells, from, lens), try line_start(cells, to, lens))
+  (first_line, last_line) =
+    (try first_on_line(cells, from, lens), try first_on_line(cells, to, lens))
   all = edges(cells)
   Taken { first: index_at(all, first_line), end: index_at(all, last_line) + 1, edges: all }
 }
 
 // Returns the first character of the view's first line that belongs after this edge.
 fn line_after(cells: [Cell], edge: Size, lens: Lens) -> Size? {
-  start = try line_start(cells, edge, lens)
+  start = try first_on_line(cells, edge, lens)
   if start >= edge { return start }
-  line_start(cells, edge + (try cells[edge..].find_where(cell => is_lf(cell, lens))) + 1, lens)
+  first_on_line(
+    cells,
+    edge + (try cells[edge..].find_where(cell => is_shown_lf(cell, lens))) + 1,
+    lens,
+  )
 }
 
 // Returns the first character of the view's last line that belongs before this edge.
 fn line_before(cells: [Cell], edge: Size, lens: Lens) -> Size? {
-  line_start(cells, try cells[..edge].find_last_where(cell => lens.shows(cell.nesting)), lens)
+  end = hidden_start(cells, edge, lens)
+  if end == 0 { none } else { first_on_line(cells, end - 1, lens) }
 }
 
 pub type Way = up | down

@@ -7,6 +7,7 @@ import ./document { Cell, Span, add_cell, appears, variant }
 import ./edits { is_hidden, keeps_hidden, keeps_hidden_join, spares_others }
 import ./entries { Taken, Way }
 import ./lens { Lens }
+import ./lines { first_on_line, is_shown_lf }
 import ./nesting { Nesting }
 import ./passages { HiddenReach, is_tagging }
 
@@ -129,7 +130,7 @@ fn with_last_lines_ended(cells: [Cell], span: Span, lens: Lens, line_break: Str)
 
   unended = Audiences.matching(audience => {
     (lens is not :restricted(_) or lens.viewer() == audience)
-      and entries.line_start(cells, cells.size, :shared(audience)) is some(start)
+      and first_on_line(cells, cells.size, :shared(audience)) is some(start)
       and span.start <= start < span.end
   })
 
@@ -197,7 +198,7 @@ fn add_for_all(edit edited: List<Cell>, cells: [Cell], lens: Lens) -> Span {
   claim spares_others(old edited + cells, edited, lens)
 
   start = edited.size
-  cut = match cells.find_last_where(cell => entries.is_lf(cell, lens)) {
+  cut = match cells.find_last_where(cell => is_shown_lf(cell, lens)) {
     some(lf) if cells.last()?.char != '\n' => text_end(cells, Span { start: 0, end: lf + 1 })
     else => cells.size
   }
@@ -234,7 +235,7 @@ fn add_swapped(
 // A copy for one audience has an entry for each of its lines.
 fn would_fall_apart(cells: [Cell], edges: [Size], lens: Lens) -> Bool {
   for i in 1..edges.size {
-    if cells[edges[i - 1]..edges[i]].count(cell => entries.is_lf(cell, lens)) > 1 { return true }
+    if cells[edges[i - 1]..edges[i]].count(cell => is_shown_lf(cell, lens)) > 1 { return true }
   }
 
   false

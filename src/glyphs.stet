@@ -1,9 +1,10 @@
 // Turns one line of the notes into the things that are drawn for it.
 import unicode
 import extra/tui
-import ./caret { Caret, hidden_end, usual_caret }
+import ./caret { Caret, usual_caret }
 import ./document { Cell, Span }
 import ./lens { Lens }
+import ./lines { hidden_end, hidden_start, line_start }
 import ./markup
 import ./nesting { Nesting }
 
@@ -29,8 +30,6 @@ pub fn Glyph.width(self) -> Size { tui.display_width(@text) }
 
 pub fn Glyph.span(self) -> Span { Span { start: @caret.at, end: @end } }
 
-fn ends_line(cell: Cell, lens: Lens) -> Bool { cell.char == '\n' and lens.shows(cell.nesting) }
-
 spec fn next_start(glyphs: [Glyph], start: Int) -> Int {
   if glyphs.size == 0 { start } else { glyphs[glyphs.size - 1].end }
 }
@@ -46,7 +45,7 @@ spec fn leaves_no_gap(glyphs: [Glyph], start: Int) -> Bool {
 pub fn line_at(cells: [Cell], position: Size, lens: Lens) -> List<Glyph> {
   claim leaves_no_gap(result, position)
 
-  var at = cells[..position].find_last_where(cell => ends_line(cell, lens)).map(i => i + 1) else 0
+  var at = line_start(cells, position, lens)
   var glyphs = List<Glyph>()
   loop {
     invariant leaves_no_gap(glyphs, position), at <= next_start(glyphs, position)
@@ -147,7 +146,8 @@ fn line_break_text(cells: [Cell], end: Size, lens: Lens) -> Text {
 
 // Returns the cells of the last character that's shown before this position.
 pub fn character_before(cells: [Cell], at: Size, lens: Lens) -> Span? {
-  character_at(cells, try cells[..at].find_last_where(cell => lens.shows(cell.nesting)), lens)
+  end = hidden_start(cells, at, lens)
+  if end == 0 { none } else { character_at(cells, end - 1, lens) }
 }
 
 // Returns the cells of the first character that's shown from this position on.

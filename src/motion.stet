@@ -1,8 +1,8 @@
 // Where the caret goes when it's moved.
-import ./caret { Caret, hidden_end, usual_caret }
-import ./entries { is_text }
+import ./caret { Caret, usual_caret }
 import ./glyphs { Glyph }
 import ./layout { Page, Row }
+import ./lines { hidden_end, hidden_start, is_text }
 
 pub type Motion =
   | left
@@ -20,7 +20,7 @@ pub type Motion =
 // typing would otherwise join a hidden line. It goes by the cells, since a row can break at a tick.
 fn beside_text(page: Page, caret: Caret) -> Caret {
   (cells, lens) = (page.cells, page.lens)
-  start = cells[..caret.at].find_last_where(cell => lens.shows(cell.nesting)).map(i => i + 1) else 0
+  start = hidden_start(cells, caret.at, lens)
   end = hidden_end(cells, caret.at, lens)
   begins_line = start == 0 or cells[start - 1].char == '\n'
   ends_line = end == cells.size or not is_text(cells, end, lens)

@@ -2,10 +2,11 @@
 part proofs/replacing
 
 import ./audience { Audience }
-import ./caret { Caret, hidden_end, usual_caret }
+import ./caret { Caret, usual_caret }
 import ./document { Cell, appears, cells_of, variant }
 import ./edits { is_hidden, keeps_hidden, keeps_hidden_join, spared_text, spares_others }
 import ./lens { Lens }
+import ./lines { hidden_end }
 import ./nesting { Nesting }
 
 // How many matches were replaced, and how many were skipped.

@@ -2,8 +2,8 @@
 import extra/term_ui as ui
 import extra/tui { Run, Style }
 import ./audience { Audience, Audiences, Platform }
-import ./caret { hidden_end }
 import ./editor { Editor }
+import ./lines { hidden_end }
 
 const lit = Style { color: :green, bold: true }
 const unlit = Style { dim: true }
