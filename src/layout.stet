@@ -47,9 +47,9 @@ fn Page.rows_of_line(self, position: Size) -> List<Row> {
 
 pub fn Page.first_row(self) -> Row { @rows_of_line(0)[0] }
 
-pub fn Page.last_caret(self) -> Caret {
-  rows = @rows_of_line(@cells.size)
-  rows[rows.size - 1].last().caret
+pub fn Page.last_row(self) -> Row {
+  var rows = @rows_of_line(@cells.size)
+  rows.remove(rows.size - 1)
 }
 
 fn find_glyph(rows: [Row], matches: fn(Glyph) -> Bool) -> (Size, Size)? {

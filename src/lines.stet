@@ -34,3 +34,17 @@ pub fn first_on_line(cells: [Cell], at: Size, lens: Lens) -> Size? {
   first = hidden_end(cells, line_start(cells, at, lens), lens)
   if first < cells.size { first } else { none }
 }
+
+// The hidden text around a position, which may be empty, and whether its line shows text on each
+// side of it.
+pub data Gap { start: Size, end: Size, follows_text: Bool, precedes_text: Bool }
+
+pub fn gap_at(cells: [Cell], at: Size, lens: Lens) -> Gap {
+  (start, end) = (hidden_start(cells, at, lens), hidden_end(cells, at, lens))
+  Gap {
+    start,
+    end,
+    follows_text: start > 0 and not is_shown_lf(cells[start - 1], lens),
+    precedes_text: end < cells.size and is_text(cells, end, lens),
+  }
+}

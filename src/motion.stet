@@ -2,7 +2,7 @@
 import ./caret { Caret, usual_caret }
 import ./glyphs { Glyph }
 import ./layout { Page, Row }
-import ./lines { hidden_end, hidden_start, is_text }
+import ./lines { gap_at }
 
 pub type Motion =
   | left
@@ -16,41 +16,44 @@ pub type Motion =
   // Down by this many rows, or up if it's negative, to the glyph at a column.
   | rows(count: Int, column: Int)
 
-// Brings a caret at either end of a line to the same side of a tick as the line's text, where
-// typing would otherwise join a hidden line. It goes by the cells, since a row can break at a tick.
-fn beside_text(page: Page, caret: Caret) -> Caret {
-  (cells, lens) = (page.cells, page.lens)
-  start = hidden_start(cells, caret.at, lens)
-  end = hidden_end(cells, caret.at, lens)
-  begins_line = start == 0 or cells[start - 1].char == '\n'
-  ends_line = end == cells.size or not is_text(cells, end, lens)
-  if begins_line and not ends_line and caret.at < end { return usual_caret(cells, end, lens) }
+// Returns where the caret stops when it's sent to this glyph of a row. Beside a tick, that's the
+// side on which typing joins the text that's shown, and not a hidden line.
+fn stop_at(page: Page, row: Row, index: Size) -> Caret {
+  (cells, lens, glyph) = (page.cells, page.lens, row.glyphs[index])
 
-  hides_break = cells[start..caret.at].any(cell => cell.char == '\n')
-  if ends_line and not begins_line and hides_break {
-    usual_caret(cells, start, lens)
-  } else {
-    caret
+  // This goes by the line and not the row, since a row can break at a tick.
+  gap = gap_at(cells, glyph.caret.at, lens)
+  ends_text = gap.follows_text and not gap.precedes_text
+  if ends_text and cells[gap.start..gap.end].any(cell => cell.char == '\n') {
+    return usual_caret(cells, gap.start, lens)
   }
+
+  // A tick that begins a row usually stands for whole lines. Passing one that's alone there takes
+  // the caret to the next row, so that's only done to reach the start of its line's text.
+  begins_row = index == 0 and glyph.kind is :tick
+  begins_text = gap.precedes_text and not gap.follows_text
+  if begins_row and (row.glyphs.size > 1 or begins_text) {
+    return usual_caret(cells, gap.end, lens)
+  }
+
+  glyph.caret
 }
 
-// At the start of a row, the caret goes after a tick. That tick usually stands for whole lines, and
-// words that were typed before it would be joined to the first of them.
 pub fn caret_in_row(page: Page, row: Row, column: Int) -> Caret {
   var right_edge = 0
   for index, glyph in row.glyphs {
     right_edge += glyph.width()
-    if column < right_edge and not (index == 0 and glyph.kind is :tick) {
-      return beside_text(page, glyph.caret)
-    }
+    if column < right_edge { return stop_at(page, row, index) }
   }
 
-  beside_text(page, row.last().caret)
+  end_of_row(page, row)
 }
+
+fn end_of_row(page: Page, row: Row) -> Caret { stop_at(page, row, row.glyphs.size - 1) }
 
 fn top(page: Page) -> Caret { caret_in_row(page, page.first_row(), 0) }
 
-fn bottom(page: Page) -> Caret { beside_text(page, page.last_caret()) }
+fn bottom(page: Page) -> Caret { end_of_row(page, page.last_row()) }
 
 pub fn moved(page: Page, caret: Caret, motion: Motion) -> Caret {
   near = page.around(caret, if motion is :rows(count, _) { count.abs() } else { 1 })
@@ -62,7 +65,7 @@ pub fn moved(page: Page, caret: Caret, motion: Motion) -> Caret {
     :word_left => glyphs[word_start(glyphs[..current])].caret
     :word_right => glyphs[min(current + word_end(glyphs[current..]), glyphs.size - 1)].caret
     :row_start => caret_in_row(page, near.rows[near.row], 0)
-    :row_end => beside_text(page, near.rows[near.row].last().caret)
+    :row_end => end_of_row(page, near.rows[near.row])
     :first => top(page)
     :last => bottom(page)
     :rows(count, column) => {
