@@ -1,7 +1,7 @@
 // Adding and deleting text through a lens.
 part proofs/edits
 
-import ./audience { Audience, Audiences }
+import ./audience { Audience }
 import ./document { Cell, Span, appears, variant }
 import ./lens { Lens }
 import ./nesting { Nesting }
@@ -120,7 +120,7 @@ fn remains(cell: Cell, lens: Lens) -> Cell? {
 
   if not lens.shows(cell.nesting) { return cell }
   if lens is :restricted(viewer) and cell.nesting.reaches_other_than(viewer) {
-    return Cell { ..cell, nesting: cell.nesting.narrowed(Audiences.only(viewer).opposite()) }
+    return Cell { ..cell, nesting: cell.nesting.narrowed(lens.spared()) }
   }
 
   none

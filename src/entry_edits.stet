@@ -99,9 +99,10 @@ pub fn deleted(cells: [Cell], taken: Taken, lens: Lens) -> Deletion {
     entry = settled.cells[settled.edges[i]..settled.edges[i + 1]]
     spec (done, before) = (settled.cells[..settled.edges[i]], edited)
     if entry.any(cell => lens.shows(cell.nesting)) {
-      keepers = match lens {
-        :restricted(viewer) => Audiences.only(viewer).opposite()
-        else => hidden_readers(cells, taken.entry(i), lens)
+      keepers = if lens is :restricted(_) {
+        lens.spared()
+      } else {
+        hidden_readers(cells, taken.entry(i), lens)
       }
 
       add_remains(edit edited, entry, keepers, lens)
@@ -129,7 +130,7 @@ fn with_last_lines_ended(cells: [Cell], span: Span, lens: Lens, line_break: Str)
   claim words(result) == words(cells), spares_others(cells, result, lens)
 
   unended = Audiences.matching(audience => {
-    (lens is not :restricted(_) or lens.viewer() == audience)
+    not lens.spared().has(audience)
       and first_on_line(cells, cells.size, :shared(audience)) is some(start)
       and span.start <= start < span.end
   })
@@ -168,9 +169,7 @@ fn add_for_others(edit edited: List<Cell>, cells: [Cell], lens: Lens) {
   claim if lens is not :restricted(_) { edited == old edited }
   claim spares_others(old edited + cells, edited, lens)
 
-  if lens is :restricted(viewer) {
-    add_remains(edit edited, cells, Audiences.only(viewer).opposite(), lens)
-  }
+  if lens is :restricted(_) { add_remains(edit edited, cells, lens.spared(), lens) }
 }
 
 // Adds these cells for the audiences that the lens may affect, and returns where they are.

@@ -1,5 +1,5 @@
 // What the writer is looking at, and whom her edits may affect.
-import ./audience { Audience, Audiences }
+import ./audience { Audience, Audiences, nobody }
 import ./nesting { Nesting }
 
 pub type Lens =
@@ -20,6 +20,13 @@ pub fn Lens.viewer(self) -> Audience? {
 pub fn Lens.shows(self, nesting: Nesting) -> Bool {
   viewer = @viewer() else return true
   nesting.reaches(viewer)
+}
+
+// Returns those whom an edit has to leave alone.
+pub fn Lens.spared(self) -> Audiences {
+  claim every audience: Audience { result.has(audience) != @may_affect(audience) }
+
+  if self is :restricted(viewer) { Audiences.only(viewer).opposite() } else { nobody }
 }
 
 // Returns the nesting that new text gets when it's added at this one.
