@@ -7,8 +7,10 @@ import ./document {
   Cell, Span, appears, cells_of, changed_span, differs_only_within, is_passage, moved_into, variant,
 }
 import ./edits { is_hidden, keeps_hidden, replaces, reworded, spares_others }
-import ./entries { Taken, Way }
-import ./entry_edits { Placed, Readership, keeps_hidden_words, spelled }
+import ./entries { Placed, Taken, Way }
+import ./entry_deleting { keeps_hidden_words }
+import ./entry_moving
+import ./entry_tagging { Readership, spelled }
 import ./glyphs
 import ./history { Change, History, Travel }
 import ./lens { Lens }
@@ -512,7 +514,7 @@ pub fn Editor.delete_entries(edit self) -> Audiences {
   claim if fails { identical(self, old self) }
   claim keeps_hidden_words(old @cells, @cells, old @lens())
 
-  deletion = entry_edits.deleted(@cells, @taken_entries(), @lens())
+  deletion = entry_deleting.deleted(@cells, @taken_entries(), @lens())
   caret = caret_past_tick(deletion.cells, deletion.end, @lens())
   @commit(deletion.cells, changed_span(@cells, deletion.cells), caret)
   deletion.kept_for
@@ -527,7 +529,7 @@ pub fn Editor.move_entries(edit self, way: Way, line_break: Str) {
     or is_permutation(breaks.words(@cells), breaks.words(old @cells))
 
   (taken, lens) = (@taken_entries(), @lens())
-  moved = entry_edits.moved(@cells, taken, way, lens, line_break) else return
+  moved = entry_moving.moved(@cells, taken, way, lens, line_break) else return
   placed = moved.entries()
   anchor = @anchor.map(at => moved.span.start + taken.follow(@cells, at, placed, lens))
   at = moved.span.start + taken.follow(@cells, @caret.at, placed, lens)
@@ -549,7 +551,7 @@ fn Editor.entries_to_tag(self) -> Taken {
 
 // Returns whom tagging the entries could affect, or fails if that would be refused.
 pub fn Editor.readership(self) -> Readership {
-  entry_edits.readership(@cells, @entries_to_tag(), @lens())
+  entry_tagging.readership(@cells, @entries_to_tag(), @lens())
 }
 
 pub fn Editor.tag_entries(edit self, condition: Audiences) {
@@ -564,10 +566,10 @@ pub fn Editor.tag_entries(edit self, condition: Audiences) {
   (taken, lens) = (@entries_to_tag(), @lens())
   if condition == everyone { return }
 
-  whole = entry_edits.whole(@cells, taken)
+  whole = entry_tagging.whole(@cells, taken)
   at = @position_in(whole, taken)
-  edited = whole.tagged(condition)
-  passage = whole.outer().narrowed(condition)
+  edited = entry_tagging.tagged(whole, condition)
+  passage = entry_tagging.outer(whole).narrowed(condition)
   caret = if not lens.shows(passage) {
     caret_past_tick(edited, at, lens)
   } else if at == whole.span.start and hidden_end(edited, at, lens) > at {

@@ -282,7 +282,7 @@ test "tagging entries that stay in view doesn't move the cursor, wherever it is"
     var editor = copy before
     editor.tag_entries(others.union(Audiences.only(viewer)))
     expect export(editor.cells[..editor.caret.at], viewer) == export(before.cells[..cursor], viewer)
-    if entry_edits.whole(before.cells, taken).cells == before.cells.value {
+    if entry_tagging.whole(before.cells, taken).cells == before.cells.value {
       expect editor.caret.at == cursor
     }
 

@@ -1,6 +1,7 @@
 // Finds the entries: the lines of "All text", joined wherever an export's line has text from
 // several. A view's line belongs to the entry that has its first shown character.
-import ./audience { Audience }
+import ./audience { Audience, Audiences }
+import ./breaks { text_end }
 import ./document { Cell, Span }
 import ./lens { Lens }
 import ./lines { first_on_line, hidden_end, hidden_start, is_shown_lf, is_text }
@@ -106,4 +107,22 @@ pub fn Taken.follow(self, cells: [Cell], position: Size, placed: [Cell], lens: L
 
   is_before_tick = span.start <= position < span.end and not lens.shows(cells[position].nesting)
   if is_before_tick { followed } else { hidden_end(placed, followed, lens) }
+}
+
+// The notes, and where the entries now are.
+pub data Placed { cells: List<Cell>, span: Span }
+
+pub fn Placed.entries(self) -> [Cell] { @cells[@span.start..@span.end] }
+
+// Returns who receives any of these cells.
+pub fn readers(cells: [Cell]) -> Audiences {
+  Audiences.matching(audience => cells.any(cell => cell.nesting.reaches(audience)))
+}
+
+// Returns who receives hidden text in this entry, not counting the line break that ends it.
+pub fn hidden_readers(cells: [Cell], entry: Span, lens: Lens) -> Audiences {
+  text = cells[entry.start..text_end(cells, entry)]
+  Audiences.matching(audience => text.any(cell => {
+    not lens.shows(cell.nesting) and cell.nesting.reaches(audience)
+  }))
 }
