@@ -14,7 +14,7 @@ pub spec fn keeps_hidden_words(before: [Cell], after: [Cell], lens: Lens) -> Boo
 }
 
 // Adds what's left of a cell of a settled entry, once all but the keepers have lost it.
-fn add_remnant(edit edited: List<Cell>, cell: Cell, keepers: Audiences, lens: Lens) {
+fn keep_cell_for(edit edited: List<Cell>, cell: Cell, keepers: Audiences, lens: Lens) {
   claim edited.size >= old edited.size, edited[..old edited.size] == old edited
   claim keeps_hidden_words([cell], edited[old edited.size..], lens)
   claim every audience: Audience {
@@ -38,7 +38,8 @@ fn add_remnant(edit edited: List<Cell>, cell: Cell, keepers: Audiences, lens: Le
   proof shown_words_may_go([cell], edited[start..], lens)
 }
 
-pub fn add_remains(edit edited: List<Cell>, entry: [Cell], keepers: Audiences, lens: Lens) {
+// Adds what's left of a settled entry, once all but the keepers have lost it.
+pub fn keep_entry_for(edit edited: List<Cell>, entry: [Cell], keepers: Audiences, lens: Lens) {
   claim edited.size >= old edited.size, edited[..old edited.size] == old edited
   claim keeps_hidden_words(entry, edited[old edited.size..], lens)
   claim every audience: Audience {
@@ -58,7 +59,7 @@ pub fn add_remains(edit edited: List<Cell>, entry: [Cell], keepers: Audiences, l
     }
 
     spec middle = edited.size
-    add_remnant(edit edited, cell, keepers, lens)
+    keep_cell_for(edit edited, cell, keepers, lens)
     proof hidden_words_join(entry[..at], edited[start..middle], [cell], edited[middle..], lens)
     prove edited[start..] == edited[start..middle] + edited[middle..]
     prove entry[..at + 1] == entry[..at] + [cell]
@@ -87,7 +88,7 @@ pub fn deleted(cells: [Cell], taken: Taken, lens: Lens) -> Deletion {
         hidden_readers(cells, taken.entry(i), lens)
       }
 
-      add_remains(edit edited, entry, keepers, lens)
+      keep_entry_for(edit edited, entry, keepers, lens)
       kept_for = kept_for.union(keepers.intersection(readers(entry)))
     } else {
       edited.extend(entry)

@@ -4,7 +4,7 @@ import ./breaks { Settled, add_break, text_end, words }
 import ./document { Cell, Span, add_cell }
 import ./edits { spares_others }
 import ./entries { Placed, Taken, Way }
-import ./entry_deleting { add_remains }
+import ./entry_deleting { keep_entry_for }
 import ./lens { Lens }
 import ./lines { first_on_line, is_shown_lf }
 
@@ -45,16 +45,18 @@ fn settled_for_move(cells: [Cell], region: Taken, lens: Lens, line_break: Str) -
   breaks.settled(ended, edges)
 }
 
-// Adds these cells for the audiences that the lens may not affect.
-fn add_for_others(edit edited: List<Cell>, cells: [Cell], lens: Lens) {
+// Adds what stays at the old place of cells that move. That's for those whom a restriction spares,
+// so it's nothing in a shared move.
+fn add_left_behind(edit edited: List<Cell>, cells: [Cell], lens: Lens) {
   claim if lens is not :restricted(_) { edited == old edited }
   claim spares_others(old edited + cells, edited, lens)
 
-  if lens is :restricted(_) { add_remains(edit edited, cells, lens.spared(), lens) }
+  if lens is :restricted(_) { keep_entry_for(edit edited, cells, lens.spared(), lens) }
 }
 
-// Adds these cells for the audiences that the lens may affect, and returns where they are.
-fn add_for_affected(edit edited: List<Cell>, cells: [Cell], lens: Lens) -> Span {
+// Adds cells that move at their new place, and returns where they are. Under a restriction, they're
+// a copy for the audience in view.
+fn add_relocated(edit edited: List<Cell>, cells: [Cell], lens: Lens) -> Span {
   claim if lens is not :restricted(_) { edited == old edited + cells }
   claim spares_others(old edited, edited, lens)
 
@@ -70,10 +72,10 @@ fn add_for_affected(edit edited: List<Cell>, cells: [Cell], lens: Lens) -> Span 
   Span { start, end: edited.size }
 }
 
-// Adds these entries for everyone, and returns where they are. If they end in the middle of another
-// audience's last line, the view's last line break goes after that, so that the next entry is
-// apart.
-fn add_for_all(edit edited: List<Cell>, cells: [Cell], lens: Lens) -> Span {
+// Adds the entries that the others move past, and returns where they are. If they end in the middle
+// of another audience's last line, the view's last line break goes after that, so that the next
+// entry is apart.
+fn add_stationary(edit edited: List<Cell>, cells: [Cell], lens: Lens) -> Span {
   claim if lens is not :restricted(_) { edited == old edited + cells }
   claim spares_others(old edited + cells, edited, lens)
 
@@ -84,41 +86,51 @@ fn add_for_all(edit edited: List<Cell>, cells: [Cell], lens: Lens) -> Span {
   }
 
   edited.extend(cells[..cut])
-  add_for_others(edit edited, cells[cut..], lens)
-  Span { start, end: add_for_affected(edit edited, cells[cut..], lens).end }
+  add_left_behind(edit edited, cells[cut..], lens)
+  Span { start, end: add_relocated(edit edited, cells[cut..], lens).end }
 }
 
-// Adds `lower` and then `upper`, and returns where each is. Under a restriction, one of them is
-// copied, and also stays on its old side for the other audiences.
+type Side = upper | lower
+
+// Adds `lower` and then `upper`, and returns where each is. One side is relocated past the other.
+// Which one only matters under a restriction, where it's copied and also left behind.
 fn add_swapped(
   edit edited: List<Cell>,
   upper: [Cell],
   lower: [Cell],
-  copies_upper: Bool,
+  relocated: Side,
   lens: Lens,
 ) -> (Span, Span) {
   claim if lens is not :restricted(_) { edited == old edited + lower + upper }
   claim spares_others(old edited + upper + lower, edited, lens)
 
-  if copies_upper {
-    add_for_others(edit edited, upper, lens)
-    risen = add_for_all(edit edited, lower, lens)
-    return (risen, add_for_affected(edit edited, upper, lens))
+  if relocated is :upper {
+    add_left_behind(edit edited, upper, lens)
+    risen = add_stationary(edit edited, lower, lens)
+    return (risen, add_relocated(edit edited, upper, lens))
   }
 
-  risen = add_for_affected(edit edited, lower, lens)
-  sunk = add_for_all(edit edited, upper, lens)
-  add_for_others(edit edited, lower, lens)
+  risen = add_relocated(edit edited, lower, lens)
+  sunk = add_stationary(edit edited, upper, lens)
+  add_left_behind(edit edited, lower, lens)
   (risen, sunk)
 }
 
-// A copy for one audience has an entry for each of its lines.
-fn would_fall_apart(cells: [Cell], edges: [Size], lens: Lens) -> Bool {
+// Returns whether any of the entries at these edges ends more than one of the view's lines.
+fn has_entry_of_several_lines(cells: [Cell], edges: [Size], lens: Lens) -> Bool {
   for i in 1..edges.size {
     if cells[edges[i - 1]..edges[i]].count(cell => is_shown_lf(cell, lens)) > 1 { return true }
   }
 
   false
+}
+
+// It's usually the writer's own entries that are relocated. But a copy for one audience has an
+// entry for each of its lines, so if one of hers has several, the next press would take only a part
+// of it.
+fn side_to_relocate(cells: [Cell], own_edges: [Size], way: Way, lens: Lens) -> Side {
+  (own, passed) = if way is :up { (Side.lower, Side.upper) } else { (Side.upper, Side.lower) }
+  if has_entry_of_several_lines(cells, own_edges, lens) { passed } else { own }
 }
 
 // Returns none if there's no entry to pass.
@@ -133,14 +145,12 @@ pub fn moved(cells: [Cell], taken: Taken, way: Way, lens: Lens, line_break: Str)
   own_edges = settled.edges[taken.first - region.first..taken.end - region.first + 1]
   (start, end) = (settled.edges[0], settled.edges[region.count()])
   middle = own_edges[if way is :up { 0 } else { taken.count() }]
+  relocated = side_to_relocate(settled.cells, own_edges, way, lens)
 
-  // It's the moved entries that are copied, unless the next press would then take only a part of
-  // them.
-  copies_upper = (way is :down) != would_fall_apart(settled.cells, own_edges, lens)
   (upper, lower) = (settled.cells[start..middle], settled.cells[middle..end])
   prove settled.cells == settled.cells[..start] + upper + lower + settled.cells[end..]
   var edited = copy settled.cells[..start]
-  (risen, sunk) = add_swapped(edit edited, upper, lower, copies_upper, lens)
+  (risen, sunk) = add_swapped(edit edited, upper, lower, relocated, lens)
   edited.extend(settled.cells[end..])
   Placed { cells: edited, span: if way is :up { risen } else { sunk } }
 }

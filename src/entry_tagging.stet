@@ -51,6 +51,9 @@ pub fn readership(cells: [Cell], taken: Taken, lens: Lens) -> Readership {
 
   placed = whole(cells, taken)
   with_lines = readers(placed.entries())
-  hidden = HiddenReach { now: with_hidden.intersection(with_lines) }
+  now = with_hidden.intersection(with_lines)
+
+  // The new passage has no condition yet, so its hidden text already reaches all that it could.
+  hidden = HiddenReach { now, untagged: now }
   Readership { outer: outer(placed), readers: with_lines, hidden }
 }
