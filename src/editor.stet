@@ -3,11 +3,12 @@
 import ./audience { Audience, Audiences, everyone }
 import ./breaks
 import ./caret { Caret, caret_past_tick, nestings_at, shown_caret, usual_caret }
+import ./carry { Carry }
 import ./document {
   Cell, Span, appears, cells_of, changed_span, differs_only_within, is_passage, moved_into, variant,
 }
 import ./edits { is_hidden, keeps_hidden, replaces, reworded, spares_others }
-import ./entries { Placed, Taken, Way }
+import ./entries { Taken, Way }
 import ./entry_deleting { keeps_hidden_words }
 import ./entry_moving
 import ./entry_tagging { Readership, spelled }
@@ -530,16 +531,8 @@ pub fn Editor.move_entries(edit self, way: Way, line_break: Str) {
 
   (taken, lens) = (@taken_entries(), @lens())
   moved = entry_moving.moved(@cells, taken, way, lens, line_break) else return
-  placed = moved.entries()
-  anchor = @anchor.map(at => moved.span.start + taken.follow(@cells, at, placed, lens))
-  at = moved.span.start + taken.follow(@cells, @caret.at, placed, lens)
-
-  // If she has stepped out of a passage, she stays out, unless the text has new conditions.
-  var caret = usual_caret(moved.cells, at, lens)
-  if caret.nesting == usual_caret(@cells, @caret.at, lens).nesting {
-    caret.nesting = @caret.nesting
-  }
-
+  carry = Carry { before: @cells, taken, after: moved, is_move: true, lens }
+  (caret, anchor) = (carry.moved_caret(@caret), @anchor.map(at => carry.position(at)))
   @commit(moved.cells, changed_span(@cells, moved.cells), caret)
   @anchor = anchor
 }
@@ -567,30 +560,10 @@ pub fn Editor.tag_entries(edit self, condition: Audiences) {
   if condition == everyone { return }
 
   whole = entry_tagging.whole(@cells, taken)
-  at = @position_in(whole, taken)
   edited = entry_tagging.tagged(whole, condition)
-  passage = entry_tagging.outer(whole).narrowed(condition)
-  caret = if not lens.shows(passage) {
-    caret_past_tick(edited, at, lens)
-  } else if at == whole.span.start and hidden_end(edited, at, lens) > at {
-    // A caret before a tick that begins the entries has no shown text to take the new tag from.
-    Caret { at, nesting: passage }
-  } else {
-    usual_caret(edited, at, lens)
-  }
-
+  carry = Carry { before: @cells, taken, after: whole, is_move: false, lens }
+  caret = carry.tagged_caret(@caret, edited, entry_tagging.outer(whole).narrowed(condition))
   @commit(edited, changed_span(@cells, edited), caret)
-}
-
-// Returns where the caret is once the entries have their own line breaks. Between two that were
-// retagged, it keeps its place in the view, and its side of a tick.
-fn Editor.position_in(self, whole: Placed, taken: Taken) -> Size {
-  retagged = changed_span(@cells, whole.cells)
-  if @caret.at <= retagged.start { return @caret.at }
-  if @caret.at >= retagged.end { return whole.cells.size - (@cells.size - @caret.at) }
-
-  at = whole.span.start + taken.follow(@cells, @caret.at, whole.entries(), @lens())
-  if @lens().shows(@cells[@caret.at].nesting) { hidden_end(whole.cells, at, @lens()) } else { at }
 }
 
 // Goes into the next passage that nobody would see, and returns its index, or none if there are

@@ -4,7 +4,7 @@ import ./audience { Audience, Audiences }
 import ./breaks { text_end }
 import ./document { Cell, Span }
 import ./lens { Lens }
-import ./lines { first_on_line, hidden_end, hidden_start, is_shown_lf, is_text }
+import ./lines { first_on_line, hidden_start, is_shown_lf, is_text }
 
 // Returns the edges of the entries, from the start of the notes to their end.
 pub fn edges(cells: [Cell]) -> List<Size> {
@@ -77,6 +77,11 @@ fn line_before(cells: [Cell], edge: Size, lens: Lens) -> Size? {
   if end == 0 { none } else { first_on_line(cells, end - 1, lens) }
 }
 
+// Returns the first character of the view's first line in these entries.
+pub fn Taken.first_shown(self, cells: [Cell], lens: Lens) -> Size {
+  line_after(cells, @span().start, lens) else panic("the first entry has a line in this view")
+}
+
 pub type Way = up | down
 
 // Returns these entries and those that a move passes, as far as the nearest that has a line in this
@@ -87,26 +92,6 @@ pub fn Taken.with_passed(self, cells: [Cell], way: Way, lens: Lens) -> Taken? {
     :up => Taken { ..self, first: index_at(@edges, try line_before(cells, span.start, lens)) }
     :down => Taken { ..self, end: index_at(@edges, try line_after(cells, span.end, lens)) + 1 }
   }
-}
-
-// Returns where a position on these entries' lines is in `placed`, which has the same lines. It
-// goes by what's shown, since line breaks may have been retagged, and in "All text", added or
-// removed.
-pub fn Taken.follow(self, cells: [Cell], position: Size, placed: [Cell], lens: Lens) -> Size {
-  span = @span()
-  start = line_after(cells, span.start, lens) else panic("the first entry has a line in this view")
-  var followed = 0
-  for at in start..position {
-    if not lens.shows(cells[at].nesting) { continue }
-
-    var next = hidden_end(placed, followed, lens)
-    is_added_cr = placed.get(next)?.char == '\r' and cells[at].char != '\r'
-    if is_added_cr { next = hidden_end(placed, next + 1, lens) }
-    if placed.get(next)?.char == cells[at].char { followed = next + 1 }
-  }
-
-  is_before_tick = span.start <= position < span.end and not lens.shows(cells[position].nesting)
-  if is_before_tick { followed } else { hidden_end(placed, followed, lens) }
 }
 
 // The notes, and where the entries now are.

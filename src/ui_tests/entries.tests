@@ -89,6 +89,11 @@ test "in All text, the cursor follows an entry whose line breaks are retagged" {
   expect writer.notes_after("x") == `{mac|- B⏎}- C⏎- xA⏎`
 }
 
+test "in All text, the selection follows an entry that gains a CR from the next" {
+  var writer = Writer.new("A\{mac|⏎B}\r⏎C\r⏎", shift_down + move_down)
+  expect markup.format(writer.app.editor.selected_cells()) == "A\{not mac|\r}\n"
+}
+
 test "a last line gets a line break when it's moved or passed" {
   line_break = each("⏎", "\r⏎")
   notes = `a{mac|⏎}b⏎c`.replace("⏎", line_break)
