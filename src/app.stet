@@ -36,8 +36,7 @@ pub data App {
   goal_column: Int? = none,
   // What Enter types, which is CR LF if the file came with those.
   line_break: Text,
-  // Whether the last thing that the writer pressed was Enter, which a terminal sends as CR. A
-  // dialog that Enter closes has to set this too.
+  // Whether the last thing that the writer pressed was Enter, which a terminal sends as CR.
   follows_cr: Bool = false,
   clipboard: Frozen<List<Cell>> = Frozen.of([]),
   // Shown until the next key.

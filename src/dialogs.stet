@@ -20,6 +20,8 @@ pub fn show(edit app: App, dialog: Dialog) {
 // Draws a dialog, which closes when `content` returns true or the writer cancels.
 fn box(edit app: App, title: Str, is_wide: Bool = false, content: fn(edit App) -> Bool) {
   ui.dialog(title, title, width: :fixed(if is_wide { 78 } else { 66 }), () => {
+    // This has to see each key before the content does, even the Enter that closes the box.
+    ui.on_event(event => keys.take_lf_after_cr(edit app, event))
     is_done = content(edit app)
     is_canceled = ui.is_pressed(:escape, help: "back") or ui.is_pressed(:char('c'), mods: :ctrl)
     if is_done or is_canceled { app.dialog = none }
@@ -71,18 +73,13 @@ fn pick_condition(edit app: App, take choice: Picker) {
   box(edit app, title, is_wide: choice.target is not :new_passage, (edit current) => {
     is_accepted = picker.show(edit choice)
     current.dialog = :pick(choice)
-    if is_accepted {
-      current.finish_tag(choice)
-      current.follows_cr = true
-    }
-
+    if is_accepted { current.finish_tag(choice) }
     is_accepted
   })
 }
 
 fn replace_all(edit app: App, take typed: Fields, area: Area) {
   box(edit app, "Replace throughout this view", (edit current) => {
-    ui.on_event(event => keys.take_lf_after_cr(edit current, event))
     drop_undo_key()
     is_accepted = fields.show(edit typed, current.clipboard)
     current.dialog = :replace(typed, area)
@@ -92,7 +89,7 @@ fn replace_all(edit app: App, take typed: Fields, area: Area) {
 }
 
 fn help(edit app: App) {
-  box(edit app, "Keys (^ means Ctrl)", (edit current) => {
+  box(edit app, "Keys (^ means Ctrl)", (edit _) => {
     for (key, meaning) in keys.help {
       ui.row(() => {
         ui.label(key, style: Style { bold: true }, width: :fixed(16))
@@ -104,8 +101,6 @@ fn help(edit app: App) {
     ui.text(
       "{glyphs.tick} marks hidden text. Cyan text goes to some audiences, magenta to one, and red to nobody."
     )
-    is_enter = ui.is_pressed(:enter)
-    if is_enter { current.follows_cr = true }
-    ui.is_pressed(:function(1)) or is_enter
+    ui.is_pressed(:enter) or ui.is_pressed(:function(1))
   })
 }

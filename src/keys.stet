@@ -18,7 +18,8 @@ fn motion_of(key: Key, has_ctrl: Bool, page_rows: Size, column: Int) -> Motion? 
   }
 }
 
-// Returns true for the LF of a CR LF, whose CR has already counted as Enter.
+// Returns true for the LF of a CR LF, whose CR has already counted as Enter. The text and
+// `dialogs.box` pass it every event first, so nothing else needs to know about CR LF.
 pub fn take_lf_after_cr(edit app: App, event: Event) -> Bool {
   follows_cr = replace(edit app.follows_cr, event is :key(:enter, _))
   follows_cr and event is :key(:char('j'), :ctrl)
