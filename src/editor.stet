@@ -7,7 +7,7 @@ import ./carry { Carry }
 import ./document {
   Cell, Span, appears, cells_of, changed_span, differs_only_within, is_passage, moved_into, variant,
 }
-import ./edits { is_hidden, keeps_hidden, replaces, reworded, spares_others }
+import ./edits { is_hidden, is_splice, keeps_hidden, reworded, spares_others }
 import ./entries { Taken, Way }
 import ./entry_deleting { keeps_hidden_words }
 import ./entry_moving
@@ -178,7 +178,7 @@ pub fn Editor.recipients(self) -> Audiences {
 }
 
 pub fn Editor.type_text(edit self, text: Str) {
-  claim replaces(old @cells, @cells, old @typing_span(), text.char_list().size, old @lens())
+  claim is_splice(old @cells, @cells, old @typing_span(), text.char_list().size, old @lens())
 
   // The words go to exactly the audiences that were promised them, and so will the next ones.
   claim if (old self).recipients() returns promised {
@@ -191,7 +191,7 @@ pub fn Editor.type_text(edit self, text: Str) {
 
   nesting = @typing_nesting()
   typed = cells_of(text, nesting)
-  @replace(@typing_span(), typed, nesting, types_a_character: typed.size == 1)
+  @splice(@typing_span(), typed, nesting, types_a_character: typed.size == 1)
 }
 
 // Returns the selected text that's shown, with its conditions.
@@ -208,7 +208,7 @@ pub fn Editor.selected_cells(self) -> List<Cell> {
 
 // Pasted text keeps its conditions, so that moving a passage never shows it to more audiences.
 pub fn Editor.paste(edit self, copied: [Cell]) {
-  claim replaces(old @cells, @cells, old @typing_span(), copied.size, old @lens())
+  claim is_splice(old @cells, @cells, old @typing_span(), copied.size, old @lens())
   claim not @history.is_typing
 
   // Each audience that was promised the next words gets what it received of the copied text, and
@@ -224,11 +224,12 @@ pub fn Editor.paste(edit self, copied: [Cell]) {
   // Even a paste that changes nothing comes between the letters on either side of it.
   @history.end_word()
   nesting = @typing_nesting()
-  @replace(@typing_span(), moved_into(copied, nesting), nesting)
+  @splice(@typing_span(), moved_into(copied, nesting), nesting)
 }
 
-// Leaves the caret after what was added.
-fn Editor.replace(
+// Typing, pasting and deleting all put some cells in place of the text that's shown in a span. This
+// leaves the caret after them.
+fn Editor.splice(
   edit self,
   span: Span,
   added: [Cell],
@@ -236,7 +237,7 @@ fn Editor.replace(
   types_a_character: Bool = false,
 ) {
   proved require @lens().shows(nesting)
-  claim replaces(old @cells, @cells, span, added.size, old @lens())
+  claim is_splice(old @cells, @cells, span, added.size, old @lens())
   claim keeps_hidden(old @cells, @cells, old @lens())
   claim spares_others(old @cells, @cells, old @lens())
   claim every audience: Audience {
@@ -251,7 +252,7 @@ fn Editor.replace(
 
   lens = @lens()
   edited = edits.inserted(edits.deleted(@cells, span, lens), span.start, added, lens)
-  proof edits.replacing_keeps_hidden(@cells, edited, span, added.size, lens)
+  proof edits.splice_keeps_hidden(@cells, edited, span, added.size, lens)
   caret = Caret { at: span.start + added.size, nesting }
   @commit(edited, span, caret, types_a_character)
 }
@@ -353,7 +354,7 @@ pub fn Editor.deletion_span(self, direction: Direction) -> Span? {
 
 pub fn Editor.delete(edit self, direction: Direction) {
   claim match (old self).deletion_span(direction) {
-    some(span) => replaces(old @cells, @cells, span, 0, old @lens())
+    some(span) => is_splice(old @cells, @cells, span, 0, old @lens())
     none => @cells == old @cells
   }
 
@@ -367,7 +368,7 @@ pub fn Editor.delete(edit self, direction: Direction) {
   // A correction goes to those who had the mistake, even if it was a whole passage. But Delete
   // reaches ahead of the caret, which stays in its own passage.
   stays = direction is :forward and @selection() is none
-  @replace(span, [], if stays { @caret.nesting } else { @nesting_around(span) })
+  @splice(span, [], if stays { @caret.nesting } else { @nesting_around(span) })
 }
 
 // Says why the writer can't tag a new passage now, if she can't. A tag is there to change what

@@ -50,7 +50,7 @@ pub spec fn is_remainder(cells: [Cell], left: [Cell], lens: Lens) -> Bool {
 
 // The text that's shown in `span` has made way for `added_count` characters. What's hidden in the
 // span comes right after those, and everything on either side is as it was.
-pub spec fn replaces(
+pub spec fn is_splice(
   before: [Cell],
   after: [Cell],
   span: Span,
@@ -159,7 +159,7 @@ pub fn remains_of_all(cells: [Cell], lens: Lens) -> List<Cell> {
 pub fn deleted(cells: [Cell], span: Span, lens: Lens) -> List<Cell> {
   require span.end <= cells.size
 
-  claim replaces(cells, result, span, 0, lens)
+  claim is_splice(cells, result, span, 0, lens)
   claim every audience: Audience {
     variant(result[span.start..], audience)
       == spared_text(cells[span.start..span.end], lens, audience)
@@ -191,7 +191,7 @@ pub fn deleted(cells: [Cell], span: Span, lens: Lens) -> List<Cell> {
   prove edited == cells[..span.start] + kept + cells[span.end..]
   prove edited[span.start..edited.size - (cells.size - span.end)] == kept
   proof spares_others_within(cells, span, kept, lens)
-  proof replacing_keeps_hidden(cells, edited, span, 0, lens)
+  proof splice_keeps_hidden(cells, edited, span, 0, lens)
   edited
 }
 

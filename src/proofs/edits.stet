@@ -61,14 +61,14 @@ proof fn remainder_keeps_hidden(cells: [Cell], left: [Cell], lens: Lens) {
   hidden_survives(cells, lens)
 }
 
-pub proof fn replacing_keeps_hidden(
+pub proof fn splice_keeps_hidden(
   before: [Cell],
   after: [Cell],
   span: Span,
   added_count: Int,
   lens: Lens,
 ) {
-  require replaces(before, after, span, added_count, lens)
+  require is_splice(before, after, span, added_count, lens)
   claim keeps_hidden(before, after, lens)
 
   inner = before[span.start..span.end]
