@@ -195,8 +195,8 @@ pub fn App.finish_tag(edit self, picked: Picker) {
   }
 }
 
-pub fn App.replace_all(edit self, find: Str, words: Str, area: Area) {
-  tally = @editor.replace_all(find, words)
+pub fn App.replace_all(edit self, find: Str, new_text: Str, area: Area) {
+  tally = @editor.replace_all(find, new_text)
   skipped = if tally.skipped == 0 { "" } else { ", skipped {tally.skipped}" }
   @notice = "Replaced {tally.replaced}{skipped}."
   @scroll_to_caret(area)

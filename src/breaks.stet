@@ -11,7 +11,9 @@ import ./nesting { Nesting }
 pub fn is_break(char: Char) -> Bool { char is '\r' | '\n' }
 
 // The cells that aren't a part of any line break.
-pub spec fn words(cells: [Cell]) -> [Cell] { cells.filter(cell => not is_break(cell.char)) }
+pub spec fn without_breaks(cells: [Cell]) -> [Cell] {
+  cells.filter(cell => not is_break(cell.char))
+}
 
 // Returns where the line break that ends this entry starts, or the entry's end if it has none.
 pub fn text_end(cells: [Cell], entry: Span) -> Size {
@@ -36,7 +38,7 @@ pub fn add_break(edit cells: List<Cell>, char: Char, audiences: Audiences) {
   }
 
   claim cells.size >= old cells.size, cells[..old cells.size] == old cells
-  claim if is_break(char) { words(cells) == words(old cells) }
+  claim if is_break(char) { without_breaks(cells) == without_breaks(old cells) }
 
   last = cells.last() else Cell { char: '\n', nesting: Nesting.outermost() }
   if audiences != nobody or (last.char != '\n' and last.nesting.reach() == nobody) {
@@ -59,13 +61,15 @@ fn Draft.position(self, audience: Audience) -> Size { max(@at, @ahead[Int(audien
 
 // Each audience has had all of its text up to its position, and only line breaks have come early.
 spec fn Draft.is_copy_of(self, notes: [Cell]) -> Bool {
-  @at <= notes.size and words(@cells) == words(notes[..@at]) and every audience: Audience {
-    @position(audience) <= notes.size
-      and variant(@cells, audience) == variant(notes[..@position(audience)], audience)
-      and every i in @at..@position(audience) {
-        is_break(notes[i].char) or not appears(notes[i], audience)
-      }
-  }
+  @at <= notes.size
+    and without_breaks(@cells) == without_breaks(notes[..@at])
+    and every audience: Audience {
+      @position(audience) <= notes.size
+        and variant(@cells, audience) == variant(notes[..@position(audience)], audience)
+        and every i in @at..@position(audience) {
+          is_break(notes[i].char) or not appears(notes[i], audience)
+        }
+    }
 }
 
 // Returns who receives the cell at this position, and hasn't had it early.
@@ -170,7 +174,7 @@ pub data Settled { cells: List<Cell>, edges: List<Size> }
 // Returns the notes with no line of any export crossing one of these edges.
 pub fn settled(notes: [Cell], edges: [Size]) -> Settled {
   claim every audience: Audience { variant(result.cells, audience) == variant(notes, audience) }
-  claim words(result.cells) == words(notes), result.edges.size == edges.size
+  claim without_breaks(result.cells) == without_breaks(notes), result.edges.size == edges.size
 
   var draft = Draft {}, new_edges = List<Size>()
   for edge in edges {

@@ -83,7 +83,7 @@ fn replace_all(edit app: App, take typed: Fields, area: Area) {
     drop_undo_key()
     is_accepted = fields.show(edit typed, current.clipboard)
     current.dialog = :replace(typed, area)
-    if is_accepted { current.replace_all(typed.find, typed.words, area) }
+    if is_accepted { current.replace_all(typed.find, typed.new_text, area) }
     is_accepted
   })
 }

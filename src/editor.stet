@@ -9,7 +9,7 @@ import ./document {
 }
 import ./edits { is_hidden, is_splice, keeps_hidden, reworded, spares_others }
 import ./entries { Taken, Way }
-import ./entry_deleting { keeps_hidden_words }
+import ./entry_deleting { keeps_hidden_but_breaks }
 import ./entry_moving
 import ./entry_tagging { Readership, spelled }
 import ./glyphs
@@ -183,9 +183,9 @@ pub fn Editor.type_text(edit self, text: Str) {
   // The words go to exactly the audiences that were promised them, and so will the next ones.
   claim if (old self).recipients() returns promised {
     @recipients() == promised and every audience: Audience {
-      words = if promised.has(audience) { text.char_list() } else { [] }
+      new_text = if promised.has(audience) { text.char_list() } else { [] }
       variant(@cells, audience)
-        == reworded(old @cells, old @typing_span(), words, old @lens(), audience)
+        == reworded(old @cells, old @typing_span(), new_text, old @lens(), audience)
     }
   }
 
@@ -215,9 +215,9 @@ pub fn Editor.paste(edit self, copied: [Cell]) {
   // the promise still stands.
   claim if (old self).recipients() returns promised {
     @recipients() == promised and every audience: Audience {
-      words = if promised.has(audience) { variant(copied, audience) } else { [] }
+      new_text = if promised.has(audience) { variant(copied, audience) } else { [] }
       variant(@cells, audience)
-        == reworded(old @cells, old @typing_span(), words, old @lens(), audience)
+        == reworded(old @cells, old @typing_span(), new_text, old @lens(), audience)
     }
   }
 
@@ -241,8 +241,8 @@ fn Editor.splice(
   claim keeps_hidden(old @cells, @cells, old @lens())
   claim spares_others(old @cells, @cells, old @lens())
   claim every audience: Audience {
-    words = if (old @lens()).may_affect(audience) { variant(added, audience) } else { [] }
-    variant(@cells, audience) == reworded(old @cells, span, words, old @lens(), audience)
+    new_text = if (old @lens()).may_affect(audience) { variant(added, audience) } else { [] }
+    variant(@cells, audience) == reworded(old @cells, span, new_text, old @lens(), audience)
   }
 
   claim @caret == Caret { at: span.start + added.size, nesting: old nesting }
@@ -258,16 +258,16 @@ fn Editor.splice(
 }
 
 // Replaces `find` throughout the view, and selects the first match that had to be skipped.
-pub fn Editor.replace_all(edit self, find: Str, words: Str) -> Tally {
+pub fn Editor.replace_all(edit self, find: Str, new_text: Str) -> Tally {
   require not find.is_empty()
   claim not @history.is_typing
   claim if result.skipped == 0 and replacing.view_text(old @cells, old @lens()) returns text {
-    replacing.reads_as_replaced(old @cells, @cells, text, find, words, old @lens())
+    replacing.reads_as_replaced(old @cells, @cells, text, find, new_text, old @lens())
   }
 
   // Like a paste, it comes between the letters on either side of it even if it changes nothing.
   @history.end_word()
-  done = replacing.replaced(@cells, find, words, @lens())
+  done = replacing.replaced(@cells, find, new_text, @lens())
   caret = done.caret else return done.tally
   @commit(done.cells, changed_span(@cells, done.cells), caret)
   @anchor = done.anchor
@@ -514,7 +514,7 @@ fn Editor.taken_entries(self) -> Taken {
 // Returns who keeps an entry that this view has lost.
 pub fn Editor.delete_entries(edit self) -> Audiences {
   claim if fails { identical(self, old self) }
-  claim keeps_hidden_words(old @cells, @cells, old @lens())
+  claim keeps_hidden_but_breaks(old @cells, @cells, old @lens())
 
   deletion = entry_deleting.deleted(@cells, @taken_entries(), @lens())
   caret = caret_past_tick(deletion.cells, deletion.end, @lens())
@@ -528,7 +528,7 @@ pub fn Editor.move_entries(edit self, way: Way, line_break: Str) {
 
   // No text is lost or added, and all of it keeps its conditions. A restricted move makes a copy.
   claim old @lens() is :restricted(_)
-    or is_permutation(breaks.words(@cells), breaks.words(old @cells))
+    or is_permutation(breaks.without_breaks(@cells), breaks.without_breaks(old @cells))
 
   (taken, lens) = (@taken_entries(), @lens())
   moved = entry_moving.moved(@cells, taken, way, lens, line_break) else return
@@ -552,7 +552,7 @@ pub fn Editor.tag_entries(edit self, condition: Audiences) {
   claim if fails { identical(self, old self) } else { old @lens() is not :restricted(_) }
 
   // No text leaves the notes, and the chosen audiences receive just what they did.
-  claim spelled(breaks.words(@cells)) == spelled(breaks.words(old @cells))
+  claim spelled(breaks.without_breaks(@cells)) == spelled(breaks.without_breaks(old @cells))
   claim every audience: Audience {
     if condition.has(audience) { variant(@cells, audience) == variant(old @cells, audience) }
   }

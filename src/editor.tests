@@ -114,11 +114,11 @@ fn Editor.may_affect(self, audience: Audience) -> Bool {
   @lens() is not :restricted(_) or @viewer == audience
 }
 
-fn hidden_words(cells: [Cell], viewer: Audience?) -> List<Cell> {
+fn hidden_but_breaks(cells: [Cell], viewer: Audience?) -> List<Cell> {
   cells.filter(cell => cell.char is not '\r' | '\n' and not model.is_shown(cell, viewer))
 }
 
-fn words_for_nobody(cells: [Cell]) -> Size {
+fn text_for_nobody(cells: [Cell]) -> Size {
   cells.count(cell => cell.char is not '\r' | '\n' and cell.nesting.reach() == nobody)
 }
 
@@ -145,13 +145,13 @@ test "deleting entries takes the lines that the model takes, and no hidden text"
     expect kept_for.has(audience) == kept.any(line => lost.has(line.entry))
   }
 
-  var unfound = hidden_words(before.cells, before.viewer).reversed()
+  var unfound = hidden_but_breaks(before.cells, before.viewer).reversed()
   for cell in editor.cells {
     if unfound.last() == cell { _ = unfound.pop() }
   }
 
   expect unfound == []
-  expect words_for_nobody(editor.cells) <= words_for_nobody(before.cells)
+  expect text_for_nobody(editor.cells) <= text_for_nobody(before.cells)
 
   // A passage for nobody that runs through two entries may become two, but none comes from nothing.
   expect editor.unseen.is_empty() or not before.unseen.is_empty()
@@ -306,10 +306,10 @@ fn spelling(letters: [Letter]) -> Text {
 }
 
 // Returns what should become of the notes up to `end`, for an audience or else in All text.
-fn Editor.replaced_by_model(self, find: Str, words: Str, audience: Audience?, end: Int) -> Text {
+fn Editor.replaced_by_model(self, find: Str, new_text: Str, audience: Audience?, end: Int) -> Text {
   is_affected = audience is not some(reader) or @may_affect(reader)
-  new_words = if is_affected { words } else { find }
-  model.replaced(@cells[..end], @viewer, @is_restricted, find, new_words, audience)
+  its_new_text = if is_affected { new_text } else { find }
+  model.replaced(@cells[..end], @viewer, @is_restricted, find, its_new_text, audience)
 }
 
 test "replacing gives each audience what the model does, and puts the cursor where it does" (
@@ -318,22 +318,22 @@ test "replacing gives each audience what the model does, and puts the cursor whe
   new_letters: List<Letter>,
 ) {
   find = each("a", "c", "aa", "ab", "bc", "a" + spelling(letters))
-  words = each("", find, "語" + find, spelling(new_letters))
+  new_text = each("", find, "語" + find, spelling(new_letters))
   before = scene.editor()
   var editor = copy before
-  tally = editor.replace_all(find, words)
+  tally = editor.replace_all(find, new_text)
 
   matches = model.matches(before.cells, before.viewer, find)
   skipped = matches.filter(found => model.is_skipped(before.cells, found, before.is_restricted))
   expect tally == Tally { replaced: matches.size - skipped.size, skipped: skipped.size }
   if skipped.is_empty() {
     expect model.reading(editor.cells, editor.viewer)
-      == model.reading(before.cells, before.viewer).replace(find, words)
+      == model.reading(before.cells, before.viewer).replace(find, new_text)
   }
 
   for audience in Audience.all {
     expect export(editor.cells, audience)
-      == before.replaced_by_model(find, words, audience, before.cells.size)
+      == before.replaced_by_model(find, new_text, audience, before.cells.size)
   }
 
   last = (skipped.first() else matches.last()) else {
@@ -342,7 +342,7 @@ test "replacing gives each audience what the model does, and puts the cursor whe
   }
 
   expect model.reading(editor.cells[..editor.caret.at], editor.viewer)
-    == before.replaced_by_model(find, words, before.viewer, last[last.size - 1] + 1)
+    == before.replaced_by_model(find, new_text, before.viewer, last[last.size - 1] + 1)
   if skipped.is_empty() {
     expect editor.selection() is none and editor.caret.nesting == before.cells[last[0]].nesting
   } else {
@@ -350,18 +350,18 @@ test "replacing gives each audience what the model does, and puts the cursor whe
   }
 }
 
-// Returns whether `now` is `was` with `words` in place of some mentions of `find`.
-fn swaps_only_mentions(was: Str, now: Str, find: Str, words: Str) -> Bool {
+// Returns whether `now` is `was` with `new_text` in place of some mentions of `find`.
+fn swaps_only_mentions(was: Str, now: Str, find: Str, new_text: Str) -> Bool {
   if was.strip_prefix(find) is some(was_rest)
-      and now.strip_prefix(words) is some(now_rest)
-      and swaps_only_mentions(was_rest, now_rest, find, words) {
+      and now.strip_prefix(new_text) is some(now_rest)
+      and swaps_only_mentions(was_rest, now_rest, find, new_text) {
     return true
   }
 
   if was.is_empty() { return now.is_empty() }
 
   // The scenes' notes are ASCII.
-  now.starts_with(was[..1]) and swaps_only_mentions(was[1..], now[1..], find, words)
+  now.starts_with(was[..1]) and swaps_only_mentions(was[1..], now[1..], find, new_text)
 }
 
 test "in every export, replacing only puts the whole new text in place of a whole mention" (
@@ -374,12 +374,12 @@ test "in every export, replacing only puts the whole new text in place of a whol
   text = model.reading(before.cells, viewer)
   for start in 0..text.size {
     for find in [2, 3].map(size => Text(text[start..].first_bytes(size))) {
-      for words in ["", "new", find + "!"] {
+      for new_text in ["", "new", find + "!"] {
         var editor = copy before
-        _ = editor.replace_all(find, words)
+        _ = editor.replace_all(find, new_text)
         for audience in Audience.all {
           (was, now) = (export(before.cells, audience), export(editor.cells, audience))
-          expect swaps_only_mentions(was, now, find, words)
+          expect swaps_only_mentions(was, now, find, new_text)
         }
       }
     }

@@ -72,17 +72,17 @@ pub spec fn spared_text(cells: [Cell], lens: Lens, audience: Audience) -> [Char]
 }
 
 // What an audience should receive once `span` has been replaced, if its share of the new text is
-// `words`.
+// `new_text`.
 pub spec fn reworded(
   cells: [Cell],
   span: Span,
-  words: [Char],
+  new_text: [Char],
   lens: Lens,
   audience: Audience,
 ) -> [Char] {
   if span.end > cells.size { return [] }
   variant(cells[..span.start], audience)
-    + words
+    + new_text
     + spared_text(cells[span.start..span.end], lens, audience)
     + variant(cells[span.end..], audience)
 }

@@ -2,21 +2,21 @@
 part proofs/entry_deleting
 
 import ./audience { Audience, Audiences, nobody }
-import ./breaks { add_break, is_break, words }
+import ./breaks { add_break, is_break, without_breaks }
 import ./document { Cell, add_cell, variant }
 import ./edits { is_hidden, keeps_hidden, keeps_hidden_join, spares_others }
 import ./entries { Taken, hidden_readers, readers }
 import ./lens { Lens }
 
 // All hidden text, apart from line breaks, is still there, in order and with the same conditions.
-pub spec fn keeps_hidden_words(before: [Cell], after: [Cell], lens: Lens) -> Bool {
-  keeps_hidden(words(before), words(after), lens)
+pub spec fn keeps_hidden_but_breaks(before: [Cell], after: [Cell], lens: Lens) -> Bool {
+  keeps_hidden(without_breaks(before), without_breaks(after), lens)
 }
 
 // Adds what's left of a cell of a settled entry, once all but the keepers have lost it.
 fn keep_cell_for(edit edited: List<Cell>, cell: Cell, keepers: Audiences, lens: Lens) {
   claim edited.size >= old edited.size, edited[..old edited.size] == old edited
-  claim keeps_hidden_words([cell], edited[old edited.size..], lens)
+  claim keeps_hidden_but_breaks([cell], edited[old edited.size..], lens)
   claim every audience: Audience {
     if keepers.has(audience) {
       variant(edited, audience) == variant(old edited, audience) + variant([cell], audience)
@@ -35,13 +35,13 @@ fn keep_cell_for(edit edited: List<Cell>, cell: Cell, keepers: Audiences, lens: 
     add_break(edit edited, cell.char, nobody)
   }
 
-  proof shown_words_may_go([cell], edited[start..], lens)
+  proof shown_text_may_go([cell], edited[start..], lens)
 }
 
 // Adds what's left of a settled entry, once all but the keepers have lost it.
 pub fn keep_entry_for(edit edited: List<Cell>, entry: [Cell], keepers: Audiences, lens: Lens) {
   claim edited.size >= old edited.size, edited[..old edited.size] == old edited
-  claim keeps_hidden_words(entry, edited[old edited.size..], lens)
+  claim keeps_hidden_but_breaks(entry, edited[old edited.size..], lens)
   claim every audience: Audience {
     if keepers.has(audience) {
       variant(edited, audience) == variant(old edited, audience) + variant(entry, audience)
@@ -51,7 +51,7 @@ pub fn keep_entry_for(edit edited: List<Cell>, entry: [Cell], keepers: Audiences
   spec start = edited.size
   for at, cell in entry {
     invariant edited.size >= start, edited[..start] == old edited
-    invariant keeps_hidden_words(entry[..at], edited[start..], lens)
+    invariant keeps_hidden_but_breaks(entry[..at], edited[start..], lens)
     invariant every audience: Audience {
       if keepers.has(audience) {
         variant(edited, audience) == variant(old edited, audience) + variant(entry[..at], audience)
@@ -60,7 +60,7 @@ pub fn keep_entry_for(edit edited: List<Cell>, entry: [Cell], keepers: Audiences
 
     spec middle = edited.size
     keep_cell_for(edit edited, cell, keepers, lens)
-    proof hidden_words_join(entry[..at], edited[start..middle], [cell], edited[middle..], lens)
+    proof hidden_but_breaks_join(entry[..at], edited[start..middle], [cell], edited[middle..], lens)
     prove edited[start..] == edited[start..middle] + edited[middle..]
     prove entry[..at + 1] == entry[..at] + [cell]
   }
@@ -70,13 +70,13 @@ pub fn keep_entry_for(edit edited: List<Cell>, entry: [Cell], keepers: Audiences
 pub data Deletion { cells: List<Cell>, end: Size, kept_for: Audiences }
 
 pub fn deleted(cells: [Cell], taken: Taken, lens: Lens) -> Deletion {
-  claim keeps_hidden_words(cells, result.cells, lens), spares_others(cells, result.cells, lens)
+  claim keeps_hidden_but_breaks(cells, result.cells, lens), spares_others(cells, result.cells, lens)
 
   settled = breaks.settled(cells, taken.own_edges())
   var edited = copy settled.cells[..settled.edges[0]], kept_for = nobody
   for i in 0..taken.count() {
     // `edited` stands for the notes up to this entry.
-    invariant keeps_hidden_words(settled.cells[..settled.edges[i]], edited, lens)
+    invariant keeps_hidden_but_breaks(settled.cells[..settled.edges[i]], edited, lens)
     invariant spares_others(settled.cells[..settled.edges[i]], edited, lens)
 
     entry = settled.cells[settled.edges[i]..settled.edges[i + 1]]
@@ -94,13 +94,19 @@ pub fn deleted(cells: [Cell], taken: Taken, lens: Lens) -> Deletion {
       edited.extend(entry)
     }
 
-    proof hidden_words_join(done, before, entry, edited[before.size..], lens)
+    proof hidden_but_breaks_join(done, before, entry, edited[before.size..], lens)
     prove edited == before + edited[before.size..]
     prove settled.cells[..settled.edges[i + 1]] == done + entry
   }
 
   (end, rest) = (edited.size, settled.cells[settled.edges[taken.count()]..])
-  proof hidden_words_join(settled.cells[..settled.edges[taken.count()]], edited, rest, rest, lens)
+  proof hidden_but_breaks_join(
+    settled.cells[..settled.edges[taken.count()]],
+    edited,
+    rest,
+    rest,
+    lens,
+  )
   prove settled.cells == settled.cells[..settled.edges[taken.count()]] + rest
   prove spares_others(settled.cells, edited + rest, lens)
   edited.extend(rest)

@@ -1,6 +1,6 @@
 // Moving whole entries. Their line breaks are settled first, so that no line is cut.
 import ./audience { Audiences, nobody }
-import ./breaks { Settled, add_break, text_end, words }
+import ./breaks { Settled, add_break, text_end, without_breaks }
 import ./document { Cell, Span, add_cell }
 import ./edits { spares_others }
 import ./entries { Placed, Taken, Way }
@@ -11,7 +11,7 @@ import ./lines { first_on_line, is_shown_lf }
 // Returns the notes with a line break after each export's last line, if that has none and belongs
 // in `span`.
 fn with_last_lines_ended(cells: [Cell], span: Span, lens: Lens, line_break: Str) -> List<Cell> {
-  claim words(result) == words(cells), spares_others(cells, result, lens)
+  claim without_breaks(result) == without_breaks(cells), spares_others(cells, result, lens)
 
   unended = Audiences.matching(audience => {
     not lens.spared().has(audience)
@@ -35,7 +35,8 @@ fn with_last_lines_ended(cells: [Cell], span: Span, lens: Lens, line_break: Str)
 }
 
 fn settled_for_move(cells: [Cell], region: Taken, lens: Lens, line_break: Str) -> Settled {
-  claim words(result.cells) == words(cells), spares_others(cells, result.cells, lens)
+  claim without_breaks(result.cells) == without_breaks(cells),
+    spares_others(cells, result.cells, lens)
 
   ended = with_last_lines_ended(cells, region.span(), lens, line_break)
 
@@ -137,7 +138,8 @@ fn side_to_relocate(cells: [Cell], own_edges: [Size], way: Way, lens: Lens) -> S
 pub fn moved(cells: [Cell], taken: Taken, way: Way, lens: Lens, line_break: Str) -> Placed? {
   claim if result is some(placed) {
     spares_others(cells, placed.cells, lens)
-      and (lens is :restricted(_) or is_permutation(words(placed.cells), words(cells)))
+      and (lens is :restricted(_)
+        or is_permutation(without_breaks(placed.cells), without_breaks(cells)))
   }
 
   region = try taken.with_passed(cells, way, lens)

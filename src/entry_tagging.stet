@@ -2,7 +2,7 @@
 part proofs/entry_tagging
 
 import ./audience { Audience, Audiences, nobody }
-import ./breaks { Settled, words }
+import ./breaks { Settled, without_breaks }
 import ./document { Cell, Span, appears, variant }
 import ./edits
 import ./entries { Placed, Taken, hidden_readers, readers }
@@ -15,7 +15,7 @@ pub spec fn spelled(cells: [Cell]) -> [Char] { cells.map(cell => cell.char) }
 // Returns the notes with these entries settled, and where they are then.
 pub fn whole(cells: [Cell], taken: Taken) -> Placed {
   claim every audience: Audience { variant(result.cells, audience) == variant(cells, audience) }
-  claim words(result.cells) == words(cells)
+  claim without_breaks(result.cells) == without_breaks(cells)
 
   Settled { cells: settled, edges } = breaks.settled(cells, taken.own_edges())
   Placed { cells: settled, span: Span { start: edges[0], end: edges[taken.count()] } }
@@ -33,7 +33,7 @@ pub fn tagged(placed: Placed, condition: Audiences) -> List<Cell> {
     if condition.has(audience) { variant(result, audience) == variant(placed.cells, audience) }
   }
 
-  claim spelled(words(result)) == spelled(words(placed.cells))
+  claim spelled(without_breaks(result)) == spelled(without_breaks(placed.cells))
 
   edited = passages.tagged(placed.cells, placed.span, outer(placed).depth(), condition, :everything)
   proof tagging_keeps_text(placed.cells, edited, condition)

@@ -4,7 +4,7 @@ import extra/term_ui as ui
 import extra/tui { Event, Style }
 import ./document { Cell }
 
-pub data Fields { find: Text = "", words: Text = "", is_in_find: Bool = true }
+pub data Fields { find: Text = "", new_text: Text = "", is_in_find: Bool = true }
 
 // Returns false if the event isn't typing, a paste or Backspace.
 fn edit_field(edit field: Text, event: Event, clipboard: [Cell]) -> Bool {
@@ -46,12 +46,12 @@ pub fn show(edit fields: Fields, clipboard: [Cell]) -> Bool {
   claim if result { not fields.find.is_empty() }
 
   ui.on_event(event => {
-    edit field = if fields.is_in_find { fields.find } else { fields.words }
+    edit field = if fields.is_in_find { fields.find } else { fields.new_text }
     edit_field(edit field, event, clipboard)
   })
 
   show_field("Find", fields.find, has_cursor: fields.is_in_find)
-  show_field("Replace with", fields.words, has_cursor: not fields.is_in_find)
+  show_field("Replace with", fields.new_text, has_cursor: not fields.is_in_find)
   if ui.is_pressed(:tab, help: "other field") or ui.is_pressed(:tab, mods: :shift) {
     fields.is_in_find = not fields.is_in_find
   }

@@ -127,16 +127,16 @@ pub fn replaced(
   viewer: Audience?,
   is_restricted: Bool,
   find: Str,
-  words: Str,
+  new_text: Str,
   reader: Audience?,
 ) -> Text {
   taken_out = matches(cells, viewer, find)
-    .filter(found => words != find and not is_skipped(cells, found, is_restricted))
+    .filter(found => new_text != find and not is_skipped(cells, found, is_restricted))
   var text = ""
   for at, cell in cells {
     if not is_shown(cell, reader) { continue }
 
-    if taken_out.any(found => found[0] == at) { text.add(words) }
+    if taken_out.any(found => found[0] == at) { text.add(new_text) }
     if not taken_out.any(found => found.has(at)) { text.push_char(cell.char) }
   }
 

@@ -32,11 +32,11 @@ pub spec fn reads_as_replaced(
   after: [Cell],
   text: [u8],
   find: [u8],
-  words: [u8],
+  new_text: [u8],
   lens: Lens,
 ) -> Bool {
   shown(before, lens) == utf8_chars(text)
-    and shown(after, lens) == utf8_chars(text.replace(find, words))
+    and shown(after, lens) == utf8_chars(text.replace(find, new_text))
 }
 
 // Returns what the view says, without its ticks or markup.
@@ -104,7 +104,7 @@ pub spec fn Replacement.has_shown_caret(self, lens: Lens) -> Bool {
 
 // Adds what takes the place of a match. Under a restriction, the other audiences' text comes after
 // the new words, as it does after those that are typed over a selection.
-fn Replacement.add_match(edit self, matched: [Cell], find: Str, words: Str, lens: Lens) {
+fn Replacement.add_match(edit self, matched: [Cell], find: Str, new_text: Str, lens: Lens) {
   proved require matched.size > 0, not is_hidden(matched[0], lens)
   proved require shown(matched, lens) == utf8_chars(find)
   claim @cells.size >= old @cells.size, @cells[..old @cells.size] == old @cells
@@ -113,23 +113,24 @@ fn Replacement.add_match(edit self, matched: [Cell], find: Str, words: Str, lens
   claim @caret is not none or (old @caret is none and old @anchor is not none)
   claim if old @has_shown_caret(lens) { @has_shown_caret(lens) }
   claim @tally.skipped == old @tally.skipped + if is_skipped(matched, lens) { 1 } else { 0 }
-  claim is_skipped(matched, lens) or shown(@cells[old @cells.size..], lens) == utf8_chars(words)
+  claim is_skipped(matched, lens) or shown(@cells[old @cells.size..], lens) == utf8_chars(new_text)
 
   // The new words go to those who had the old ones, as far as a restriction allows, and no others.
-  claim if is_skipped(matched, lens) or words == find {
+  claim if is_skipped(matched, lens) or new_text == find {
     @cells[old @cells.size..] == matched
   } else {
     every audience: Audience {
-      gets_words = appears(matched[0], audience) and lens.may_affect(audience)
+      gets_new_text = appears(matched[0], audience) and lens.may_affect(audience)
       variant(@cells[old @cells.size..], audience)
-        == (if gets_words { words.char_list() } else { [] }) + spared_text(matched, lens, audience)
+        == (if gets_new_text { new_text.char_list() } else { [] })
+          + spared_text(matched, lens, audience)
     }
   }
 
   // Nobody's text changes, unless it said just the old words here and now says just the new.
   claim every audience: Audience {
     (was, now) = (variant(matched, audience), variant(@cells[old @cells.size..], audience))
-    now == was or (was == find.char_list() and now == words.char_list())
+    now == was or (was == find.char_list() and now == new_text.char_list())
   }
 
   start = @cells.size
@@ -146,28 +147,28 @@ fn Replacement.add_match(edit self, matched: [Cell], find: Str, words: Str, lens
   @tally.replaced += 1
 
   // Retyping the same words would move hidden text or fork shared text, to no purpose.
-  (added, left) = if words == find {
+  (added, left) = if new_text == find {
     (copy matched, List<Cell>())
   } else {
-    (cells_of(words, lens.confine(nesting)), edits.remains_of_all(matched, lens))
+    (cells_of(new_text, lens.confine(nesting)), edits.remains_of_all(matched, lens))
   }
 
-  proof if words != find { retyping(matched, added, left, words, lens) }
-  prove if words == find { added + left == matched }
+  proof if new_text != find { retyping(matched, added, left, new_text, lens) }
+  prove if new_text == find { added + left == matched }
   if @anchor is none { @caret = Caret { at: start + added.size, nesting } }
   @cells.extend(added)
   @cells.extend(left)
   prove @cells[start..] == added + left
 }
 
-// Returns the notes with `words` in place of each match of `find` in the view.
-pub fn replaced(cells: [Cell], find: Str, words: Str, lens: Lens) -> Replacement {
+// Returns the notes with `new_text` in place of each match of `find` in the view.
+pub fn replaced(cells: [Cell], find: Str, new_text: Str, lens: Lens) -> Replacement {
   require not find.is_empty()
   claim keeps_hidden(cells, result.cells, lens), spares_others(cells, result.cells, lens)
   claim result.has_shown_caret(lens)
   claim if result.caret is none { result.cells == cells }
   claim if result.tally.skipped == 0 and view_text(cells, lens) returns text {
-    reads_as_replaced(cells, result.cells, text, find, words, lens)
+    reads_as_replaced(cells, result.cells, text, find, new_text, lens)
   }
 
   // The view is searched as text, which takes linear time however long `find` is.
@@ -184,11 +185,11 @@ pub fn replaced(cells: [Cell], find: Str, words: Str, lens: Lens) -> Replacement
     invariant done.has_shown_caret(lens), done.tally.skipped >= 0
     invariant if done.caret is none { at == 0 and done.cells.size == 0 and done.anchor is none }
     invariant if done.tally.skipped == 0 {
-      shown(done.cells, lens) + utf8_chars(rest.bytes.replace(find, words))
-        == utf8_chars(text.bytes.replace(find, words))
+      shown(done.cells, lens) + utf8_chars(rest.bytes.replace(find, new_text))
+        == utf8_chars(text.bytes.replace(find, new_text))
     }
 
-    proof first_match_splits(rest, find, words, offset)
+    proof first_match_splits(rest, find, new_text, offset)
     spec before = done.cells
     passed = past_shown(cells, at, rest[..offset].char_count(), lens)
     start = hidden_end(cells, passed, lens)
@@ -198,7 +199,7 @@ pub fn replaced(cells: [Cell], find: Str, words: Str, lens: Lens) -> Replacement
     done.cells.extend(cells[at..start])
     spec middle = done.cells
     proof goes_on(cells, at, start, before, cells[at..start], lens)
-    done.add_match(cells[start..end], find, words, lens)
+    done.add_match(cells[start..end], find, new_text, lens)
     proof goes_on(cells, start, end, middle, done.cells[middle.size..], lens)
     (at, rest) = (end, rest[offset + find.size..])
   }

@@ -1,7 +1,7 @@
 import ./markup
 
-fn after(notes: Str, find: Str, words: Str, lens: Lens = :everything) -> (Text, Int, Int) {
-  done = replaced(markup.parse(notes), find, words, lens)
+fn after(notes: Str, find: Str, new_text: Str, lens: Lens = :everything) -> (Text, Int, Int) {
+  done = replaced(markup.parse(notes), find, new_text, lens)
   (markup.format(done.cells), done.tally.replaced, done.tally.skipped)
 }
 

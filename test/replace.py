@@ -11,10 +11,10 @@ from terminal import start
 ALL_TEXT, ONLY_MAC = "", AS_MAC_STABLE + RESTRICT
 
 
-def exercise(name, notes, view, find, words, for_mac, for_windows):
+def exercise(name, notes, view, find, new_text, for_mac, for_windows):
     """Replaces the words, checks the stable exports, and undoes it."""
     program = start("notes", notes=notes)
-    fields = bracketed(find) + ENTER + bracketed(words)
+    fields = bracketed(find) + ENTER + bracketed(new_text)
     program.press(view + FIND_AND_REPLACE + fields, until="Find")
 
     started = time.monotonic()

@@ -11,7 +11,7 @@ proof fn tagging_keeps_text(before: [Cell], after: [Cell], condition: Audiences)
     }
   }
 
-  claim spelled(words(after)) == spelled(words(before))
+  claim spelled(without_breaks(after)) == spelled(without_breaks(before))
   claim every audience: Audience {
     if condition.has(audience) { variant(after, audience) == variant(before, audience) }
   }

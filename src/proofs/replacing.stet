@@ -15,13 +15,13 @@ proof fn only_hidden_is_passed(cells: [Cell], start: Int, end: Int, lens: Lens) 
 }
 
 // The new words and what's left of a match read as those words alone.
-proof fn retyping(matched: [Cell], added: [Cell], left: [Cell], words: Str, lens: Lens) {
+proof fn retyping(matched: [Cell], added: [Cell], left: [Cell], new_text: Str, lens: Lens) {
   require matched.size > 0, not is_hidden(matched[0], lens)
-  require added.map(cell => cell.char) == words.char_list()
+  require added.map(cell => cell.char) == new_text.char_list()
   require every audience: Audience {
     variant(added, audience)
       == if appears(matched[0], audience) and lens.may_affect(audience) {
-        words.char_list()
+        new_text.char_list()
       } else {
         []
       }
@@ -35,7 +35,7 @@ proof fn retyping(matched: [Cell], added: [Cell], left: [Cell], words: Str, lens
   }
 
   claim keeps_hidden(matched, added + left, lens), spares_others(matched, added + left, lens)
-  claim shown(added + left, lens) == utf8_chars(words)
+  claim shown(added + left, lens) == utf8_chars(new_text)
 
   keeps_hidden_join([], added, matched, left, lens)
   shown_is_variant(added, lens)
@@ -50,13 +50,13 @@ proof fn shown_is_variant(cells: [Cell], lens: Lens) {
 }
 
 // A match of bytes is a match of whole characters.
-proof fn first_match_splits(text: Str, find: Str, words: Str, at: Int) {
+proof fn first_match_splits(text: Str, find: Str, new_text: Str, at: Int) {
   require find.size > 0, text.find_bytes(find) == at
   claim {
     (head, tail) = (text.bytes[..at], text.bytes[at + find.size..])
     utf8_chars(text) == utf8_chars(head) + utf8_chars(find) + utf8_chars(tail)
-      and utf8_chars(text.bytes.replace(find, words))
-        == utf8_chars(head) + utf8_chars(words) + utf8_chars(tail.replace(find, words))
+      and utf8_chars(text.bytes.replace(find, new_text))
+        == utf8_chars(head) + utf8_chars(new_text) + utf8_chars(tail.replace(find, new_text))
       and utf8_chars(head).size == head.char_count()
   }
 

@@ -135,18 +135,18 @@ test "after any keys, Ctrl-F reads as a plain editor's would, and is one step of
   is_restricted: Bool,
   presses: List<Press>,
 ) {
-  (find, words) = each(("o", "oo"), ("cd", ""), ("語", "e"), ("go", "go"))
+  (find, new_text) = each(("o", "oo"), ("cd", ""), ("語", "e"), ("go", "go"))
   var writer = writer_for(parts, view, is_restricted)
   _ = writer.press(keys_of(presses, at_most: 15))
   _ = writer.press(bracketed("!"))
   untyped = copy writer.app.editor
   _ = writer.press("go")
   before = copy writer.app.editor
-  message = writer.message_after(replacing(find, words))
+  message = writer.message_after(replacing(find, new_text))
   after = copy writer.app.editor
   if not message.contains("skipped") {
     expect message == "Replaced {reading(before).count(find)}."
-    expect reading(after) == reading(before).replace(find, words)
+    expect reading(after) == reading(before).replace(find, new_text)
   }
 
   _ = writer.press("on" + undo)

@@ -62,7 +62,9 @@ pub const undo: Text = "\x1a"
 pub const redo: Text = "\x19"
 pub const find_and_replace: Text = "\x06"
 
-pub fn replacing(find: Str, words: Str) -> Text { find_and_replace + find + enter + words + enter }
+pub fn replacing(find: Str, new_text: Str) -> Text {
+  find_and_replace + find + enter + new_text + enter
+}
 
 // Files, and the answers to the questions about them
 pub const save: Text = "\x13"
