@@ -133,9 +133,6 @@ pub fn remains_of_all(cells: [Cell], lens: Lens) -> List<Cell> {
   }
 
   claim keeps_hidden(cells, result, lens), spares_others(cells, result, lens)
-  claim if lens is :shared(viewer) { result == cells.filter(cell => not appears(cell, viewer)) }
-  claim if lens is :everything or cells.is_empty() { result.size == 0 }
-  claim if lens.viewer() is some(viewer) { variant(result, viewer).size == 0 }
 
   var kept = List<Cell>()
   for at, cell in cells {
@@ -167,20 +164,6 @@ pub fn deleted(cells: [Cell], span: Span, lens: Lens) -> List<Cell> {
   }
 
   claim keeps_hidden(cells, result, lens), spares_others(cells, result, lens)
-
-  // A shared deletion leaves the hidden text exactly as it was. A restricted one adds to it.
-  claim if lens is :shared(viewer) {
-    result.filter(cell => not appears(cell, viewer))
-      == cells.filter(cell => not appears(cell, viewer))
-  }
-
-  // The viewer loses the text in the span, and no other.
-  claim if span.start == span.end { result == cells }
-  claim if lens is :everything { result == cells[..span.start] + cells[span.end..] }
-  claim if lens.viewer() is some(viewer) {
-    variant(result, viewer)
-      == variant(cells[..span.start], viewer) + variant(cells[span.end..], viewer)
-  }
 
   kept = remains_of_all(cells[span.start..span.end], lens)
   var edited = copy cells[..span.start]

@@ -153,6 +153,7 @@ fn Replacement.add_match(edit self, matched: [Cell], find: Str, new_text: Str, l
     (cells_of(new_text, lens.confine(nesting)), edits.remains_of_all(matched, lens))
   }
 
+  proof match_is_whole(matched, find, lens)
   proof if new_text != find { retyping(matched, added, left, new_text, lens) }
   prove if new_text == find { added + left == matched }
   if @anchor is none { @caret = Caret { at: start + added.size, nesting } }

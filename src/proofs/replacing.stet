@@ -42,6 +42,26 @@ proof fn retyping(matched: [Cell], added: [Cell], left: [Cell], new_text: Str, l
   shown_is_variant(left, lens)
 }
 
+// Those who get the new text had just the old words, and keep none of them. The rest lose nothing.
+proof fn match_is_whole(matched: [Cell], find: Str, lens: Lens) {
+  require matched.size > 0, not is_hidden(matched[0], lens), not is_skipped(matched, lens)
+  require shown(matched, lens) == utf8_chars(find)
+  claim every audience: Audience {
+    if appears(matched[0], audience) and lens.may_affect(audience) {
+      variant(matched, audience) == find.char_list() and spared_text(matched, lens, audience) == []
+    } else {
+      spared_text(matched, lens, audience) == variant(matched, audience)
+    }
+  }
+
+  prove every audience: Audience {
+    if appears(matched[0], audience) and lens.may_affect(audience) {
+      matched.filter(cell => appears(cell, audience))
+        == matched.filter(cell => not is_hidden(cell, lens))
+    }
+  }
+}
+
 proof fn shown_is_variant(cells: [Cell], lens: Lens) {
   claim shown(cells, lens) == match lens.viewer() {
     some(viewer) => variant(cells, viewer).map(char => Int(u32(char)))
