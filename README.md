@@ -1,19 +1,44 @@
 # Release notes in variants
 
-A full-screen terminal editor for one set of release notes that goes to six audiences: Windows, Mac
-and Linux, each on the stable and the beta channel. Tag passages with conditions, view and edit the
-notes as any one audience sees them, and export all six variants.
+This is a full-screen terminal editor for one set of release notes that goes to six audiences. They
+are Windows, Mac and Linux, each in two editions, which are the stable and the beta channel. You tag
+passages with conditions that say who receives them, edit the notes as any one audience sees them,
+and export a variant for each audience.
+
+## An example
+This adds a line to the sample notes for Mac stable alone. Build the program, and open the sample in
+a terminal that's at least 80 columns by 24 rows:
 
     stet build
     tmp/main sample.md
 
-Press Tab three times to see the sample as Mac stable does. Each `¦` is a tick where text is hidden,
-and the strip at the bottom lights the audiences that will receive what you type at the cursor:
+1. **View the notes as one audience.** They open in "All text", which shows every passage with its
+   condition. Press Tab three times to see them as Mac stable does. Each `¦` is a tick, which marks
+   text that's hidden from this audience.
 
-     ¦- Passkeys unlock with Touch ID¦.
-    ────────────────────────────────────────────────────────────────────────────
-     Typing for  Windows ○stable ○beta  Mac ●stable ●beta  Linux ○stable ○beta
+2. **Type a line.** Press Down four times to reach the line about passkeys. Press End and Enter, and
+   type `- Spotlight finds your tabs.` The line joins the Mac passage above it, so the strip below
+   the text lights both Mac audiences as the ones who receive your words:
 
+       ¦- Passkeys unlock with Touch ID¦.
+       - Spotlight finds your tabs.
+       …
+       Typing for  Windows ○stable ○beta  Mac ●stable ●beta  Linux ○stable ○beta
+
+3. **Tag the line.** Press Ctrl-L, and then `s` to choose the stable channel. The box says
+   `Reaches:   mac stable (it's inside mac)`. Press Enter, and only Mac stable stays lit.
+
+4. **Export the variants.** Press Ctrl-E, which writes six files in the folder exports. Its message
+   also says that nobody gets one passage, since the sample has one for Windows inside one for Mac.
+   Press Ctrl-Q and then Ctrl-D to quit without changing the sample.
+
+5. **Read an export.** Only Mac stable's has the new line:
+
+       $ grep -B 1 Spotlight exports/*
+       exports/sample-mac-stable.md-- Passkeys unlock with Touch ID.
+       exports/sample-mac-stable.md:- Spotlight finds your tabs.
+
+## Keys
 | Key | What it does |
 |-|-|
 | Tab, Shift-Tab | Views the next or the previous audience, or all of the text |
@@ -30,9 +55,14 @@ and the strip at the bottom lights the audiences that will receive what you type
 | Ctrl-S, Ctrl-Q | Saves, and quits. If there are unsaved changes, Ctrl-Q asks: Ctrl-S saves and quits, and Ctrl-D discards them |
 | F1 or Ctrl-G | Lists the keys, with those for selecting, cutting, pasting and undoing |
 
-An entry is a line of "All text", or several if some export has text from them on one line. The
-commands on entries keep every audience's lines whole, which cutting and pasting in one view may not.
-To do that, they may retag line breaks. Under Ctrl-O, a move or Ctrl-K changes only that export.
+An edit in one audience's view reaches everyone who receives the text at that place, so you fix a
+typo once. Turn on Ctrl-O to change that audience's text alone. Backspace and Delete step over a
+tick, and delete the nearest character that's shown. A cut or a copy takes only the text that's
+shown. When you paste it, it keeps its conditions and gains those at the cursor.
+
+An entry is a line of "All text". If some export has text from two such lines on one line, they and
+any between them are one entry. The commands on entries keep every audience's lines whole, which
+cutting and pasting in one view may not. To do that, they may retag line breaks.
 
 Ctrl-F matches exactly, and gives the new words the conditions of the old, so everyone who had those
 gets the new ones. Under Ctrl-O, only the audience in view does. A match whose characters don't all
@@ -41,6 +71,7 @@ that's skipped is selected for you to mend. Mentions that are hidden in this vie
 text" to reach every passage. There, a mention with another passage in the middle isn't found:
 `Heron 42` doesn't match `Heron {beta|Beta }42`.
 
+## The markup
 The notes are a UTF-8 text file, which is made at the first save if it's new. A passage is written
 `{condition|text}`, and passages nest:
 
@@ -64,83 +95,101 @@ The working folder is the one that you start the program in.
 - **Exports are named by the file's name alone,** so those of 2/notes.md replace those of
   1/notes.md. Give each its own folder with `--out`, or give the files different names.
 
-## What's proved
+In a megabyte of notes, an edit takes about 50 ms, and moving, deleting or tagging all of the
+entries takes up to about 400 ms. Replacing ten thousand matches takes about 130 ms, and a million
+take about a second. The scripts in test/ measure those on the built program.
+
+## What's proved, and what's only tested
 The proofs are about the editor's commands, for any notes and any view. They stop short of the keys,
-the screen and the files, and they say nothing about a command that panics.
+the screen and the files, and they say nothing about a command that panics. So it's only tested
+which command a key runs, where the cursor and the selection go, and what's drawn or written.
 
-- **Hidden text.** No command removes or reorders text that's hidden in the current view, or changes
-  its conditions, except undo, redo, changing a passage's condition and the commands on entries.
-- **The commands on entries,** leaving line breaks aside. Ctrl-K keeps all hidden text, in order and
-  with its conditions. A shared move neither loses nor adds any text, and changes the conditions of
-  none. Ctrl-L leaves all text in the notes, in order. It also leaves the chosen audiences' exports
-  identical, line breaks included. That lines stay whole is only tested.
-- **Typing, pasting and deleting** take the shown text in the selection out of the view. What's
-  hidden in the selection stays there, after any new text, and the notes on either side are as they
-  were.
-- **Ctrl-F, as a whole.** If it reports nothing skipped, the view then reads as a plain "replace all"
-  would leave it. It's one step of undo by itself, or none if the notes don't change.
-- **Ctrl-F, for one match.** A match is skipped, and left as it was, exactly when its characters'
-  conditions differ, or it has a tick in it and Ctrl-O is off. Otherwise the new words get the same
-  audiences as the old, or under Ctrl-O, just the one in view. No audience's text changes there,
-  unless it said just the old words and now says just the new. That the whole command treats every
-  match this way, counts them rightly, and leaves the conditions of the text between them alone is
-  only tested.
-- **Backspace and Delete,** with nothing selected, delete some shown text next to the cursor, and
-  keep any hidden text on the way to it. They do nothing only if nothing is shown on that side. That
-  they can find the character to delete is checked on every call.
-- **Typed words** go to exactly the audiences that the strip is told to light, with or without a
-  selection. A copy takes just the selected text that's shown. A paste goes to those same audiences,
-  but each gets only the parts that it received before. Cutting or deleting a selection doesn't
-  change who gets the next words.
-- **The audience in view** always receives what's typed. That the cursor isn't put in a hidden
-  passage is proved for edits, undo, redo and a change of view, and is checked on every other move.
-- **A restriction.** With Ctrl-O on in an audience's view, every command leaves the text of every
-  other audience identical. That includes undo, redo, replacing, moving entries and deleting them.
-  Edits in "All text" are never restricted, even if Ctrl-O was left on.
-- **Tagging.** Ctrl-T adds its condition to the selected text that's shown, and changes nothing
-  else. Ctrl-P changes one condition, throughout its passage and nowhere else. It's refused if some
-  of the selected text that's shown is outside that passage.
-- **Hidden text under Ctrl-P.** The audiences that the editor names beforehand are exactly those that
-  then gain a character that's hidden in the view, and those that lose one.
-- **Undo** brings back the notes exactly as they were before the last edit, as far back as the
-  first, and redo reverses that. Both are refused only when there's nothing left, or when edits are
-  restricted and that one wasn't restricted to the same audience. A typed letter may be undone
-  together with the typing before it, unless an undo, a redo or a paste came between. A paste, like
-  any other edit that isn't typing, is always a step by itself.
-- **A variant's text** has exactly the characters whose own and enclosing conditions all hold, in
-  order.
-- **The passages for nobody** that the editor lists are those of its current notes. They cover
-  exactly the characters that are in no variant, and each is a whole outermost passage, listed once.
-- **Unsaved changes.** The notes count as modified exactly when they differ from those that were
-  opened or last saved, and a save only counts once the write has succeeded.
+### Each audience gets the text that's meant for it
+It's proved that a variant has exactly the characters whose own and enclosing conditions all hold,
+in order. The editor's list of passages for nobody is proved to be up to date, to cover exactly the
+characters that are in no variant, and to name each whole outermost passage once.
 
-## What's only tested
-- Which command a key runs, and where the cursor and the selection go. That CR, LF and CR LF each
-  make one line break, whether they come as keys or in a paste.
-- That after Home, End, a move by rows or a click, typing joins the text that's shown on the line,
-  and not a hidden line beside it. That's tried from every position of generated notes.
-- That Backspace and Delete take just one character, that one undo takes back a whole word, and that
-  of what's typed, it's only the letters of a word that are undone together. That a paste from the
-  terminal counts as a paste.
-- Which passages typing continues, how a new tag or a paste nests among the others, and which
-  conditions the file's markup gives to each character.
-- Which entries a command takes, where a move puts them, who keeps or loses their lines, and who is
-  named in `Kept for:` and in Ctrl-L's box. Every export is compared with a slow model's, on generated
-  notes whose conditions cut across LF and CR LF. Another test checks that after random keys, these
-  commands only reorder whole lines or take them out.
-- Ctrl-F's box and its message, and that the new words nest as the old ones did. Every export, the
-  counts, the cursor and the selection are compared with a slow model's on generated notes. Another
-  test checks that the whole command only swaps whole mentions, in every export.
-- The screen. After each of a run of random keys, an audience's view is compared with its export,
-  and the ticks, the selection, the cursor and the count of passages for nobody are checked too.
-  Another such test checks that the strip lights those who receive the next word.
-- That Ctrl-P's box shows who will gain or lose hidden text, and fits that on a screen of 80 by 24.
-- That saved notes open as they were, and writing the notes, the exports and the rescue file. A
-  script stops the built program while hundreds of slow keys are waiting, or while the terminal
-  takes no output, and reads the rescue file.
-- That quitting asks about unsaved changes, that saving asks before it replaces another program's,
-  and that typing can't answer either question.
+It's only tested that the file's markup gives each character the right conditions, and that the
+screen agrees with the export. After each of a run of random keys, a test compares an audience's
+view with its export, and checks the ticks, the selection, the cursor and the count of passages for
+nobody.
 
-A script runs a megabyte of notes through the built program, where an edit takes about 50 ms.
-Another moves, deletes and tags all of a megabyte's entries, which takes up to about 400 ms. A third
-replaces ten thousand matches in a megabyte, in about 130 ms, and a million in about a second.
+### Your words go where the strip says
+It's proved that typed words go to exactly the audiences that the strip is told to light, and that
+the audience in view is one of them. A paste goes to the same audiences, but each gets only the
+parts that it received before. A copy takes just the selected text that's shown, and cutting or
+deleting a selection doesn't change who gets the next words. It's proved that edits, undo, redo and
+a change of view never put the cursor in a hidden passage, and that's checked on every other move.
+
+It's only tested that the strip lights those audiences, which passages typing continues, and how a
+paste nests among the others. So is the rule that after Home, End, a move by rows or a click, typing
+joins the text that's shown on the line and not a hidden line beside it. Tests also check that CR,
+LF and CR LF each make one line break, whether they come as keys or in a paste.
+
+### An edit changes only what you meant it to
+These rules are proved:
+
+- No command removes or reorders text that's hidden in the current view, or changes its conditions,
+  except undo, redo, Ctrl-P and the commands on entries.
+- With Ctrl-O on in an audience's view, every command leaves the text of every other audience
+  identical, even undo and redo. Edits in "All text" are never restricted, even if Ctrl-O was left
+  on.
+- Typing, pasting and deleting take the shown text in the selection out of the view. What's hidden
+  in the selection stays there, after any new text, and the notes on either side are as they were.
+- With nothing selected, Backspace and Delete take some shown text next to the cursor, and keep any
+  hidden text on the way to it. They do nothing only if nothing is shown on that side.
+
+It's only tested that Backspace and Delete take just one character. That they can find that
+character is checked on every call.
+
+### A tag changes only what you chose
+It's proved that Ctrl-T adds its condition to the selected text that's shown, and changes nothing
+else. Ctrl-P is proved to change one condition, throughout its passage and nowhere else, and to be
+refused if some of the selected text that's shown is outside that passage. The audiences that the
+editor works out for Ctrl-P's box are proved to be exactly those that then gain a character that's
+hidden in the view, and those that lose one.
+
+It's only tested how a new tag nests among the others, and that the box shows those audiences and
+fits them on a screen of 80 by 24.
+
+### The commands on entries keep lines whole
+The proofs about entries leave line breaks aside. They show that Ctrl-K keeps all hidden text, in
+order and with its conditions. A shared move neither loses nor adds any text, and changes the
+conditions of none. Ctrl-L leaves all text in the notes, in order. It's also proved to leave the
+chosen audiences' exports identical, and that proof does include their line breaks.
+
+It's only tested that lines stay whole. The same goes for which entries a command takes, where a
+move puts them, who keeps or loses their lines, and who is named after Ctrl-K and in Ctrl-L's box.
+The tests compare every export with a slow model's, on generated notes whose conditions cut across
+LF and CR LF.
+
+### Ctrl-F only swaps whole mentions
+For the whole command, it's proved that if it reports nothing skipped, the view then reads as a
+plain "replace all" would leave it. For a single match, it's proved that it's skipped, and left as
+it was, exactly when its characters' conditions differ, or it has a tick in it and Ctrl-O is off.
+Otherwise the new words get the same audiences as the old, or under Ctrl-O, just the one in view. No
+audience's text changes there, unless it said just the old words and now says just the new.
+
+It's only tested that the whole command treats every match this way, counts them rightly, and leaves
+the conditions of the text between them alone. The same goes for its box, its message and how the
+new words nest. The tests compare every export, the counts, the cursor and the selection with a slow
+model's, on generated notes.
+
+### You don't lose work
+It's proved that undo brings back the notes exactly as they were before the last edit, as far back
+as the first, and that redo reverses it. Both are refused only when there's nothing left, or when
+edits are restricted and that one wasn't restricted to the same audience. Any edit that isn't
+typing, such as a paste or Ctrl-F, is a step by itself, or no step if the notes don't change. A
+typed letter may be undone together with the typing before it, unless an undo, a redo, a paste or
+Ctrl-F came between. It's also proved that the notes count as modified exactly when they differ from
+those that were opened or last saved, and that a save only counts once the write has succeeded.
+
+These rules are only tested:
+
+- One undo takes back a whole word, and of what's typed, only the letters of a word are undone
+  together. A paste from the terminal counts as a paste.
+- The notes and the exports are written, and saved notes open as they were.
+- Quitting asks about unsaved changes, saving asks before it replaces another program's, and typing
+  can't answer either question.
+- Unsaved notes are rescued, even while hundreds of slow keys are waiting or the terminal takes no
+  output.
