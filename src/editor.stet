@@ -1,7 +1,7 @@
 // The notes that are being edited, and what the writer can do to them. This module knows nothing
 // about keys or the screen.
 import ./audience { Audience, Audiences, everyone }
-import ./breaks
+import ./breaks { without_breaks }
 import ./caret { Caret, caret_past_tick, nestings_at, shown_caret, usual_caret }
 import ./carry { Carry }
 import ./document {
@@ -528,7 +528,7 @@ pub fn Editor.move_entries(edit self, way: Way, line_break: Str) {
 
   // No text is lost or added, and all of it keeps its conditions. A restricted move makes a copy.
   claim old @lens() is :restricted(_)
-    or is_permutation(breaks.without_breaks(@cells), breaks.without_breaks(old @cells))
+    or is_permutation(without_breaks(@cells), without_breaks(old @cells))
 
   (taken, lens) = (@taken_entries(), @lens())
   moved = entry_moving.moved(@cells, taken, way, lens, line_break) else return
@@ -552,7 +552,7 @@ pub fn Editor.tag_entries(edit self, condition: Audiences) {
   claim if fails { identical(self, old self) } else { old @lens() is not :restricted(_) }
 
   // No text leaves the notes, and the chosen audiences receive just what they did.
-  claim spelled(breaks.without_breaks(@cells)) == spelled(breaks.without_breaks(old @cells))
+  claim spelled(without_breaks(@cells)) == spelled(without_breaks(old @cells))
   claim every audience: Audience {
     if condition.has(audience) { variant(@cells, audience) == variant(old @cells, audience) }
   }
