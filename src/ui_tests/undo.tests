@@ -46,6 +46,10 @@ test "a paste that changes nothing still ends the word before it" {
   expect edited("", "go" + pasting + "next" + undo) == "go"
 }
 
+test "Ctrl-V with nothing copied is refused, so the word goes on" {
+  expect edited("", "go" + paste + "next" + undo) == ""
+}
+
 test "undo goes back to the view in which the edit was made" {
   var writer = Writer.new(`{windows|a}`)
   screen = writer.press(as_windows_stable + delete + tab.repeat(2) + undo)
@@ -92,7 +96,12 @@ test "a paste is undone and redone by itself, whatever comes before it and after
 ) {
   var writer = writer_for(parts, view, is_restricted)
   _ = writer.press(keys_of(presses, at_most: 10))
-  _ = writer.press(bracketed(pasted.text) + shift_left + ctrl_c + end + "go")
+  _ = writer.press(bracketed(pasted.text) + shift_left + ctrl_c)
+
+  // One step may select only a passage's edge, and Ctrl-V is refused until some text is copied.
+  while writer.app.clipboard.is_empty() { _ = writer.press(shift_left + ctrl_c) }
+
+  _ = writer.press(end + "go")
   var versions: List<Text> = [writer.notes()]
   for keys in [each("", shift_left) + each(bracketed(pasted.text), paste), "next"] {
     _ = writer.press(keys)
