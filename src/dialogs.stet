@@ -1,6 +1,6 @@
 // The boxes that ask the writer something. While one is open, it gets all the keys.
 import extra/term_ui as ui
-import extra/tui { Style }
+import extra/tui { Event, Style }
 import ./app { App, Area, Dialog }
 import ./fields { Fields }
 import ./glyphs
@@ -13,15 +13,25 @@ pub fn show(edit app: App, dialog: Dialog) {
     :confirm_overwrite(then_quit) => confirm_overwrite(edit app, then_quit)
     :help => help(edit app)
     :pick(choice) => pick_condition(edit app, choice)
-    :replace(typed, area) => replace_all(edit app, typed, area)
+    :replace(_, area) => replace_all(edit app, area)
   }
+}
+
+// Gets each event in a box before its shortcuts do, even the Enter that closes it. A dialog's
+// typing is dealt with here too, since each further handler would run the view once more for every
+// key.
+fn handle(edit app: App, event: Event) -> Bool {
+  if keys.take_lf_after_cr(edit app, event) { return true }
+
+  if edit app.dialog is some(:pick(choice)) { return choice.handle(event) }
+  if edit app.dialog is some(:replace(typed, _)) { return typed.handle(event, app.clipboard) }
+  false
 }
 
 // Draws a dialog, which closes when `content` returns true or the writer cancels.
 fn box(edit app: App, title: Str, is_wide: Bool = false, content: fn(edit App) -> Bool) {
   ui.dialog(title, title, width: :fixed(if is_wide { 78 } else { 66 }), () => {
-    // This has to see each key before the content does, even the Enter that closes the box.
-    ui.on_event(event => keys.take_lf_after_cr(edit app, event))
+    ui.on_event(event => handle(edit app, event))
     is_done = content(edit app)
     is_canceled = ui.is_pressed(:escape, help: "back") or ui.is_pressed(:char('c'), mods: :ctrl)
     if is_done or is_canceled { app.dialog = none }
@@ -65,26 +75,27 @@ fn confirm_overwrite(edit app: App, then_quit: Bool) {
   })
 }
 
-fn pick_condition(edit app: App, take choice: Picker) {
+fn pick_condition(edit app: App, choice: Picker) {
   is_new = choice.target is not :current_passage
   title = if is_new { "Who is this passage for?" } else { "Change who this passage is for" }
 
   // A line about hidden text mustn't wrap, or "linux beta" could be read as "linux".
   box(edit app, title, is_wide: choice.target is not :new_passage, (edit current) => {
-    is_accepted = picker.show(edit choice)
-    current.dialog = :pick(choice)
+    is_accepted = picker.show(choice)
     if is_accepted { current.finish_tag(choice) }
     is_accepted
   })
 }
 
-fn replace_all(edit app: App, take typed: Fields, area: Area) {
+fn replace_all(edit app: App, area: Area) {
   box(edit app, "Replace throughout this view", (edit current) => {
     drop_undo_key()
-    is_accepted = fields.show(edit typed, current.clipboard)
-    current.dialog = :replace(typed, area)
-    if is_accepted { current.replace_all(typed.find, typed.new_text, area) }
-    is_accepted
+    some(:replace(typed, _)) = edit current.dialog else panic("this is the dialog that's open")
+    if not fields.show(edit typed) { return false }
+
+    Fields { find, new_text, .. } = copy typed
+    current.replace_all(find, new_text, area)
+    true
   })
 }
 

@@ -7,7 +7,8 @@ import ./document { Cell }
 pub data Fields { find: Text = "", new_text: Text = "", is_in_find: Bool = true }
 
 // Returns false if the event isn't typing, a paste or Backspace.
-fn edit_field(edit field: Text, event: Event, clipboard: [Cell]) -> Bool {
+pub fn Fields.handle(edit self, event: Event, clipboard: [Cell]) -> Bool {
+  edit field = if @is_in_find { @find } else { @new_text }
   match event {
     :key(:char(char), :plain) => field.push_char(char)
     :paste(text) => paste(edit field, text.char_list())
@@ -42,13 +43,8 @@ fn show_field(title: Str, text: Str, has_cursor: Bool) {
 }
 
 // Returns true when the writer asks for the replacement.
-pub fn show(edit fields: Fields, clipboard: [Cell]) -> Bool {
+pub fn show(edit fields: Fields) -> Bool {
   claim if result { not fields.find.is_empty() }
-
-  ui.on_event(event => {
-    edit field = if fields.is_in_find { fields.find } else { fields.new_text }
-    edit_field(edit field, event, clipboard)
-  })
 
   show_field("Find", fields.find, has_cursor: fields.is_in_find)
   show_field("Replace with", fields.new_text, has_cursor: not fields.is_in_find)

@@ -1,6 +1,6 @@
 // The grid in which the writer chooses a passage's condition, with a key for each choice.
 import extra/term_ui as ui
-import extra/tui { Run, Style }
+import extra/tui { Event, Run, Style }
 import ./audience { Audience, Audiences, Channel, Platform, everyone, nobody }
 import ./nesting { Nesting }
 import ./passages { HiddenReach }
@@ -41,6 +41,11 @@ fn Picker.press(edit self, key: Char) -> Bool {
   }
 
   true
+}
+
+// Returns false if the event isn't one of the grid's keys.
+pub fn Picker.handle(edit self, event: Event) -> Bool {
+  event is :key(:char(key), :plain) and @press(key.lower_ascii())
 }
 
 fn key_run(key: Str) -> Run {
@@ -89,8 +94,7 @@ fn outcome(picker: Picker) {
 }
 
 // Returns true when the writer accepts her choice.
-pub fn show(edit picker: Picker) -> Bool {
-  ui.on_event(event => event is :key(:char(key), :plain) and picker.press(key.lower_ascii()))
+pub fn show(picker: Picker) -> Bool {
   grid(picker.chosen)
   ui.label("")
   outcome(picker)
